@@ -1,0 +1,18 @@
+// The line as it runs when there are no notices. All of it is for every rider to see, so the page
+// is sent these records just as they're saved.
+import json { Json }
+
+pub type PierId = Int
+
+pub type PierName = Text
+  where not it.is_blank() and it.char_count() <= 40, "Enter a name of up to 40 characters."
+
+// A pier's place on the line is how many minutes a boat takes to reach it from the start.
+pub type Mark = Int where 0 <= it <= 300, "Enter a number of minutes from 0 to 300."
+
+pub data Pier { key id: PierId, name: PierName, mark: Mark }
+
+pub Pier is Json
+
+// The piers are in the order of their marks.
+pub data Line { piers: List<Pier> = [] }

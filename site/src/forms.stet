@@ -1,0 +1,17 @@
+// The parts that the app's forms share.
+import widgets/dialog
+
+// A stray click outside doesn't close this, since that would hide what's been typed.
+pub view FormDialog(title: Str, children: view(), on.close) {
+  <dialog.AlertDialog aria-labelledby="form-title" class="form-dialog" on.close={on.close()}>
+    <h2 id="form-title">{title}</h2>
+    children()
+  </dialog.AlertDialog>
+}
+
+pub view FormButtons(submit: Str = "Save", on.cancel) {
+  <footer>
+    <button type="button" on.click={on.cancel()}>"Cancel"</button>
+    <button class="primary">{submit}</button>
+  </footer>
+}

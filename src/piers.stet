@@ -1,0 +1,28 @@
+// The line's piers, which a dispatcher enters.
+import calls
+import unicode
+import server/backend { Staff, User }
+import ../share/line { Line, Mark, Pier, PierName }
+import ./access
+import ./state { State }
+
+pub data PierDetails { name: PierName, mark: Mark }
+
+export query whole_line(_: User, db: State) -> Line { access.whole_line(db) }
+
+export mutation add(_: Staff, edit db: State, details: PierDetails) {
+  db.last_pier_id += 1
+  save(edit db, Pier { id: db.last_pier_id, name: details.name, mark: details.mark })
+}
+
+fn save(edit db: State, pier: Pier) {
+  if db.piers.find(it => it.name, unicode.name_key(pier.name)) is some((id, _)) and id != pier.id {
+    fail calls.invalid("The line already has a pier with that name.", field: "name")
+  }
+
+  if db.piers.find(it => it.mark, pier.mark) is some((id, other)) and id != pier.id {
+    fail calls.invalid("{other.name} is already at minute {pier.mark}.", field: "mark")
+  }
+
+  db.piers.put(pier.id, pier)
+}

@@ -1,0 +1,39 @@
+import test_tabs { css }
+import server/scenarios { anonymous }
+import ./account { joined, signed_in }
+import ./main { play }
+
+test "piers are listed in the line's order, however they were entered" with scenarios, test_tabs {
+  play(() => {
+    tab = signed_in("admin").open_tab("/piers")
+    expect tab.is_visible("The line has no piers yet.")
+    for (name, mark) in [("Asok", "10"), ("Pratunam", "0"), ("Nana", "4")] {
+      tab.click("Add a pier")
+      tab.type("Name", name)
+      tab.type("Minutes from the start of the line", mark)
+      tab.click("Save")
+    }
+
+    expect tab.texts(css(".piers strong")) == ["Pratunam", "Nana", "Asok"]
+    expect tab.texts(css(".piers .mark")) == ["0 min", "4 min", "10 min"]
+  })
+}
+
+test "no two piers share a name or a place" with scenarios {
+  play(() => {
+    admin = signed_in("admin")
+    admin.send(Server.piers.add(PierDetails { name: "Asok", mark: 10 }))
+    expect admin.send(Server.piers.add(PierDetails { name: " ASOK", mark: 12 })) fails e
+      and e.message == "The line already has a pier with that name."
+    expect admin.send(Server.piers.add(PierDetails { name: "Nana", mark: 10 })) fails e
+      and e.message == "Asok is already at minute 10."
+  })
+}
+
+test "a rider can't add a pier, and a visitor can't see any" with scenarios {
+  play(() => {
+    adding = Server.piers.add(PierDetails { name: "Asok", mark: 10 })
+    expect joined("ann").send(adding) fails e and e.kind is :forbidden
+    expect anonymous().send(Server.piers.whole_line()) fails e and e.kind is :signed_out
+  })
+}
