@@ -14,5 +14,16 @@ pub data Pier { key id: PierId, name: PierName, mark: Mark }
 
 pub Pier is Json
 
+pub type WalkMinutes = Int where 1 <= it <= 60, "Enter a number of minutes from 1 to 60."
+
+// It can be walked either way.
+pub data Footpath { from: PierId, to: PierId, minutes: WalkMinutes }
+
+pub Footpath is Json
+
 // The piers are in the order of their marks.
-pub data Line { piers: List<Pier> = [] }
+pub data Line { piers: List<Pier> = [], footpaths: List<Footpath> = [] }
+
+pub fn Line.pier(self, id: PierId) -> read Pier? { @piers.first_where(pier => pier.id == id) }
+
+pub fn Line.name_of(self, id: PierId) -> Text { @pier(id)?.name else "A former pier" }

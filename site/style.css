@@ -3,6 +3,7 @@
 @palette { color: #0b6b78; gray: warm }
 
 .form-dialog { width: 32rem }
+.pair { display: grid; grid-template-columns: repeat(auto-fit, minmax(8.5rem, 1fr)); gap: 1rem; align-items: start }
 
 .sign-in { width: 100%; max-width: 24rem; margin-inline: auto }
 .signed-out { visibility: hidden }

@@ -1,9 +1,17 @@
 // Who may see what. Queries get their rows from these functions. A mutation that's for dispatchers
 // takes `Staff`, and `State.rules` stops one that forgets to.
-import ../share/line { Line }
+import calls
+import ../share/line { Line, Pier, PierId }
 import ./state { State }
 
 // Everyone who has signed in may see the whole line.
 pub fn whole_line(db: State) -> Line {
-  Line { piers: db.piers.all().values().sorted_by(pier => pier.mark) }
+  Line {
+    piers: db.piers.all().values().sorted_by(it => it.mark),
+    footpaths: db.footpaths.all().values(),
+  }
+}
+
+pub fn pier(db: State, id: PierId) -> Pier {
+  db.piers.get(id) else fail calls.not_found("That pier is no longer on the line.")
 }

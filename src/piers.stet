@@ -1,8 +1,8 @@
 // The line's piers, which a dispatcher enters.
-import calls
+import calls { Edit, Seen }
 import unicode
 import server/backend { Staff, User }
-import ../share/line { Line, Mark, Pier, PierName }
+import ../share/line { Line, Mark, Pier, PierId, PierName }
 import ./access
 import ./state { State }
 
@@ -14,6 +14,28 @@ export mutation add(_: Staff, edit db: State, details: PierDetails) {
   db.last_pier_id += 1
   save(edit db, Pier { id: db.last_pier_id, name: details.name, mark: details.mark })
 }
+
+export mutation update(
+  _: Staff,
+  edit db: State,
+  id: PierId,
+  change: Edit<PierDetails>,
+) -> PierDetails {
+  details = change.over(details_of(access.pier(db, id)))
+  save(edit db, Pier { id, name: details.name, mark: details.mark })
+  details
+}
+
+export mutation remove(_: Staff, edit db: State, id: PierId, seen: Seen<PierDetails>) {
+  seen.check_unchanged(details_of(access.pier(db, id)))
+  for ends in db.footpaths.all().keys() {
+    if ends.0 == id or ends.1 == id { db.footpaths.remove(ends) }
+  }
+
+  db.piers.remove(id)
+}
+
+fn details_of(pier: Pier) -> PierDetails { PierDetails { name: pier.name, mark: pier.mark } }
 
 fn save(edit db: State, pier: Pier) {
   if db.piers.find(it => it.name, unicode.name_key(pier.name)) is some((id, _)) and id != pier.id {

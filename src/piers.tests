@@ -1,6 +1,8 @@
 import test_tabs { css }
 import server/scenarios { anonymous }
 import ./account { joined, signed_in }
+import ./fixtures { asok, nana, pratunam, set_up_line, thong_lo }
+import ./footpaths
 import ./main { play }
 
 test "piers are listed in the line's order, however they were entered" with scenarios, test_tabs {
@@ -35,5 +37,39 @@ test "a rider can't add a pier, and a visitor can't see any" with scenarios {
     adding = Server.piers.add(PierDetails { name: "Asok", mark: 10 })
     expect joined("ann").send(adding) fails e and e.kind is :forbidden
     expect anonymous().send(Server.piers.whole_line()) fails e and e.kind is :signed_out
+  })
+}
+
+test "a pier is renamed and moved, and then removed with its footpaths" with scenarios, test_tabs {
+  play(() => {
+    dispatcher = set_up_line()
+    for (from, to) in [(pratunam, nana), (nana, asok), (asok, thong_lo)] {
+      dispatcher.send(Server.footpaths.set(from, to, 10))
+    }
+
+    tab = dispatcher.open_tab("/piers")
+    tab.click("Edit Nana")
+    tab.type("Name", "Prasanmit")
+    tab.type("Minutes from the start of the line", "13")
+    tab.click("Save")
+    expect tab.texts(css(".piers strong")) == ["Pratunam", "Asok", "Prasanmit", "Thong Lo"]
+
+    tab.click("Remove Prasanmit")
+    tab.click("Remove")
+    expect tab.texts(css(".piers strong")) == ["Pratunam", "Asok", "Thong Lo"]
+    expect tab.texts(css(".footpaths strong")) == ["Asok – Thong Lo"]
+  })
+}
+
+test "a screen that's out of date can't overwrite or remove a pier" with scenarios {
+  play(() => {
+    dispatcher = set_up_line()
+    shown = PierDetails { name: "Nana", mark: 4 }
+    _ = dispatcher.send(Server.piers.update(nana, Edit.of(shown, PierDetails { ..shown, mark: 5 })))
+    renaming = Edit.of(shown, PierDetails { ..shown, name: "Nana Nua" })
+    expect dispatcher.send(Server.piers.update(nana, renaming)) fails e
+      and e.code == "changed_elsewhere"
+    expect dispatcher.send(Server.piers.remove(nana, Seen.of(shown))) fails e
+      and e.code == "changed_elsewhere"
   })
 }

@@ -31,4 +31,9 @@ test "only a dispatcher can set someone else's name" {
 
 test "only a dispatcher changes the line" {
   expect is_only_for_dispatchers(db => db.piers.remove(3))
+  expect is_only_for_dispatchers(db => db.footpaths.put((1, 2), Footpath {
+    from: 1,
+    to: 2,
+    minutes: 9,
+  }))
 }

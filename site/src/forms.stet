@@ -1,5 +1,7 @@
 // The parts that the app's forms share.
+import icons { Icon }
 import widgets/dialog
+import ../../share/line { Line }
 
 // A stray click outside doesn't close this, since that would hide what's been typed.
 pub view FormDialog(title: Str, children: view(), on.close) {
@@ -14,4 +16,17 @@ pub view FormButtons(submit: Str = "Save", on.cancel) {
     <button type="button" on.click={on.cancel()}>"Cancel"</button>
     <button class="primary">{submit}</button>
   </footer>
+}
+
+pub view EditButton(what: Str, ...button) {
+  <button class="ghost icon" aria-label="Edit {what}" ...><Icon name={icons.pencil}/></button>
+}
+
+pub view RemoveButton(what: Str, ...button) {
+  <button class="ghost icon" aria-label="Remove {what}" ...><Icon name={icons.trash}/></button>
+}
+
+pub view PierOptions(line: Line) {
+  <option value="">"Choose a pier"</option>
+  for pier in line.piers { <option value={pier.id}>{pier.name}</option> }
 }

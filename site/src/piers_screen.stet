@@ -1,8 +1,12 @@
 // Where a dispatcher enters the piers.
+import calls
 import editing { Draft }
 import icons { Icon }
+import widgets/dialog
+import ../../share/line { Pier, PierId }
 import ../../src/piers { PierDetails }
-import ./forms { FormButtons, FormDialog }
+import ./footpath_list { FootpathList }
+import ./forms { EditButton, FormButtons, FormDialog, RemoveButton }
 import ./layout { DispatchDesk, Field }
 
 view PiersScreen() at "/piers" in DispatchDesk {
@@ -18,13 +22,41 @@ view PiersScreen() at "/piers" in DispatchDesk {
       <Icon name={icons.plus}/>"Add a pier"
     </button>
   </header>
-  if @line.piers.is_empty() { <p class="empty">"The line has no piers yet."</p> }
-  <ol class="piers">
-    for pier in @line.piers {
-      <li><span class="mark">"{pier.mark} min"</span><strong>{pier.name}</strong></li>
-    }
-  </ol>
+  <div class="columns">
+    <div class="wide">
+      if @line.piers.is_empty() { <p class="empty">"The line has no piers yet."</p> }
+      <ol class="piers">
+        for pier in @line.piers { <PierRow pier={pier}/> }
+      </ol>
+    </div>
+    <div><FootpathList line={@line}/></div>
+  </div>
   if @is_adding { <NewPier on.close={@is_adding = false}/> }
+}
+
+view PierRow(pier: Pier) {
+  live details = PierDetails { name: pier.name, mark: pier.mark }
+  live decision = calls.deciding_on(@details)
+  var is_editing = false
+
+  action remove() {
+    skip if running
+
+    detail = "Its footpaths go too, and anyone who uses it will be asked to choose another pier. To close it for a while, post a notice instead."
+    if await dialog.confirm("Remove {pier.name}?", detail, accept: "Remove", is_destructive: true) {
+      await Server.piers.remove(pier.id, @decision.seen)
+    }
+  }
+
+  <li>
+    <span class="mark">"{pier.mark} min"</span>
+    <strong>{pier.name}</strong>
+    <EditButton what={pier.name} on.click={@is_editing = true}/>
+    <RemoveButton what={pier.name} on.click={remove()}/>
+    if @is_editing {
+      <PierEditor id={pier.id} details={@details} on.close={@is_editing = false}/>
+    }
+  </li>
 }
 
 view NewPier(on.close) {
@@ -36,6 +68,24 @@ view NewPier(on.close) {
       key="new"
       on.submit={
         await Server.piers.add(form)
+        on.close()
+      }
+    >
+      <PierFields pier={edit @draft}/>
+      <FormButtons on.cancel={on.close()}/>
+    </form>
+  </FormDialog>
+}
+
+view PierEditor(id: PierId, details: PierDetails, on.close) {
+  var draft = Draft.of(details)
+
+  <FormDialog title="Edit a pier" on.close={on.close()}>
+    <form
+      edits={edit @draft}
+      key={id}
+      on.submit={
+        await Server.piers.update(id, form)
         on.close()
       }
     >
