@@ -1,6 +1,7 @@
 // The line as it runs when there are no notices. All of it is for every rider to see, so the page
 // is sent these records just as they're saved.
 import json { Json }
+import ./clock { ClockTime, Weekdays }
 
 pub type PierId = Int
 
@@ -21,9 +22,25 @@ pub data Footpath { from: PierId, to: PierId, minutes: WalkMinutes }
 
 pub Footpath is Json
 
-// The piers are in the order of their marks.
-pub data Line { piers: List<Pier> = [], footpaths: List<Footpath> = [] }
+// An outbound boat goes from the lowest mark to the highest.
+pub type Direction = outbound | inbound
+
+pub type BoatNumber = Int
+
+// One run along the whole line. `departs` is when it leaves the first pier on its way.
+pub data Boat { key number: BoatNumber, direction: Direction, departs: ClockTime, days: Weekdays }
+
+pub Boat is Json
+
+// The piers are in the order of their marks, and the boats in the order that they set out.
+pub data Line { piers: List<Pier> = [], footpaths: List<Footpath> = [], boats: List<Boat> = [] }
 
 pub fn Line.pier(self, id: PierId) -> read Pier? { @piers.first_where(pier => pier.id == id) }
 
 pub fn Line.name_of(self, id: PierId) -> Text { @pier(id)?.name else "A former pier" }
+
+// What the sign on a boat's bow would say.
+pub fn Line.heading(self, direction: Direction) -> Text {
+  terminus = if direction is :outbound { @piers.last() } else { @piers.first() }
+  "To {terminus?.name else "the end of the line"}"
+}

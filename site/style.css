@@ -5,6 +5,18 @@
 .form-dialog { width: 32rem }
 .pair { display: grid; grid-template-columns: repeat(auto-fit, minmax(8.5rem, 1fr)); gap: 1rem; align-items: start }
 
+/* A row of boxes or radio buttons that look like keys. Each input covers its label unseen. */
+.choices { display: flex; flex-flow: row wrap; gap: .375rem; border: 0; padding: 0 }
+.choices legend { font-size: inherit; font-weight: 500; margin-bottom: .375rem }
+.choices label {
+  position: relative; display: flex; flex: 1; align-items: center; justify-content: center; gap: .375rem;
+  margin: 0; padding: .5rem .25rem; border: 1px solid var(--input); border-radius: var(--radius); white-space: nowrap;
+}
+.choices input { position: absolute; inset: 0; width: 100%; height: 100%; margin: 0; opacity: 0; cursor: pointer }
+.choices label:has(:checked) { background: var(--primary); border-color: var(--primary); color: var(--primary-foreground) }
+.choices label:has(:focus-visible) { outline: 2px solid var(--ring); outline-offset: 2px }
+.choices .field-error { flex-basis: 100%; order: 1 }
+
 .sign-in { width: 100%; max-width: 24rem; margin-inline: auto }
 .signed-out { visibility: hidden }
 .sign-in-again { width: 26rem; border: 0; background: none; box-shadow: none }

@@ -50,6 +50,7 @@ fn set_up_users(name: Str) -> Customer {
     staff: [copy admin, copy clerk],  // They may see every user's data.
     staff_only: [
       "/_calls/account/check_dispatcher",
+      "/_calls/boats/*",
       "/_calls/footpaths/*",
       "/_calls/people/*",
       "/_calls/piers/* except /_calls/piers/whole_line",

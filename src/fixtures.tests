@@ -1,6 +1,8 @@
 // The small line that the scenes share.
 import server/scenarios { TestClient }
+import ../share/clock { at, work_week }
 import ./account { signed_in }
+import ./boats { BoatDetails, Repeat, Series }
 import ./piers { PierDetails }
 
 // These are the ids that the piers are given.
@@ -9,12 +11,29 @@ pub const nana = 2
 pub const asok = 3
 pub const thong_lo = 4
 
-// Enters the line, and returns the dispatcher who did.
-pub fn set_up_line() -> TestClient {
+// Enters the piers, and returns the dispatcher who did.
+pub fn set_up_piers() -> TestClient {
   dispatcher = signed_in("admin")
   for (name, mark) in [("Pratunam", 0), ("Nana", 4), ("Asok", 10), ("Thong Lo", 19)] {
     dispatcher.send(Server.piers.add(PierDetails { name, mark }))
   }
 
+  dispatcher
+}
+
+// Enters the piers and these boats, which run from Monday to Friday.
+//
+//             Pratunam   Nana    Asok    Thong Lo
+//     Boat 1  07:00  →   07:04   07:10   07:19
+//     Boat 2  07:15  →   07:19   07:25   07:34
+//     Boat 3  07:30  →   07:34   07:40   07:49
+//     Boat 4  17:49      17:45   17:39 ← 17:30
+pub fn set_up_line() -> TestClient {
+  dispatcher = set_up_piers()
+  morning = BoatDetails { direction: :outbound, departs: at("07:00"), days: work_week }
+  evening = BoatDetails { direction: :inbound, departs: at("17:30"), days: work_week }
+  repeat = Repeat { interval: 15, until: at("07:30") }
+  _ = dispatcher.send(Server.boats.add(Series { first: morning, repeat }))
+  _ = dispatcher.send(Server.boats.add(Series { first: evening }))
   dispatcher
 }

@@ -4,7 +4,7 @@ import unicode
 import server/members
 import server/saved_state
 import server/store
-import ../share/line { Footpath, Pier, PierId }
+import ../share/line { Boat, BoatNumber, Footpath, Pier, PierId }
 import ./roles { Role }
 
 // A form shows the message that follows each `where`.
@@ -25,9 +25,11 @@ pub type State {
   pub names: store.Table<Text, UserName> = store.Table(),
   pub piers: store.Table<PierId, Pier, store.InMemory, PierIndexes> = store.Table(),
   pub footpaths: store.Table<(PierId, PierId), Footpath> = store.Table(),  // lower id first
+  pub boats: store.Table<BoatNumber, Boat> = store.Table(),
 
-  // An id is never used twice, so nothing that names a removed pier can come to mean another.
+  // These only go up, so nothing that names a removed pier or boat can come to mean another.
   pub last_pier_id: Int = 0,
+  pub last_boat_number: Int = 0,
 }
 
 pub State is store.Tables
@@ -54,7 +56,7 @@ pub State is saved_state.Stored {
   // nothing is saved. state.tests breaks each one on purpose.
   fn rules(before: State, after: State, edit tx: saved_state.Tx) {
     // A new table won't compile until it's listed here. Give it a rule, or write `name: _`.
-    State { names, piers, footpaths, last_pier_id: _ } = after
+    State { names, piers, footpaths, boats, last_pier_id: _, last_boat_number: _ } = after
     is_dispatcher = tx.role >= Role.dispatcher.rank()
 
     only_own_name = names.all_changes(before.names, (member_id, _, _) => member_id == tx.user_id)
@@ -62,6 +64,7 @@ pub State is saved_state.Stored {
 
     is_same_line = piers.all_changes(before.piers, (_, _, _) => false)
       and footpaths.all_changes(before.footpaths, (_, _, _) => false)
+      and boats.all_changes(before.boats, (_, _, _) => false)
     kept_line = tx.keeps_rule("only a dispatcher changes the line", is_same_line or is_dispatcher)
     proved require kept_line
   }

@@ -1,5 +1,6 @@
 // These tests break each rule in `State.rules` on purpose. The mutations never do, so nothing else
 // would notice if a rule were weakened or removed.
+import ../share/clock { at, work_week }
 
 const dispatcher = Role.dispatcher.rank()
 
@@ -8,6 +9,13 @@ fn sample_state() -> State {
   sample.piers.put(1, Pier { id: 1, name: "Pratunam", mark: 0 })
   sample.piers.put(2, Pier { id: 2, name: "Nana", mark: 4 })
   sample.piers.put(3, Pier { id: 3, name: "Asok", mark: 10 })
+  sample.boats.put(1, Boat {
+    number: 1,
+    direction: :outbound,
+    departs: at("07:00"),
+    days: work_week,
+  })
+
   sample
 }
 
@@ -31,6 +39,7 @@ test "only a dispatcher can set someone else's name" {
 
 test "only a dispatcher changes the line" {
   expect is_only_for_dispatchers(db => db.piers.remove(3))
+  expect is_only_for_dispatchers(db => db.boats.remove(1))
   expect is_only_for_dispatchers(db => db.footpaths.put((1, 2), Footpath {
     from: 1,
     to: 2,

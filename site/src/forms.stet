@@ -1,7 +1,9 @@
 // The parts that the app's forms share.
+import editing { Draft }
 import icons { Icon }
 import widgets/dialog
-import ../../share/line { Line }
+import ../../share/clock { Weekday, Weekdays }
+import ../../share/line { Direction, Line }
 
 // A stray click outside doesn't close this, since that would hide what's been typed.
 pub view FormDialog(title: Str, children: view(), on.close) {
@@ -29,4 +31,19 @@ pub view RemoveButton(what: Str, ...button) {
 pub view PierOptions(line: Line) {
   <option value="">"Choose a pier"</option>
   for pier in line.piers { <option value={pier.id}>{pier.name}</option> }
+}
+
+pub view DirectionOptions(line: Line) {
+  for direction in Direction.all {
+    <option value={direction.name}>{line.heading(direction)}</option>
+  }
+}
+
+pub view WeekdayPicker(legend: Str, edit days: Draft<Weekdays>) {
+  <fieldset class="choices">
+    <legend>{legend}</legend>
+    for day in Weekday.all {
+      <label><input type="checkbox" value={day.name} checked={edit @days}/>{day.label}</label>
+    }
+  </fieldset>
 }

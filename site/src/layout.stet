@@ -32,7 +32,9 @@ pub view Shell(children: view()) in Layout {
       <a class="brand" href="/"><Icon name={icons.ship}/>"Khlong Notices"</a>
       <nav>
         if @is_dispatcher {
-          <NavLink section="piers"><Icon name={icons.anchor}/>"Piers"</NavLink>
+          <NavLink section="piers">
+            <Icon name={icons.anchor}/>"Piers"
+          </NavLink> <NavLink section="boats"><Icon name={icons.ship}/>"Boats"</NavLink>
         }
       </nav>
       <div class="row">

@@ -1,0 +1,94 @@
+// The timetable, which a dispatcher enters as a list of boats.
+import calls { Edit, Seen }
+import server/backend { Staff }
+import ../share/clock { ClockTime, Weekdays }
+import ../share/line { Boat, BoatNumber, Direction }
+import ./access
+import ./state { State }
+
+pub data BoatDetails {
+  direction: Direction = :outbound,
+  departs: ClockTime,
+  days: Weekdays = clock.every_day,
+}
+
+pub data NumberedBoat { number: BoatNumber, details: BoatDetails }
+
+pub type Interval = Int where 2 <= it <= 240, "Enter a number of minutes from 2 to 240."
+pub data Repeat { interval: Interval, until: ClockTime }
+
+// One boat, or a run of them at even intervals.
+pub data Series { first: BoatDetails, repeat: Repeat? = none }
+
+// Returns how many were added. If one of them is refused, none is added.
+export mutation add(_: Staff, edit db: State, series: Series) -> Int {
+  if db.piers.size() < 2 {
+    fail calls.invalid("Add at least two piers before you add a boat.")
+  }
+
+  times = departures(series)
+  for departs in times {
+    db.last_boat_number += 1
+    number = db.last_boat_number
+    save(edit db, number, BoatDetails { ..series.first, departs })
+  }
+
+  times.size
+}
+
+export mutation update(
+  _: Staff,
+  edit db: State,
+  number: BoatNumber,
+  change: Edit<BoatDetails>,
+) -> BoatDetails {
+  details = change.over(details_of(access.boat(db, number)))
+  save(edit db, number, details)
+  details
+}
+
+export mutation remove(_: Staff, edit db: State, seen: Seen<List<NumberedBoat>>) {
+  numbers = seen.value.map(boat => boat.number)
+  seen.check_unchanged(numbers.map(number => NumberedBoat {
+    number,
+    details: details_of(access.boat(db, number)),
+  }))
+
+  for number in numbers { db.boats.remove(number) }
+}
+
+fn departures(series: Series) -> List<ClockTime> {
+  repeat = series.repeat else return [series.first.departs]
+  (first, last) = (clock.since_midnight(series.first.departs), clock.since_midnight(repeat.until))
+  if last < first {
+    fail calls.invalid("The last boat can't set out before the first.")
+  }
+
+  List.filled_by(
+    (last - first) / repeat.interval + 1,
+    i => clock.time_at(first + i * repeat.interval),
+  )
+}
+
+fn details_of(boat: Boat) -> BoatDetails {
+  BoatDetails { direction: boat.direction, departs: boat.departs, days: boat.days }
+}
+
+fn save(edit db: State, number: BoatNumber, details: BoatDetails) {
+  BoatDetails { direction, departs, days } = details
+  boat = Boat { number, direction, departs, days }
+  if db.boats.all().values().first_where(other => clashes(boat, other)) is some(twin) {
+    fail calls.invalid(
+      "Boat {twin.number} already sets out that way at {clock.time_text(departs)}."
+    )
+  }
+
+  db.boats.put(number, boat)
+}
+
+fn clashes(boat: Boat, other: Boat) -> Bool {
+  boat.number != other.number
+    and boat.direction == other.direction
+    and boat.departs == other.departs
+    and boat.days.any(day => other.days.has(day))
+}
