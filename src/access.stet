@@ -2,6 +2,7 @@
 // takes `Staff`, and `State.rules` stops one that forgets to.
 import calls
 import ../share/line { Boat, BoatNumber, Line, Pier, PierId }
+import ../share/notice { Notice }
 import ./state { State }
 
 // Everyone who has signed in may see the whole line.
@@ -19,4 +20,13 @@ pub fn pier(db: State, id: PierId) -> Pier {
 
 pub fn boat(db: State, number: BoatNumber) -> Boat {
   db.boats.get(number) else fail calls.not_found("Boat {number} is no longer in the timetable.")
+}
+
+// The notices that haven't been withdrawn, and don't end before this day, oldest first.
+pub fn standing_notices(db: State, day_number: Int) -> List<Notice> {
+  db.notices.all_by(it => it.last_day).from(day_number).values().sorted_by(it => it.number)
+}
+
+pub fn newest_notices(db: State, count: Size) -> List<Notice> {
+  db.notices.all().reversed().limit(count).values()
 }

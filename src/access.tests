@@ -12,6 +12,7 @@ test "each route keeps users apart" with scenarios {
   access_test.run(play, set_up_users, [
     :shared("/_calls/account/join"),
     :shared("/_calls/reset/*"),
+    :shared("/_calls/notices/board"),
     :shared("/_calls/piers/whole_line"),
   ])
 }
@@ -52,6 +53,7 @@ fn set_up_users(name: Str) -> Customer {
       "/_calls/account/check_dispatcher",
       "/_calls/boats/*",
       "/_calls/footpaths/*",
+      "/_calls/notices/* except /_calls/notices/board",
       "/_calls/people/*",
       "/_calls/piers/* except /_calls/piers/whole_line",
     ],

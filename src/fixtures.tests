@@ -1,8 +1,10 @@
 // The small line that the scenes share.
 import server/scenarios { TestClient }
 import ../share/clock { at, work_week }
+import ../share/notice { Dates, Effect, on }
 import ./account { signed_in }
 import ./boats { BoatDetails, Repeat, Series }
+import ./notices { NewNotice }
 import ./piers { PierDetails }
 
 // These are the ids that the piers are given.
@@ -36,4 +38,9 @@ pub fn set_up_line() -> TestClient {
   _ = dispatcher.send(Server.boats.add(Series { first: morning, repeat }))
   _ = dispatcher.send(Server.boats.add(Series { first: evening }))
   dispatcher
+}
+
+// Posts a notice, for Tuesday unless `dates` says otherwise, and returns its number.
+pub fn posted(dispatcher: TestClient, effect: Effect, dates: Dates = on(2)) -> ignorable Int {
+  dispatcher.send(Server.notices.post(NewNotice { effect, dates }))
 }

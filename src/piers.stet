@@ -1,7 +1,8 @@
 // The line's piers, which a dispatcher enters.
 import calls { Edit, Seen }
 import unicode
-import server/backend { Staff, User }
+import server/backend { Now, Staff, User }
+import ../share/clock
 import ../share/line { Line, Mark, Pier, PierId, PierName }
 import ./access
 import ./state { State }
@@ -26,8 +27,14 @@ export mutation update(
   details
 }
 
-export mutation remove(_: Staff, edit db: State, id: PierId, seen: Seen<PierDetails>) {
+export mutation remove(_: Staff, edit db: State, now: Now, id: PierId, seen: Seen<PierDetails>) {
   seen.check_unchanged(details_of(access.pier(db, id)))
+  for notice in access.standing_notices(db, clock.today(now).day_number()) {
+    if notice.effect.pier() == id {
+      fail calls.invalid("Notice {notice.number} names this pier. Withdraw it first.")
+    }
+  }
+
   for ends in db.footpaths.all().keys() {
     if ends.0 == id or ends.1 == id { db.footpaths.remove(ends) }
   }

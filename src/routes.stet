@@ -5,6 +5,7 @@ import ./account
 import ./account_mail
 import ./boats
 import ./footpaths
+import ./notices
 import ./people
 import ./piers
 import ./reset
@@ -22,6 +23,7 @@ pub fn add(edit router: backend.Router) {
   account.add_routes(edit router)
   boats.add_routes(edit router)
   footpaths.add_routes(edit router)
+  notices.add_routes(edit router)
   people.add_routes(edit router)
   piers.add_routes(edit router)
   reset.add_routes(edit router)

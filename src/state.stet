@@ -4,7 +4,9 @@ import unicode
 import server/members
 import server/saved_state
 import server/store
+import ../share/clock
 import ../share/line { Boat, BoatNumber, Footpath, Pier, PierId }
+import ../share/notice { Notice }
 import ./roles { Role }
 
 // A form shows the message that follows each `where`.
@@ -20,12 +22,25 @@ pub PierIndexes is store.Indexes<PierId, Pier> {
   }
 }
 
+// This has the notices that haven't been withdrawn, by the number of their last day.
+pub data NoticeIndexes { last_day: store.Index<Int> }
+
+pub NoticeIndexes is store.Indexes<Int, Notice> {
+  fn add_keys(edit self, _number: Int, posted: Notice) {
+    if posted.withdrawn_at is none {
+      @last_day.add(posted.dates.last?.day_number() else Int.max_value())
+    }
+  }
+}
+
 pub type State {
   // By user id. Show these to others, and not email addresses.
   pub names: store.Table<Text, UserName> = store.Table(),
   pub piers: store.Table<PierId, Pier, store.InMemory, PierIndexes> = store.Table(),
   pub footpaths: store.Table<(PierId, PierId), Footpath> = store.Table(),  // lower id first
   pub boats: store.Table<BoatNumber, Boat> = store.Table(),
+  // by number
+  pub notices: store.Table<Int, Notice, store.InMemory, NoticeIndexes> = store.Table(),
 
   // These only go up, so nothing that names a removed pier or boat can come to mean another.
   pub last_pier_id: Int = 0,
@@ -56,7 +71,7 @@ pub State is saved_state.Stored {
   // nothing is saved. state.tests breaks each one on purpose.
   fn rules(before: State, after: State, edit tx: saved_state.Tx) {
     // A new table won't compile until it's listed here. Give it a rule, or write `name: _`.
-    State { names, piers, footpaths, boats, last_pier_id: _, last_boat_number: _ } = after
+    State { names, piers, footpaths, boats, notices, last_pier_id: _, last_boat_number: _ } = after
     is_dispatcher = tx.role >= Role.dispatcher.rank()
 
     only_own_name = names.all_changes(before.names, (member_id, _, _) => member_id == tx.user_id)
@@ -67,5 +82,26 @@ pub State is saved_state.Stored {
       and boats.all_changes(before.boats, (_, _, _) => false)
     kept_line = tx.keeps_rule("only a dispatcher changes the line", is_same_line or is_dispatcher)
     proved require kept_line
+
+    is_same_board = notices.all_changes(before.notices, (_, _, _) => false)
+    kept_board =
+      tx.keeps_rule("only a dispatcher posts or withdraws a notice", is_same_board or is_dispatcher)
+    proved require kept_board
+
+    only_withdrawn = notices.all_changes(before.notices, (_, old_notice, new_notice) => {
+      was = old_notice else return true
+      was.withdrawn_at is none and new_notice == Notice { ..was, withdrawn_at: tx.now }
+    })
+
+    kept_wording = tx.keeps_rule("a notice can only be withdrawn, and that's final", only_withdrawn)
+    proved require kept_wording
+
+    not_backdated = notices.all_new_values(
+      before.notices,
+      it => it.dates.first,
+      day => day >= clock.today(tx.now),
+    )
+    kept_dates = tx.keeps_rule("nobody posts a notice for a day that has passed", not_backdated)
+    proved require kept_dates
   }
 }

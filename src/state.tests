@@ -1,8 +1,15 @@
 // These tests break each rule in `State.rules` on purpose. The mutations never do, so nothing else
 // would notice if a rule were weakened or removed.
-import ../share/clock { at, work_week }
+import ../share/clock { at, march, work_week }
+import ../share/notice { closed, on }
 
 const dispatcher = Role.dispatcher.rank()
+
+fn now() -> Moment { march(2).start_of_day() }
+
+fn notice_for(day: Int) -> Notice {
+  Notice { number: 1, effect: closed(1), dates: on(day), reason: "", posted_at: now() }
+}
 
 fn sample_state() -> State {
   var sample = State {}
@@ -16,13 +23,15 @@ fn sample_state() -> State {
     days: work_week,
   })
 
+  sample.notices.put(1, notice_for(2))
+  sample.notices.put(2, Notice { ..notice_for(2), withdrawn_at: now() })
   sample
 }
 
 // Returns whether the rules let `user_id` make this edit to the sample.
 fn is_allowed(user_id: Str, role: Int = 0, make_edit: fn(edit State)) -> Bool {
   before = sample_state()
-  var after = copy before, tx = saved_state.fake_tx(user_id, Moment.epoch(), role)
+  var after = copy before, tx = saved_state.fake_tx(user_id, now(), role)
   make_edit(edit after)
   saved_state.run_rules(before, after, edit tx)
   tx.broken_rule is none
@@ -45,4 +54,22 @@ test "only a dispatcher changes the line" {
     to: 2,
     minutes: 9,
   }))
+}
+
+test "only a dispatcher posts or withdraws a notice" {
+  expect is_only_for_dispatchers(db => db.notices.put(3, notice_for(2)))
+  expect is_only_for_dispatchers(db => db.notices.put(1, Notice {
+    ..notice_for(2),
+    withdrawn_at: now(),
+  }))
+}
+
+test "a notice can only be withdrawn, and that's final" {
+  expect not is_allowed("dao", dispatcher, db => db.notices.remove(1))
+  expect not is_allowed("dao", dispatcher, db => db.notices.put(1, notice_for(3)))
+  expect not is_allowed("dao", dispatcher, db => db.notices.put(2, notice_for(2)))
+}
+
+test "nobody posts a notice for a day that has passed" {
+  expect not is_allowed("dao", dispatcher, db => db.notices.put(3, notice_for(1)))
 }

@@ -1,0 +1,77 @@
+// The board, and how a dispatcher posts and withdraws its notices.
+import calls
+import time { Date }
+import server/backend { Now, Staff, Tx, User }
+import ../share/clock
+import ../share/line { Boat }
+import ../share/notice { Dates, Effect, Notice, Reason }
+import ./access
+import ./state { State }
+
+// `past` has only the newest of those that have ended or been withdrawn.
+pub data Board { today: Date, current: List<Notice>, upcoming: List<Notice>, past: List<Notice> }
+
+pub data NewNotice { effect: Effect, dates: Dates, reason: Reason = "" }
+
+const past_shown = 20
+
+export query board(_: User, db: State, now: Now) -> Board {
+  today = clock.today(now)
+  standing = access.standing_notices(db, today.day_number())
+  newest = access.newest_notices(db, standing.size + past_shown)
+  var past = newest.filter(it => it.status(today) is :ended | :withdrawn)
+  past.truncate(past_shown)
+  Board {
+    today,
+    current: standing.filter(it => it.status(today) is :current).reversed(),
+    upcoming: standing.filter(it => it.status(today) is :upcoming).sorted_by(it => it.dates.first),
+    past,
+  }
+}
+
+// Returns the notice's number.
+export mutation post(_: Staff, edit db: State, edit tx: Tx, new: NewNotice) -> Int {
+  check_sensible(db, new, clock.today(tx.now))
+  number = db.notices.size() + 1  // No notice is ever removed, so this is free.
+  NewNotice { effect, dates, reason } = new
+  db.notices.insert(number, Notice { number, effect, dates, reason, posted_at: tx.now })
+  number
+}
+
+// A notice is never reworded, so its number alone says what the dispatcher saw.
+export mutation withdraw(_: Staff, edit db: State, edit tx: Tx, number: Int) {
+  saved = db.notices.get(number) else fail calls.not_found("There's no such notice.")
+  match saved.status(clock.today(tx.now)) {
+    :withdrawn => fail calls.invalid("That notice has already been withdrawn.")
+    :ended => fail calls.invalid("That notice has already ended.")
+    :current | :upcoming => db.notices.put(number, Notice { ..saved, withdrawn_at: tx.now })
+  }
+}
+
+fn check_sensible(db: State, new: NewNotice, today: Date) {
+  if new.dates.first < today {
+    fail calls.invalid("A notice can't begin on a day that has passed.")
+  }
+
+  if new.effect.pier() is some(id) { _ = access.pier(db, id) }
+  for number in new.effect.boat_numbers() {
+    if not runs_during(access.boat(db, number), new.dates) {
+      fail calls.invalid("Boat {number} doesn't run on any of those days.")
+    }
+  }
+
+  // Delays add up, so two dispatchers who reported the same one would double it.
+  for other in access.standing_notices(db, new.dates.first.day_number()) {
+    if other.effect == new.effect and other.dates.first <= (new.dates.last else other.dates.first) {
+      fail calls.invalid(
+        "Notice {other.number} already says that. To change it, withdraw it first."
+      )
+    }
+  }
+}
+
+fn runs_during(boat: Boat, dates: Dates) -> Bool {
+  last = dates.last else return true
+  time.days_between(dates.first, last) >= 6
+    or dates.first.through(last).any(day => boat.days.has(clock.weekday(day)))
+}

@@ -1,0 +1,113 @@
+import calls { Seen }
+import tasks
+import server/scenarios { TestClient, kill, start, wait }
+import ../share/clock { march }
+import ../share/notice { canceled, closed, delayed, on }
+import ./account { joined }
+import ./fixtures { asok, nana, posted, set_up_line }
+import ./main { play }
+import ./people { invited }
+import ./piers { PierDetails }
+
+// The numbers of the current, the upcoming and the past notices.
+fn numbers_on_board(reader: TestClient) -> Text {
+  Board { current, upcoming, past, .. } = reader.send(Server.notices.board())
+  [current, upcoming, past].map(part => part.map(it => "{it.number}").join(" ")).join(" / ")
+}
+
+test "a notice begins and ends at midnight in Bangkok" with scenarios {
+  play(() => {
+    (dispatcher, ann) = (set_up_line(), joined("ann"))
+    posted(dispatcher, closed(asok), on(1))
+    posted(dispatcher, closed(asok), on(3))
+    posted(dispatcher, closed(nana), Dates { first: march(2), last: none })
+    wait(7h + 58m)
+    expect numbers_on_board(ann) == "1 / 3 2 / "
+    wait(2m)
+    expect numbers_on_board(ann) == "3 / 2 / 1"
+    expect dispatcher.send(Server.notices.withdraw(1)) fails e
+      and e.message == "That notice has already ended."
+    expect posted(dispatcher, canceled(1), on(1)) fails e
+      and e.message == "A notice can't begin on a day that has passed."
+  })
+}
+
+test "a notice has to be about piers and boats that it could affect" with scenarios {
+  play(() => {
+    dispatcher = set_up_line()
+    for effect in [closed(99), delayed(1, 5, from_pier: 99)] {
+      expect posted(dispatcher, effect) fails e
+        and e.message == "That pier is no longer on the line."
+    }
+
+    expect posted(dispatcher, delayed(99, 5)) fails e
+      and e.message == "Boat 99 is no longer in the timetable."
+    expect posted(dispatcher, canceled(1), Dates { first: march(6), last: march(7) }) fails e
+      and e.message == "Boat 1 doesn't run on any of those days."
+    expect posted(dispatcher, canceled(1), Dates { first: march(6), last: march(8) }) == 1
+  })
+}
+
+test "a rider can't post or withdraw, and a notice is only withdrawn once" with scenarios {
+  play(() => {
+    (dispatcher, ann) = (set_up_line(), joined("ann"))
+    withdrawing = Server.notices.withdraw(posted(dispatcher, closed(asok)))
+    expect posted(ann, closed(nana)) fails e and e.kind is :forbidden
+    expect ann.send(withdrawing) fails e and e.kind is :forbidden
+    dispatcher.send(withdrawing)
+    expect numbers_on_board(ann) == " /  / 1"
+    expect dispatcher.send(withdrawing) fails e
+      and e.message == "That notice has already been withdrawn."
+  })
+}
+
+test "two dispatchers who report one delay at once don't double it" with scenarios {
+  play(() => {
+    simulate(only: [], () => {
+      dispatchers = [set_up_line(), invited("dao", :dispatcher).0]
+      posting = Server.notices.post(NewNotice { effect: delayed(1, 10), dates: on(2) })
+      replies = tasks.map_index(2, i => dispatchers[i].post_call(posting))
+      expect replies.count(reply => reply.status() == 200) == 1
+      expect replies.any(reply => reply.contains("Notice 1 already says that."))
+    })
+  })
+}
+
+test "a notice is posted once, even if the server crashes or its disk fails" with scenarios {
+  play(() => {
+    dispatcher = set_up_line()
+    same_call = dispatcher.with_header("idempotency-key", "first-notice")
+    posting = Server.notices.post(NewNotice { effect: delayed(1, 10), dates: on(2) })
+    _ = simulate(() => same_call.post_call(posting))
+    expect same_call.send(posting) == 1
+    kill()
+    start([])
+    expect numbers_on_board(dispatcher) == " / 1 / "
+  })
+}
+
+test "a pier isn't removed while a notice names it" with scenarios {
+  play(() => {
+    dispatcher = set_up_line()
+    number = posted(dispatcher, each(closed(asok), delayed(1, 5, from_pier: asok)))
+    removing = Server.piers.remove(asok, Seen.of(PierDetails { name: "Asok", mark: 10 }))
+    expect dispatcher.send(removing) fails e
+      and e.message == "Notice 1 names this pier. Withdraw it first."
+    dispatcher.send(Server.notices.withdraw(number))
+    dispatcher.send(removing)
+  })
+}
+
+test "the board keeps every standing notice, but only the newest past ones" with scenarios {
+  play(() => {
+    dispatcher = set_up_line()
+    posted(dispatcher, closed(asok), on(1))
+    for _ in 0..22 {
+      dispatcher.send(Server.notices.withdraw(posted(dispatcher, canceled(1))))
+    }
+
+    posted(dispatcher, closed(nana), on(1))
+    expect numbers_on_board(dispatcher)
+      == "24 1 /  / 23 22 21 20 19 18 17 16 15 14 13 12 11 10 9 8 7 6 5 4"
+  })
+}
