@@ -39,8 +39,11 @@ pub fn Line.pier(self, id: PierId) -> read Pier? { @piers.first_where(pier => pi
 
 pub fn Line.name_of(self, id: PierId) -> Text { @pier(id)?.name else "A former pier" }
 
-// What the sign on a boat's bow would say.
-pub fn Line.heading(self, direction: Direction) -> Text {
-  terminus = if direction is :outbound { @piers.last() } else { @piers.first() }
-  "To {terminus?.name else "the end of the line"}"
+// The name of the last pier in that direction.
+pub fn Line.terminus(self, direction: Direction) -> Text {
+  last = if direction is :outbound { @piers.last() } else { @piers.first() }
+  last?.name else "the end of the line"
 }
+
+// What the sign on a boat's bow would say.
+pub fn Line.heading(self, direction: Direction) -> Text { "To {@terminus(direction)}" }

@@ -1,8 +1,9 @@
 import calls { Seen }
 import tasks
-import server/scenarios { TestClient, kill, start, wait }
+import test_tabs { css }
+import server/scenarios { TestClient, becomes_true, kill, start, wait }
 import ../share/clock { march }
-import ../share/notice { canceled, closed, delayed, on }
+import ../share/notice { between, canceled, closed, delayed, on }
 import ./account { joined }
 import ./fixtures { asok, nana, posted, set_up_line }
 import ./main { play }
@@ -109,5 +110,40 @@ test "the board keeps every standing notice, but only the newest past ones" with
     posted(dispatcher, closed(nana), on(1))
     expect numbers_on_board(dispatcher)
       == "24 1 /  / 23 22 21 20 19 18 17 16 15 14 13 12 11 10 9 8 7 6 5 4"
+  })
+}
+
+// ## Through the page
+
+test "a rider's board follows what's posted and withdrawn" with scenarios, test_tabs {
+  play(() => {
+    (dispatcher, ann) = (set_up_line(), joined("ann").open_tab("/notices"))
+    expect ann.is_visible("There are no notices for today.")
+    posted(dispatcher, closed(asok, between("07:00", "09:30")), Dates {
+      first: march(1),
+      last: march(3),
+    })
+
+    posted(dispatcher, closed(nana), Dates { first: march(2), last: none })
+    posted(dispatcher, delayed(1, 5, from_pier: nana), on(1))
+    expect becomes_true(5s, () => ann.count(css(".notice")) == 3)
+    expect ann.texts(css("#current strong"))
+      == ["Boat 1 delayed 5 min from Nana on", "Asok closed 07:00–09:30"]
+    expect ann.texts(css("#upcoming strong")) == ["Nana closed all day"]
+    expect ann.texts(css(".notice small")) == [
+      "Notice 3 · Mon, Mar 1",
+      "Notice 1 · Mon, Mar 1 to Wed, Mar 3",
+      "Notice 2 · From Tue, Mar 2 until further notice",
+    ]
+    expect ann.texts(css(".piers .closed span")) == ["Asok", "Closed 07:00–09:30"]
+    expect not ann.is_visible("Withdraw notice 1")
+
+    desk = dispatcher.open_tab("/notices")
+    desk.click("Withdraw notice 1")
+    desk.click(css("dialog button", text: "Withdraw"))
+    expect becomes_true(5s, () => ann.count(css(".piers .closed")) == 0)
+    wait(1s)
+    ann.click("Ended or withdrawn")
+    expect ann.texts(css("#past strong, #past .badge")) == ["Asok closed 07:00–09:30", "Withdrawn"]
   })
 }

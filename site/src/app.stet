@@ -4,6 +4,7 @@ import calls { CallError }
 import site
 import ./layout { Layout, Shell }
 import ./account_screen
+import ./board_screen
 import ./boats_screen
 import ./people_screen
 import ./piers_screen

@@ -1,0 +1,103 @@
+// Every notice on the line. Dispatchers post and withdraw them here.
+import widgets/dialog
+import ../../share/line { Line }
+import ../../share/notice { Notice }
+import ../../src/account
+import ../../src/notices
+import ../../src/piers
+import ./layout { Shell }
+import ./notice_card { NoticeCard }
+import ./wording
+
+view BoardScreen() at "/notices" in Shell {
+  live line = await Server.piers.whole_line()
+  live board = await Server.notices.board()
+  live is_dispatcher = await Server.account.is_dispatcher()
+
+  <title>"Notices"</title>
+  <header>
+    <hgroup><h1>"Notices"</h1><p>"The whole line on {wording.day_text(@board.today)}"</p></hgroup>
+  </header>
+  <div class="columns">
+    <div class="wide stack sections">
+      <section id="current">
+        <h2>"Today"</h2>
+        if @board.current.is_empty() { <p class="empty">"There are no notices for today."</p> }
+        <StandingNotices line={@line} standing={@board.current} may_withdraw={@is_dispatcher}/>
+      </section>
+      if not @board.upcoming.is_empty() {
+        <section id="upcoming">
+          <h2>"Coming up"</h2>
+          <StandingNotices line={@line} standing={@board.upcoming} may_withdraw={@is_dispatcher}/>
+        </section>
+      }
+      if not @board.past.is_empty() {
+        <details id="past">
+          <summary>"Ended or withdrawn"</summary>
+          <ul class="list">
+            for notice in @board.past {
+              <NoticeCard line={@line} notice={notice}>
+                <span class="badge">
+                  if notice.withdrawn_at is none { "Ended" } else { "Withdrawn" }
+                </span>
+              </NoticeCard>
+            }
+          </ul>
+        </details>
+      }
+    </div>
+    if not @line.piers.is_empty() {
+      <div><PiersToday line={@line} current={@board.current}/></div>
+    }
+  </div>
+}
+
+view StandingNotices(line: Line, standing: [Notice], may_withdraw: Bool) {
+  action withdraw(notice: Notice) {
+    skip if running
+
+    detail = "{wording.headline(line, notice.effect)}. Every journey will be replayed without it."
+    if await dialog.confirm("Withdraw notice {notice.number}?", detail, accept: "Withdraw") {
+      await Server.notices.withdraw(notice.number)
+    }
+  }
+
+  <ul class="list">
+    for notice in standing {
+      <NoticeCard line={line} notice={notice}>
+        if may_withdraw {
+          <button
+            class="small"
+            aria-label="Withdraw notice {notice.number}"
+            on.click={withdraw(notice)}
+          >
+            "Withdraw"
+          </button>
+        }
+      </NoticeCard>
+    }
+  </ul>
+}
+
+view PiersToday(line: Line, current: [Notice]) {
+  <section class="card stack">
+    <h2>"Piers today"</h2>
+    <ol class="piers">
+      for pier in line.piers {
+        closures = current.filter_map(
+          it => if it.effect is :closure(closure) and closure.pier == pier.id {
+            copy closure
+          } else {
+            none
+          }
+        )
+        <li class.closed={not closures.is_empty()}>
+          <span>{pier.name}</span>
+          for i, closure in closures key i {
+            <span class="badge danger">"Closed {wording.hours_text(closure.hours)}"</span>
+          }
+        </li>
+      }
+    </ol>
+  </section>
+}
