@@ -136,7 +136,7 @@ test "a rider's board follows what's posted and withdrawn" with scenarios, test_
       "Notice 2 · From Tue, Mar 2 until further notice",
     ]
     expect ann.texts(css(".piers .closed span")) == ["Asok", "Closed 07:00–09:30"]
-    expect not ann.is_visible("Withdraw notice 1")
+    expect not ann.is_visible("Withdraw notice 1") and not ann.is_visible("Post a notice")
 
     desk = dispatcher.open_tab("/notices")
     desk.click("Withdraw notice 1")
@@ -145,5 +145,79 @@ test "a rider's board follows what's posted and withdrawn" with scenarios, test_
     wait(1s)
     ann.click("Ended or withdrawn")
     expect ann.texts(css("#past strong, #past .badge")) == ["Asok closed 07:00–09:30", "Withdrawn"]
+  })
+}
+
+test "a dispatcher posts each kind of notice" with scenarios, test_tabs {
+  play(() => {
+    tab = set_up_line().open_tab("/notices")
+    tab.click("Post a notice")
+    tab.click("Closed pier")
+    tab.type("Pier", "Asok")
+    tab.type("Last day", "")
+    tab.type("Reason", "Pontoon repairs")
+    tab.click("Post")
+
+    tab.click("Post a notice")
+    tab.click("Canceled boats")
+    tab.click("Pick them")
+    for (search, option) in [
+      ("17:30", "Boat 4, 17:30 to Pratunam"),
+      ("Boat 2", "Boat 2, 07:15 to Thong Lo"),
+    ] {
+      tab.type(css(".multi-select input"), search)
+      tab.click(option)
+    }
+
+    tab.type("First day", "2027-03-03")
+    tab.click("Post")
+
+    tab.click("Post a notice")
+    tab.click("Delay")
+    tab.click("By direction and time")
+    tab.type("Direction", "To Thong Lo")
+    tab.click("Only those that set out in certain hours")
+    tab.type("From", "07:00")
+    tab.type("Until", "07:20")
+    tab.type("Minutes late", "12")
+    tab.type("Late from", "Nana")
+    tab.click("Post")
+
+    expect tab.texts(css(".notice strong, .notice p, .notice small")) == [
+      "Boats to Thong Lo setting out 07:00–07:20 delayed 12 min from Nana on",
+      "Notice 3 · Mon, Mar 1",
+      "Asok closed all day",
+      "Pontoon repairs",
+      "Notice 1 · From Mon, Mar 1 until further notice",
+      "Boats 2 and 4 canceled",
+      "Notice 2 · Wed, Mar 3",
+    ]
+  })
+}
+
+test "a mistake in a notice is explained, and a lost reply doesn't post it twice"
+    with scenarios, test_tabs {
+  play(() => {
+    dispatcher = set_up_line()
+    tab = dispatcher.open_tab("/notices")
+    tab.click("Post a notice")
+    tab.click("Canceled boats")
+    tab.click("Pick them")
+    tab.click("Post")
+    expect tab.has_text(css("dialog"), "Choose at least one boat.")
+
+    tab.click("Closed pier")
+    tab.type("Pier", "Asok")
+    tab.click("Only for part of each day")
+    tab.type("From", "09:00")
+    tab.type("Until", "08:00")
+    tab.click("Post")
+    expect tab.has_text(css("dialog"), "The hours can't end before they begin.")
+
+    tab.type("Until", "10:00")
+    tab.set_network(:lost_reply(1))
+    tab.click("Post")
+    wait(45s)
+    expect numbers_on_board(dispatcher) == "1 /  / " and tab.count(css("dialog")) == 0
   })
 }

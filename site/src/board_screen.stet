@@ -1,4 +1,5 @@
 // Every notice on the line. Dispatchers post and withdraw them here.
+import icons { Icon }
 import widgets/dialog
 import ../../share/line { Line }
 import ../../share/notice { Notice }
@@ -7,17 +8,27 @@ import ../../src/notices
 import ../../src/piers
 import ./layout { Shell }
 import ./notice_card { NoticeCard }
+import ./notice_form { NoticeForm }
 import ./wording
 
 view BoardScreen() at "/notices" in Shell {
   live line = await Server.piers.whole_line()
   live board = await Server.notices.board()
   live is_dispatcher = await Server.account.is_dispatcher()
+  var is_posting = false
 
   <title>"Notices"</title>
   <header>
     <hgroup><h1>"Notices"</h1><p>"The whole line on {wording.day_text(@board.today)}"</p></hgroup>
+    if @is_dispatcher {
+      <button class="primary" on.click={@is_posting = true}>
+        <Icon name={icons.megaphone}/>"Post a notice"
+      </button>
+    }
   </header>
+  if @is_posting {
+    <NoticeForm line={@line} today={@board.today} on.close={@is_posting = false}/>
+  }
   <div class="columns">
     <div class="wide stack sections">
       <section id="current">

@@ -28,8 +28,8 @@ pub view RemoveButton(what: Str, ...button) {
   <button class="ghost icon" aria-label="Remove {what}" ...><Icon name={icons.trash}/></button>
 }
 
-pub view PierOptions(line: Line) {
-  <option value="">"Choose a pier"</option>
+pub view PierOptions(line: Line, blank: Str = "Choose a pier") {
+  <option value="">{blank}</option>
   for pier in line.piers { <option value={pier.id}>{pier.name}</option> }
 }
 
