@@ -22,6 +22,11 @@ pub data Footpath { from: PierId, to: PierId, minutes: WalkMinutes }
 
 pub Footpath is Json
 
+// Returns none if it doesn't touch this pier.
+pub fn Footpath.other_end(self, pier: PierId) -> PierId? {
+  if pier == @from { @to } else if pier == @to { @from } else { none }
+}
+
 // An outbound boat goes from the lowest mark to the highest.
 pub type Direction = outbound | inbound
 

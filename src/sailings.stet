@@ -1,0 +1,73 @@
+// Where each boat is and when, by the timetable and under the notices.
+import time { Date }
+import ../share/clock { Minute }
+import ../share/line { BoatNumber, Direction, Line, Pier, PierId }
+import ../share/notice { Boats, Dates, Delay, Hours, Notice }
+
+// One boat on one day. `departs` is by the timetable.
+pub data Sailing { boat: BoatNumber, direction: Direction, departs: Minute }
+
+pub fn on_day(line: Line, day: Date, direction: Direction) -> List<Sailing> {
+  line.boats
+    .filter(boat => boat.direction == direction and boat.days.has(clock.weekday(day)))
+    .map(boat => Sailing { boat: boat.number, direction, departs: clock.minute(day, boat.departs) })
+}
+
+// When the timetable has it at this pier.
+pub fn Sailing.due_at(self, line: Line, pier: Pier) -> Minute {
+  match @direction {
+    :outbound => @departs + pier.mark - (line.piers.first()?.mark else pier.mark)
+    :inbound => @departs + (line.piers.last()?.mark else pier.mark) - pier.mark
+  }
+}
+
+pub fn Sailing.is_canceled(self, notices: [Notice]) -> Bool {
+  notices.any(it => it.effect is :cancellation(boats) and @is_among(boats, it.dates))
+}
+
+// Delays add up.
+pub fn Sailing.minutes_late(self, line: Line, notices: [Notice], pier: Pier) -> Int {
+  notices.sum(it => @minutes_lost(line, it, pier))
+}
+
+fn Sailing.minutes_lost(self, line: Line, notice: Notice, pier: Pier) -> Int {
+  :delay(delay) = notice.effect else return 0
+  if @is_among(delay.boats, notice.dates) and @has_met(line, delay, pier) {
+    delay.minutes
+  } else {
+    0
+  }
+}
+
+// A notice about boats goes by when they're timetabled to set out, so one delay can't move a boat
+// into or out of another notice.
+fn Sailing.is_among(self, boats: Boats, dates: Dates) -> Bool {
+  match boats {
+    :numbered(numbers) => numbers.has(@boat) and is_during(@departs, dates, none)
+    :matching(filter) =>
+      (filter.direction else @direction) == @direction and is_during(@departs, dates, filter.hours)
+  }
+}
+
+// Whether it has come to where the delay begins, by the time that it's at this pier.
+fn Sailing.has_met(self, line: Line, delay: Delay, pier: Pier) -> Bool {
+  start_id = delay.from_pier else return true
+  start = line.pier(start_id) else return false
+  @due_at(line, start) <= @due_at(line, pier)
+}
+
+pub fn is_closed(notices: [Notice], pier: PierId, at: Minute) -> Bool {
+  notices.any(
+    it => it.effect is :closure(closure)
+      and closure.pier == pier
+      and is_during(at, it.dates, closure.hours)
+  )
+}
+
+fn is_during(at: Minute, dates: Dates, hours: Hours?) -> Bool {
+  (day, of_day) = (at.floor_div(clock.minutes_per_day), at.floor_mod(clock.minutes_per_day))
+  if day < dates.first.day_number() { return false }
+  if dates.last is some(last) and last.day_number() < day { return false }
+  Hours { from, until } = hours else return true
+  clock.since_midnight(from) <= of_day <= clock.since_midnight(until)
+}
