@@ -1,0 +1,34 @@
+import ../share/notice { Effect, between, canceled, closed, delayed }
+import ./fixtures { asok, nana, thong_lo }
+import ./planner { commute, notices_of, small_line }
+
+// The numbers of the notices that are blamed. The commute is usually on Boat 2.
+fn blamed(effects: [Effect]) -> List<Int> {
+  run(small_line(), notices_of(effects), commute()).causes.map(it => it.number)
+}
+
+test "notices about other boats and piers aren't blamed" {
+  expect blamed([closed(asok), canceled(1), delayed(3, 5)]) == []
+  expect blamed([closed(asok), canceled(1), delayed(2, 5), canceled(3)]) == [3]
+}
+
+test "each notice in a chain is blamed" {
+  expect blamed([delayed(3, 5), canceled(2)]) == [1, 2]
+  expect blamed([closed(thong_lo, between("07:35", "07:40")), delayed(2, 1)]) == [1, 2]
+  expect blamed([delayed(2, 3), delayed(2, 3)]) == [1, 2]
+}
+
+test "of two notices that would each be enough, both are blamed" {
+  expect blamed([canceled(2), closed(asok), closed(nana, between("07:00", "07:20"))]) == [1, 3]
+  expect blamed([closed(nana), closed(thong_lo)]) == [1, 2]
+}
+
+test "a notice whose effect is lost in a larger one isn't blamed" {
+  expect blamed([delayed(2, 5), canceled(2)]) == [2]
+  expect blamed([closed(nana), canceled(2)]) == [1]
+}
+
+test "two notices that undo each other aren't blamed" {
+  expect blamed([canceled(1), delayed(1, 8)]) == []
+  expect blamed([canceled(1), delayed(1, 8), delayed(2, 2)]) == [3]
+}
