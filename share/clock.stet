@@ -33,6 +33,17 @@ pub const every_day: Weekdays = [
 
 pub fn today(now: Moment) -> Date { time.date(now + utc_offset) }
 
+// An old link or a page that was left open may ask for a day that has passed, and gets today.
+pub fn day_to_show(earliest: Date, wanted: Date?) -> Date {
+  if wanted is some(day) and day > earliest { day } else { earliest }
+}
+
+// Of the runs of seven days that follow on from `earliest`, the one that has `day` in it.
+pub fn week_to_show(earliest: Date, day: Date) -> List<Date> {
+  start = time.days_between(earliest, day) / 7 * 7
+  [0, 1, 2, 3, 4, 5, 6].filter_map(offset => earliest.plus_days(start + offset))
+}
+
 pub fn weekday(day: Date) -> Weekday { Weekday.all[day.weekday() - 1] }
 
 pub fn since_midnight(at: TimeOfDay) -> Int { at.hour * 60 + at.minute }
@@ -40,6 +51,8 @@ pub fn since_midnight(at: TimeOfDay) -> Int { at.hour * 60 + at.minute }
 pub fn minute(day: Date, at: TimeOfDay) -> Minute {
   day.day_number() * minutes_per_day + since_midnight(at)
 }
+
+pub fn minute_of(now: Moment) -> Minute { minute(today(now), time.time_of_day(now + utc_offset)) }
 
 // What a clock shows at that minute.
 pub fn time_at(at: Minute) -> ClockTime {

@@ -1,11 +1,41 @@
 // Who may see what. Queries get their rows from these functions. A mutation that's for dispatchers
 // takes `Staff`, and `State.rules` stops one that forgets to.
 import calls
+import server/backend { User }
+import server/private_rows { Private }
+import ../share/journey { Journey }
 import ../share/line { Boat, BoatNumber, Line, Pier, PierId }
 import ../share/notice { Notice }
-import ./state { State }
+import ./state { SavedJourney, State }
 
-// Everyone who has signed in may see the whole line.
+// ## Journeys
+// Only their rider may see these. Dispatchers and admins are no exception.
+
+// Returns none if the row is someone else's.
+pub fn own<T>(user: User, stored: Private<T>) -> read T? {
+  from stored
+
+  claim (result is not none) == (stored.owner == user.id)
+
+  stored.read(private_rows.read_as(user.id))
+}
+
+// They're in the order of their numbers.
+pub fn own_journeys(db: State, user: User) -> List<SavedJourney> {
+  db.journeys.all().under(user.id).values().filter_map(stored => some(copy try own(user, stored)))
+}
+
+pub fn own_journey(db: State, user: User, number: Int) -> Journey {
+  if db.journeys.get((user.id, number)) is some(stored) and own(user, stored) is some(saved) {
+    return saved.journey
+  }
+
+  fail calls.not_found("That journey has been removed.")
+}
+
+// ## The line and its notices
+// Everyone who has signed in may see all of these.
+
 pub fn whole_line(db: State) -> Line {
   Line {
     piers: db.piers.all().values().sorted_by(it => it.mark),

@@ -1,6 +1,7 @@
 // The small line that the scenes share.
 import server/scenarios { TestClient }
 import ../share/clock { at, work_week }
+import ../share/journey { Journey }
 import ../share/notice { Dates, Effect, on }
 import ./account { signed_in }
 import ./boats { BoatDetails, Repeat, Series }
@@ -43,4 +44,9 @@ pub fn set_up_line() -> TestClient {
 // Posts a notice, for Tuesday unless `dates` says otherwise, and returns its number.
 pub fn posted(dispatcher: TestClient, effect: Effect, dates: Dates = on(2)) -> ignorable Int {
   dispatcher.send(Server.notices.post(NewNotice { effect, dates }))
+}
+
+// This is usually on Boat 2, and arrives at 07:34.
+pub fn to_work() -> Journey {
+  Journey { name: "To work", from: nana, to: thong_lo, reaches: at("07:10") }
 }

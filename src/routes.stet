@@ -5,7 +5,9 @@ import ./account
 import ./account_mail
 import ./boats
 import ./footpaths
+import ./journeys
 import ./notices
+import ./outlook
 import ./people
 import ./piers
 import ./reset
@@ -23,7 +25,9 @@ pub fn add(edit router: backend.Router) {
   account.add_routes(edit router)
   boats.add_routes(edit router)
   footpaths.add_routes(edit router)
+  journeys.add_routes(edit router)
   notices.add_routes(edit router)
+  outlook.add_routes(edit router)
   people.add_routes(edit router)
   piers.add_routes(edit router)
   reset.add_routes(edit router)

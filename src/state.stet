@@ -2,9 +2,11 @@
 // synced to a log on disk before the reply is sent.
 import unicode
 import server/members
+import server/private_rows { Private }
 import server/saved_state
 import server/store
 import ../share/clock
+import ../share/journey { Journey }
 import ../share/line { Boat, BoatNumber, Footpath, Pier, PierId }
 import ../share/notice { Notice }
 import ./roles { Role }
@@ -33,6 +35,8 @@ pub NoticeIndexes is store.Indexes<Int, Notice> {
   }
 }
 
+pub data SavedJourney { number: Int, journey: Journey }
+
 pub type State {
   // By user id. Show these to others, and not email addresses.
   pub names: store.Table<Text, UserName> = store.Table(),
@@ -41,6 +45,9 @@ pub type State {
   pub boats: store.Table<BoatNumber, Boat> = store.Table(),
   // by number
   pub notices: store.Table<Int, Notice, store.InMemory, NoticeIndexes> = store.Table(),
+
+  // By rider and number. These say where someone is each day, so only access.own can read them.
+  pub journeys: store.Table<(Text, Int), Private<SavedJourney>> = store.Table(),
 
   // These only go up, so nothing that names a removed pier or boat can come to mean another.
   pub last_pier_id: Int = 0,
@@ -71,7 +78,17 @@ pub State is saved_state.Stored {
   // nothing is saved. state.tests breaks each one on purpose.
   fn rules(before: State, after: State, edit tx: saved_state.Tx) {
     // A new table won't compile until it's listed here. Give it a rule, or write `name: _`.
-    State { names, piers, footpaths, boats, notices, last_pier_id: _, last_boat_number: _ } = after
+    State {
+      names,
+      piers,
+      footpaths,
+      boats,
+      notices,
+      journeys,
+      last_pier_id: _,
+      last_boat_number: _,
+    } = after
+
     is_dispatcher = tx.role >= Role.dispatcher.rank()
 
     only_own_name = names.all_changes(before.names, (member_id, _, _) => member_id == tx.user_id)
@@ -103,5 +120,12 @@ pub State is saved_state.Stored {
     )
     kept_dates = tx.keeps_rule("nobody posts a notice for a day that has passed", not_backdated)
     proved require kept_dates
+
+    only_own_journeys = journeys.all_changes(before.journeys, (key, _, new_row) => {
+      key.0 == tx.user_id and (new_row is none or new_row?.owner == tx.user_id)
+    })
+
+    kept_journeys = tx.keeps_rule("nobody changes another's journeys", only_own_journeys)
+    proved require kept_journeys
   }
 }

@@ -2,6 +2,7 @@
 // would notice if a rule were weakened or removed.
 import ../share/clock { at, march, work_week }
 import ../share/notice { closed, on }
+import ./fixtures { to_work }
 
 const dispatcher = Role.dispatcher.rank()
 
@@ -9,6 +10,10 @@ fn now() -> Moment { march(2).start_of_day() }
 
 fn notice_for(day: Int) -> Notice {
   Notice { number: 1, effect: closed(1), dates: on(day), reason: "", posted_at: now() }
+}
+
+fn journey_of(rider: Str) -> Private<SavedJourney> {
+  Private(rider, SavedJourney { number: 1, journey: to_work() })
 }
 
 fn sample_state() -> State {
@@ -25,6 +30,7 @@ fn sample_state() -> State {
 
   sample.notices.put(1, notice_for(2))
   sample.notices.put(2, Notice { ..notice_for(2), withdrawn_at: now() })
+  sample.journeys.put(("ann", 1), journey_of("ann"))
   sample
 }
 
@@ -72,4 +78,12 @@ test "a notice can only be withdrawn, and that's final" {
 
 test "nobody posts a notice for a day that has passed" {
   expect not is_allowed("dao", dispatcher, db => db.notices.put(3, notice_for(1)))
+}
+
+test "nobody changes another's journeys" {
+  expect is_allowed("ann", db => db.journeys.remove(("ann", 1)))
+  expect is_allowed("bo", db => db.journeys.put(("bo", 1), journey_of("bo")))
+  expect not is_allowed("bo", Role.admin.rank(), db => db.journeys.remove(("ann", 1)))
+  expect not is_allowed("bo", db => db.journeys.put(("ann", 1), journey_of("bo")))
+  expect not is_allowed("bo", db => db.journeys.put(("bo", 1), journey_of("ann")))
 }

@@ -1,0 +1,85 @@
+import server/scenarios { TestClient, kill, start }
+import ../share/clock { at, march }
+import ../share/notice { between, canceled, closed, delayed }
+import ./account { joined }
+import ./fixtures { asok, posted, set_up_line, thong_lo, to_work }
+import ./main { play }
+import ./notices
+import ./outlook
+
+fn names(rider: TestClient) -> List<Text> {
+  rider.send(Server.outlook.mine(none)).journeys.map(it => "{it.journey.name}")
+}
+
+fn tuesdays_arrival(rider: TestClient) -> Text {
+  :replayed(result) =
+    copy rider.send(Server.outlook.mine(march(2))).journeys[0].prospect else panic("not replayed")
+  trip = result.trip else return "no boat"
+  clock.time_text(clock.time_at(trip.arrives()))
+}
+
+test "withdrawing notices in any order restores the arrival, across a restart" with scenarios {
+  play(() => {
+    (dispatcher, ann) = (set_up_line(), joined("ann"))
+    ann.send(Server.journeys.add(to_work()))
+    for (effect, arrival) in [
+      (closed(asok), "07:34"),
+      (delayed(2, 7), "07:41"),
+      (canceled(2), "07:49"),
+      (delayed(3, 4), "07:53"),
+      (closed(thong_lo, between("07:50", "08:00")), "no boat"),
+    ] {
+      posted(dispatcher, effect)
+      expect tuesdays_arrival(ann) == arrival
+    }
+
+    kill()
+    start([])
+    for (number, arrival) in [
+      (4, "07:49"), (3, "07:41"), (2, "07:34"), (5, "07:34"), (1, "07:34"),
+    ] {
+      dispatcher.send(Server.notices.withdraw(number))
+      expect tuesdays_arrival(ann) == arrival
+    }
+  })
+}
+
+test "nobody else can see, change or remove a rider's journey" with scenarios {
+  play(() => {
+    (admin, ann, bo) = (set_up_line(), joined("ann"), joined("bo"))
+    ann.send(Server.journeys.add(to_work()))
+    renaming = Edit.of(to_work(), Journey { ..to_work(), name: "Mine now" })
+    for other in [bo, admin] {
+      expect names(other) == []
+      expect other.send(Server.journeys.update(1, renaming)) fails e and e.kind is :not_found
+      expect other.send(Server.journeys.remove(1, Seen.of(to_work()))) fails e
+        and e.kind is :not_found
+      other.send(Server.journeys.add(to_work()))
+      _ = other.send(Server.journeys.update(1, renaming))
+      expect names(other) == ["Mine now"] and names(ann) == ["To work"]
+    }
+  })
+}
+
+test "a device that's out of date can't overwrite or remove a journey" with scenarios {
+  play(() => {
+    (_, ann) = (set_up_line(), joined("ann"))
+    ann.send(Server.journeys.add(to_work()))
+    _ = ann.send(Server.journeys.update(1, Edit.of(to_work(), Journey { ..to_work(), to: asok })))
+    later = Edit.of(to_work(), Journey { ..to_work(), reaches: at("07:30") })
+    expect ann.send(Server.journeys.update(1, later)) fails e and e.code == "changed_elsewhere"
+    expect ann.send(Server.journeys.remove(1, Seen.of(to_work()))) fails e
+      and e.code == "changed_elsewhere"
+  })
+}
+
+test "a journey needs piers that exist, and a rider can save ten" with scenarios {
+  play(() => {
+    (_, ann) = (set_up_line(), joined("ann"))
+    expect ann.send(Server.journeys.add(Journey { ..to_work(), to: 99 })) fails e
+      and e.message == "That pier is no longer on the line."
+    for _ in 0..10 { ann.send(Server.journeys.add(to_work())) }
+    expect ann.send(Server.journeys.add(to_work())) fails e
+      and e.message == "You can save up to 10 journeys. Remove one first."
+  })
+}

@@ -1,0 +1,93 @@
+// What the notices do to a rider's journeys. None of this is saved: it's worked out afresh at each
+// call, so a withdrawn notice leaves nothing behind.
+import time { Date }
+import server/backend { Now, User }
+import ../share/clock
+import ../share/journey { Journey }
+import ../share/line { Line }
+import ../share/notice { Notice }
+import ./access
+import ./planner { Request, best_trip }
+import ./replay { Replay }
+import ./state { SavedJourney, State }
+
+// The worst that happens to any of a day's journeys. These go from best to worst.
+pub type Forecast = no_journeys | as_usual | changed | no_boat
+
+pub data DayForecast { key day: Date, forecast: Forecast }
+
+pub type Prospect = day_off | pier_removed | replayed(Replay)
+
+pub data JourneyOutlook { key number: Int, journey: Journey, prospect: Prospect, has_left: Bool }
+
+// `journeys` and `notice_count` are for `day`.
+pub data Outlook {
+  today: Date,
+  day: Date,
+  week: List<DayForecast>,
+  journeys: List<JourneyOutlook>,
+  notice_count: Int,
+}
+
+export query mine(user: User, db: State, now: Now, wanted: Date?) -> Outlook {
+  today = clock.today(now)
+  day = clock.day_to_show(today, wanted)
+  (line, saved) = (access.whole_line(db), access.own_journeys(db, user))
+
+  // Yesterday's notices still apply to any of its boats that run past midnight.
+  notices = access.standing_notices(db, today.day_number() - 1)
+  journeys = saved.map(it => look_ahead(line, notices, it, day, now))
+  Outlook {
+    today,
+    day,
+    week: clock.week_to_show(today, day)
+      .map(it => DayForecast { day: it, forecast: forecast(line, notices, saved, it) }),
+    journeys: journeys.sorted_by(
+      it => (it.prospect is :day_off, clock.since_midnight(it.journey.reaches))
+    ),
+    notice_count: notices.count(it => it.status(day) is :current),
+  }
+}
+
+fn look_ahead(
+  line: Line,
+  notices: [Notice],
+  saved: SavedJourney,
+  day: Date,
+  now: Moment,
+) -> JourneyOutlook {
+  SavedJourney { number, journey } = saved
+  prospect: Prospect = match request_for(line, journey, day) {
+    none => :pier_removed
+    some(_) if not journey.days.has(clock.weekday(day)) => :day_off
+    some(request) => :replayed(replay.run(line, notices, request))
+  }
+
+  has_left = prospect is :replayed(result)
+    and result.trip is some(trip)
+    and trip.boards.at < clock.minute_of(now)
+  JourneyOutlook { number, journey, prospect, has_left }
+}
+
+fn forecast(line: Line, notices: [Notice], saved: [SavedJourney], day: Date) -> Forecast {
+  forecasts = saved
+    .filter(it => it.journey.days.has(clock.weekday(day)))
+    .map(it => forecast_one(line, notices, it.journey, day))
+  forecasts.max_by(it => Int(it)) else :no_journeys
+}
+
+fn forecast_one(line: Line, notices: [Notice], journey: Journey, day: Date) -> Forecast {
+  request = request_for(line, journey, day) else return :no_boat
+  trip = best_trip(line, notices, request) else return :no_boat
+  if best_trip(line, [], request) == trip { :as_usual } else { :changed }
+}
+
+// Returns none if one of its piers has been removed.
+fn request_for(line: Line, journey: Journey, day: Date) -> Request? {
+  Request {
+    from: try line.pier(journey.from),
+    to: try line.pier(journey.to),
+    day,
+    reaches: journey.reaches,
+  }
+}
