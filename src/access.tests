@@ -1,15 +1,31 @@
+import calls { Edit, Seen }
 import server/access_test { Customer }
-import server/scenarios { anonymous }
+import server/scenarios { TestClient, anonymous }
 import server/two_worlds
+import ../share/clock { at, march }
+import ../share/journey { Journey }
+import ../share/notice { canceled }
 import ./account { joined, signed_in }
+import ./boats { BoatDetails, NumberedBoat, Series }
+import ./fixtures { asok, nana, posted, set_up_line, to_work }
+import ./journeys
 import ./main { play }
+import ./outlook
 import ./people { invited }
+import ./piers { PierDetails }
+
+fn play_with_line(scene: fn()) {
+  play(() => {
+    _ = set_up_line()
+    scene()
+  })
+}
 
 // This fails if a user can see or change what's another's, or use what's only for staff. It finds
 // each export by itself. What the app is meant to share is listed here.
 test "each route keeps users apart" with scenarios {
   set_time_limit(5m)
-  access_test.run(play, set_up_users, [
+  access_test.run(play_with_line, set_up_users, [
     :shared("/_calls/account/join"),
     :shared("/_calls/reset/*"),
     :shared("/_calls/notices/board"),
@@ -17,10 +33,27 @@ test "each route keeps users apart" with scenarios {
   ])
 }
 
-// The test above lets a `:shared` route send anything. This one plays a scene twice, changing only
-// a secret, and fails if any route then sends an outsider something different. Copy it for each
-// thing that your app hides, such as a private title or a bid.
-test "only staff can tell what a member's email address is" with scenarios {
+// The test above lets a `:shared` route send anything. The next two play a scene twice, changing
+// only a secret, and fail if any route then sends an outsider something different.
+test "nobody can tell that a rider has a journey, not even an admin" with scenarios {
+  set_time_limit(5m)
+  two_worlds.run(play, worlds => {
+    (admin, ann, bo) = (set_up_line(), joined("ann"), joined("bo"))
+    outsiders = [copy admin, bo, anonymous()]
+    _ = worlds.secretly(
+      owner: ann,
+      outsiders: outsiders,
+      () => ann.post_call(Server.journeys.add(to_work())),
+    )
+    posted(admin, canceled(2))
+    for outsider in outsiders { try_calls_with_times(outsider) }
+
+    // A refusal here would tell the admin that somebody uses this pier.
+    admin.send(Server.piers.remove(nana, Seen.of(PierDetails { name: "Nana", mark: 4 })))
+  })
+}
+
+test "only dispatchers can tell what a rider's email address is" with scenarios {
   set_time_limit(5m)
   two_worlds.run(play, worlds => {
     (admin, (bo, _)) = (signed_in("admin"), invited("bo"))
@@ -30,7 +63,22 @@ test "only staff can tell what a member's email address is" with scenarios {
       () => admin.post_call(Server.people.invite("Ann", "ann@example.com", :rider)),
       () => admin.post_call(Server.people.invite("Ann", "amy@example.com", :rider)),
     )
+    for outsider in [bo, anonymous()] { try_calls_with_times(outsider) }
   })
+}
+
+// two_worlds tries every other call by itself, but can't make up a time of day.
+fn try_calls_with_times(client: TestClient) {
+  _ = client.post_call(Server.journeys.update(1, Edit.of(to_work(), to_work())))
+  _ = client.post_call(Server.journeys.remove(1, Seen.of(to_work())))
+  _ = client.post_call(Server.journeys.add(to_work()))
+  _ = client.post_call(Server.outlook.mine(march(2)))
+
+  details = BoatDetails { departs: at("12:00") }
+  added: List<NumberedBoat> = [NumberedBoat { number: 5, details }]
+  _ = client.post_call(Server.boats.add(Series { first: details }))
+  _ = client.post_call(Server.boats.update(5, Edit.of(details, details)))
+  _ = client.post_call(Server.boats.remove(Seen.of(added)))
 }
 
 // List what a lower role may use after `except`, so that a route that's added later is refused too.
@@ -46,9 +94,11 @@ fn set_up_users(name: Str) -> Customer {
   expect signed_out.post("/_calls/sign_out", "").status() == 204
   ((clerk, _), (leaver, leaver_id)) =
     (invited("clerk-{name}", :dispatcher), invited("left-{name}", :dispatcher))
+  save_journeys(user, name)
+  save_journeys(leaver, "left-{name}")
   Customer {
     people: [user],
-    staff: [copy admin, copy clerk],  // They may see every user's data.
+    staff: [copy admin, copy clerk],
     staff_only: [
       "/_calls/account/check_dispatcher",
       "/_calls/boats/*",
@@ -60,4 +110,12 @@ fn set_up_users(name: Str) -> Customer {
     refused: [(signed_out, "/_calls/account/my_name"), (clerk, only_for_admins)],
     leavers: [(leaver, admin.new_call(Server.people.set_disabled(leaver_id, true)))],
   }
+}
+
+// Sends one of each call that works, and leaves the rider with one journey.
+fn save_journeys(rider: TestClient, name: Str) {
+  journey = Journey { ..to_work(), name: "{name} to work" }
+  for _ in 0..2 { rider.send(Server.journeys.add(journey)) }
+  _ = rider.send(Server.journeys.update(1, Edit.of(journey, Journey { ..journey, to: asok })))
+  rider.send(Server.journeys.remove(2, Seen.of(journey)))
 }
