@@ -1,4 +1,5 @@
-import server/scenarios { TestClient, kill, start }
+import test_tabs { css }
+import server/scenarios { TestClient, kill, start, wait }
 import ../share/clock { at, march }
 import ../share/notice { between, canceled, closed, delayed }
 import ./account { joined }
@@ -81,5 +82,51 @@ test "a journey needs piers that exist, and a rider can save ten" with scenarios
     for _ in 0..10 { ann.send(Server.journeys.add(to_work())) }
     expect ann.send(Server.journeys.add(to_work())) fails e
       and e.message == "You can save up to 10 journeys. Remove one first."
+  })
+}
+
+// ## Through the page
+
+test "a rider adds a journey once on a bad network, edits it and removes it"
+    with scenarios, test_tabs {
+  play(() => {
+    (_, tab) = (set_up_line(), joined("ann").open_tab("/"))
+    tab.click("Add a journey")
+    tab.type("Name", "To work")
+    tab.type("From", "Nana")
+    tab.type("To", "Nana")
+    tab.type("I reach the pier at", "07:10")
+    tab.click("Save")
+    expect tab.has_text(css("dialog"), "Choose two different piers.")
+
+    tab.type("To", "Thong Lo")
+    tab.set_network(:lost_reply(1))
+    tab.click("Save")
+    wait(45s)
+    expect tab.texts(css(".journey hgroup p")) == ["Nana → Thong Lo · at the pier 07:10 · Mon–Fri"]
+
+    tab.click("Edit To work")
+    tab.type("To", "Asok")
+    tab.click(css("dialog input[value=wednesday]"))
+    tab.click("Save")
+    expect tab.texts(css(".journey hgroup p"))
+      == ["Nana → Asok · at the pier 07:10 · Mon, Tue, Thu, Fri"]
+
+    tab.click("Remove To work")
+    tab.click("Remove")
+    expect tab.is_visible("Which trip do you usually make?")
+  })
+}
+
+test "a rider who comes before there's a line is told to wait, and kept from the desk"
+    with scenarios, test_tabs {
+  play(() => {
+    tab = joined("ann").open_tab("/")
+    expect tab.is_visible("The line hasn't been entered yet")
+      and not tab.is_visible("Add a journey")
+    for address in ["/piers", "/boats"] {
+      tab.visit(address)
+      expect tab.is_visible("This page is for dispatchers.")
+    }
   })
 }

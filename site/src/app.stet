@@ -2,10 +2,11 @@
 // import that file here.
 import calls { CallError }
 import site
-import ./layout { Layout, Shell }
+import ./layout { Layout }
 import ./account_screen
 import ./board_screen
 import ./boats_screen
+import ./journeys_screen
 import ./people_screen
 import ./piers_screen
 import ./reset_screens
@@ -21,8 +22,6 @@ view ErrorPage(error: CallError) at else in Layout {
   if error.kind is :signed_out and not Server.session_ended {
     <SignInForm/>
   } else {
-    <main class="flow narrow"><h1>{error.message}</h1><a href="/">"Go to the first page"</a></main>
+    <main class="flow narrow"><h1>{error.message}</h1><a href="/">"Go to my journeys"</a></main>
   }
 }
-
-view Home() at "/" in Shell { <h1>"Khlong Notices"</h1> }
