@@ -2,7 +2,7 @@ import calls { Edit, Seen }
 import server/access_test { Customer }
 import server/scenarios { TestClient, anonymous }
 import server/two_worlds
-import ../share/clock { at, every_day, march }
+import ../share/clock { at, march }
 import ../share/journey { Journey }
 import ../share/notice { canceled }
 import ./account { joined, signed_in }
@@ -13,7 +13,6 @@ import ./main { play }
 import ./outlook
 import ./people { invited }
 import ./piers { PierDetails }
-import ./reset
 
 fn play_with_line(scene: fn()) {
   play(() => {
@@ -46,6 +45,7 @@ test "nobody can tell that a rider has a journey, not even an admin" with scenar
       outsiders: outsiders,
       () => ann.post_call(Server.journeys.add(to_work())),
     )
+    _ = invited("cy")  // This sets a password, which takes a mailed code.
     posted(admin, canceled(2))
     for outsider in outsiders { try_remaining_calls(outsider) }
 
@@ -68,12 +68,11 @@ test "only dispatchers can tell what a rider's email address is" with scenarios 
   })
 }
 
-// two_worlds tries every other call by itself, but can't make up a time of day or a code.
+// two_worlds tries every other call by itself, but can't make up a time of day.
 fn try_remaining_calls(client: TestClient) {
   _ = client.post_call(Server.journeys.update(1, Edit.of(to_work(), to_work())))
   _ = client.post_call(Server.journeys.remove(1, Seen.of(to_work())))
   _ = client.post_call(Server.journeys.add(to_work()))
-  _ = client.post_call(Server.reset.set_password("a-guess", "a-password"))
   _ = client.post_call(Server.outlook.mine(march(2)))
 
   details = BoatDetails { departs: at("12:00") }
@@ -116,7 +115,7 @@ fn set_up_users(name: Str) -> Customer {
 
 // Sends one of each call that works, and leaves the rider with one journey.
 fn save_journeys(rider: TestClient, name: Str) {
-  journey = Journey { ..to_work(), name: "{name} to work", days: every_day }
+  journey = Journey { ..to_work(), name: "{name} to work" }
   for _ in 0..2 { rider.send(Server.journeys.add(journey)) }
   _ = rider.send(Server.journeys.update(1, Edit.of(journey, Journey { ..journey, to: asok })))
   rider.send(Server.journeys.remove(2, Seen.of(journey)))

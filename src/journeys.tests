@@ -103,14 +103,13 @@ test "a rider adds a journey once on a bad network, edits it and removes it"
     tab.set_network(:lost_reply(1))
     tab.click("Save")
     wait(45s)
-    expect tab.texts(css(".journey hgroup p")) == ["Nana → Thong Lo · at the pier 07:10 · Mon–Fri"]
+    expect tab.texts(css(".route")) == ["Nana → Thong Lo · at the pier 07:10 · Mon–Fri"]
 
     tab.click("Edit To work")
     tab.type("To", "Asok")
     tab.click(css("dialog input[value=wednesday]"))
     tab.click("Save")
-    expect tab.texts(css(".journey hgroup p"))
-      == ["Nana → Asok · at the pier 07:10 · Mon, Tue, Thu, Fri"]
+    expect tab.texts(css(".route")) == ["Nana → Asok · at the pier 07:10 · Mon, Tue, Thu, Fri"]
 
     tab.click("Remove To work")
     tab.click("Remove")

@@ -2,22 +2,15 @@
 // only on the notices that it's given.
 import time { Date }
 import ../share/clock { ClockTime, Minute }
-import ../share/line { Direction, Line, Pier, PierId }
+import ../share/line { Direction, Line, Pier }
 import ../share/notice { Notice }
-import ./sailings { Sailing }
+import ../share/trip { Sailing, Stop, Trip }
+import ./sailings
 
 // A journey on one day. `reaches` is when the rider gets to the pier `from`.
 pub data Request { from: Pier, to: Pier, day: Date, reaches: ClockTime }
 
-// Where a rider gets on or off. The boat is `due` there by the timetable, and comes `at` that time
-// or later. `walk` is the minutes on foot between this pier and the rider's own.
-pub data Stop { pier: PierId, due: Minute, at: Minute, walk: Int }
-
-pub data Trip { sailing: Sailing, boards: Stop, lands: Stop }
-
 pub fn Request.ready(self) -> Minute { clock.minute(@day, @reaches) }
-
-pub fn Trip.arrives(self) -> Minute { @lands.at + @lands.walk }
 
 pub fn best_trip(line: Line, notices: [Notice], request: Request) -> Trip? {
   trips = sailings_for(line, request).flat_map(sailing => trips_on(line, notices, request, sailing))
@@ -40,7 +33,7 @@ fn sailings_for(line: Line, request: Request) -> List<Sailing> {
 
 fn trips_on(line: Line, notices: [Notice], request: Request, sailing: Sailing) -> List<Trip> {
   has_gone = stop_at(line, notices, sailing, request.from, walk: 0).at < request.ready()
-  if has_gone or sailing.is_canceled(notices) { return [] }
+  if has_gone or sailings.is_canceled(sailing, notices) { return [] }
 
   landings = open_stops(line, notices, sailing, request.to)
   open_stops(line, notices, sailing, request.from)
@@ -63,6 +56,6 @@ fn open_stops(line: Line, notices: [Notice], sailing: Sailing, own_pier: Pier) -
 }
 
 pub fn stop_at(line: Line, notices: [Notice], sailing: Sailing, pier: Pier, walk: Int) -> Stop {
-  due = sailing.due_at(line, pier)
-  Stop { pier: pier.id, due, at: due + sailing.minutes_late(line, notices, pier), walk }
+  due = sailings.due_at(sailing, line, pier)
+  Stop { pier: pier.id, due, at: due + sailings.minutes_late(sailing, line, notices, pier), walk }
 }

@@ -1,6 +1,6 @@
 // Trips that were worked out by hand, on the line that fixtures.tests draws.
 import ../share/clock { at, march, work_week }
-import ../share/line { Boat, Footpath }
+import ../share/line { Boat, Footpath, PierId }
 import ../share/notice { BoatFilter, Dates, Delay, Effect, between, canceled, closed, delayed, on }
 import ./fixtures { asok, nana, pratunam, thong_lo }
 

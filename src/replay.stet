@@ -2,7 +2,8 @@
 // difference.
 import ../share/line { Line }
 import ../share/notice { Notice }
-import ./planner { Request, Trip, best_trip }
+import ../share/trip { Trip }
+import ./planner { Request, best_trip }
 
 // A trip is none if there's no boat to take.
 pub data Replay { usual: Trip?, trip: Trip?, causes: List<Notice> }

@@ -1,11 +1,9 @@
 // Where each boat is and when, by the timetable and under the notices.
 import time { Date }
 import ../share/clock { Minute }
-import ../share/line { BoatNumber, Direction, Line, Pier, PierId }
+import ../share/line { Direction, Line, Pier, PierId }
 import ../share/notice { Boats, Dates, Delay, Hours, Notice }
-
-// One boat on one day. `departs` is by the timetable.
-pub data Sailing { boat: BoatNumber, direction: Direction, departs: Minute }
+import ../share/trip { Sailing }
 
 pub fn on_day(line: Line, day: Date, direction: Direction) -> List<Sailing> {
   line.boats
@@ -14,25 +12,25 @@ pub fn on_day(line: Line, day: Date, direction: Direction) -> List<Sailing> {
 }
 
 // When the timetable has it at this pier.
-pub fn Sailing.due_at(self, line: Line, pier: Pier) -> Minute {
-  match @direction {
-    :outbound => @departs + pier.mark - (line.piers.first()?.mark else pier.mark)
-    :inbound => @departs + (line.piers.last()?.mark else pier.mark) - pier.mark
+pub fn due_at(sailing: Sailing, line: Line, pier: Pier) -> Minute {
+  match sailing.direction {
+    :outbound => sailing.departs + pier.mark - (line.piers.first()?.mark else pier.mark)
+    :inbound => sailing.departs + (line.piers.last()?.mark else pier.mark) - pier.mark
   }
 }
 
-pub fn Sailing.is_canceled(self, notices: [Notice]) -> Bool {
-  notices.any(it => it.effect is :cancellation(boats) and @is_among(boats, it.dates))
+pub fn is_canceled(sailing: Sailing, notices: [Notice]) -> Bool {
+  notices.any(it => it.effect is :cancellation(boats) and is_among(sailing, boats, it.dates))
 }
 
 // Delays add up.
-pub fn Sailing.minutes_late(self, line: Line, notices: [Notice], pier: Pier) -> Int {
-  notices.sum(it => @minutes_lost(line, it, pier))
+pub fn minutes_late(sailing: Sailing, line: Line, notices: [Notice], pier: Pier) -> Int {
+  notices.sum(it => minutes_lost(sailing, line, it, pier))
 }
 
-fn Sailing.minutes_lost(self, line: Line, notice: Notice, pier: Pier) -> Int {
+fn minutes_lost(sailing: Sailing, line: Line, notice: Notice, pier: Pier) -> Int {
   :delay(delay) = notice.effect else return 0
-  if @is_among(delay.boats, notice.dates) and @has_met(line, delay, pier) {
+  if is_among(sailing, delay.boats, notice.dates) and has_met(sailing, line, delay, pier) {
     delay.minutes
   } else {
     0
@@ -41,19 +39,19 @@ fn Sailing.minutes_lost(self, line: Line, notice: Notice, pier: Pier) -> Int {
 
 // A notice about boats goes by when they're timetabled to set out, so one delay can't move a boat
 // into or out of another notice.
-fn Sailing.is_among(self, boats: Boats, dates: Dates) -> Bool {
+fn is_among(sailing: Sailing, boats: Boats, dates: Dates) -> Bool {
   match boats {
-    :numbered(numbers) => numbers.has(@boat) and is_during(@departs, dates, none)
-    :matching(filter) =>
-      (filter.direction else @direction) == @direction and is_during(@departs, dates, filter.hours)
+    :numbered(numbers) => numbers.has(sailing.boat) and is_during(sailing.departs, dates, none)
+    :matching(filter) => (filter.direction else sailing.direction) == sailing.direction
+      and is_during(sailing.departs, dates, filter.hours)
   }
 }
 
 // Whether it has come to where the delay begins, by the time that it's at this pier.
-fn Sailing.has_met(self, line: Line, delay: Delay, pier: Pier) -> Bool {
+fn has_met(sailing: Sailing, line: Line, delay: Delay, pier: Pier) -> Bool {
   start_id = delay.from_pier else return true
   start = line.pier(start_id) else return false
-  @due_at(line, start) <= @due_at(line, pier)
+  due_at(sailing, line, start) <= due_at(sailing, line, pier)
 }
 
 pub fn is_closed(notices: [Notice], pier: PierId, at: Minute) -> Bool {

@@ -1,3 +1,4 @@
-.journey > header { display: flex; flex-wrap: nowrap; align-items: start; gap: .25rem }
-.journey hgroup { flex: 1; overflow-wrap: anywhere }
+.journey > header { display: grid; grid-template-columns: 1fr auto auto; align-items: center; gap: .125rem; overflow-wrap: anywhere }
 .journey h2 { font-size: 1.25rem }
+.journey :global(.verdict) { font-size: .875rem; font-weight: 600 }
+.route { grid-column: 1 / -1 }

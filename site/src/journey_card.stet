@@ -7,8 +7,9 @@ import ../../src/journeys
 import ../../src/outlook { JourneyOutlook }
 import ./forms { EditButton, RemoveButton }
 import ./journey_forms { JourneyEditor }
+import ./trip_view { ReplayView, Verdict }
 
-pub view JourneyCard(line: Line, item: JourneyOutlook) {
+pub view JourneyCard(line: Line, item: JourneyOutlook, notice_count: Int) {
   live journey = item.journey
   live decision = calls.deciding_on(@journey)
   var is_editing = false
@@ -23,15 +24,28 @@ pub view JourneyCard(line: Line, item: JourneyOutlook) {
 
   <article class="card stack journey">
     <header>
-      <hgroup>
+      <div class="row">
         <h2>{@journey.name}</h2>
-        <p>
-          "{line.name_of(@journey.from)} → {line.name_of(@journey.to)} · at the pier {clock.time_text(@journey.reaches)} · {clock.days_text(@journey.days)}"
-        </p>
-      </hgroup>
+        match item.prospect {
+          :day_off => <span class="badge verdict">"Day off"</span>
+          :pier_removed => <span class="badge verdict danger">"Needs a new pier"</span>
+          :replayed(replay) => <Verdict replay={replay}/>
+        }
+        if item.has_left { <span class="badge">"This boat has left"</span> }
+      </div>
       <EditButton what={@journey.name} on.click={@is_editing = true}/>
       <RemoveButton what={@journey.name} on.click={remove()}/>
+      <p class="muted route">
+        "{line.name_of(@journey.from)} → {line.name_of(@journey.to)} · at the pier {clock.time_text(@journey.reaches)} · {clock.days_text(@journey.days)}"
+      </p>
     </header>
+    if item.prospect is :replayed(replay) {
+      <ReplayView line={line} journey={@journey} replay={replay} notice_count={notice_count}/>
+    } else if item.prospect is :pier_removed {
+      <p class="alert danger">
+        "One of these piers is no longer on the line. Edit the journey to choose another."
+      </p>
+    }
   </article>
   if @is_editing {
     <JourneyEditor

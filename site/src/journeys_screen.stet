@@ -33,7 +33,9 @@ view JourneysScreen(edit day: Date? = none) at "/" in Shell {
         />
       }
     </DayPicker>
-    for item in @mine.journeys { <JourneyCard line={@line} item={item}/> }
+    for item in @mine.journeys {
+      <JourneyCard line={@line} item={item} notice_count={@mine.notice_count}/>
+    }
   } else if @line.piers.size >= 2 {
     <div class="empty">
       <Icon name={icons.route}/>

@@ -31,6 +31,7 @@ pub view Shell(children: view()) in Layout {
     <header>
       <a class="brand" href="/"><Icon name={icons.ship}/>"Khlong Notices"</a>
       <nav>
+        <NavLink section=""><Icon name={icons.route}/>"Journeys"</NavLink>
         <NavLink section="notices"><Icon name={icons.megaphone}/>"Notices"</NavLink>
         if @is_dispatcher {
           <NavLink section="piers">

@@ -1,0 +1,14 @@
+.figures { display: grid; grid-template-columns: repeat(3, 1fr); gap: 2px; margin: 0; border-radius: var(--radius); overflow: hidden }
+.figures > div { padding: .75rem clamp(.5rem, 2vw, 1.25rem); background: var(--selected) }
+.figures > .changed { background: var(--warning-soft) }
+.figures dt { color: var(--muted-foreground) }
+.figures dd { margin: 0; font-size: .8125rem }
+.figures .figure {
+  font-size: clamp(1.125rem, 5vw, 2.25rem); font-weight: 700; line-height: 1.25;
+  font-variant-numeric: tabular-nums; white-space: nowrap;
+}
+
+h3 { margin-bottom: .25rem; font-size: .875rem; color: var(--muted-foreground) }
+.steps > li { flex-wrap: nowrap; gap: .75rem; min-height: 2.5rem }
+.steps b { font-variant-numeric: tabular-nums }
+.checked { display: flex; align-items: center; gap: .5rem }

@@ -1,0 +1,126 @@
+// These read back what a rider is shown. fixtures.tests has the timetable.
+import calls { Seen }
+import test_tabs { BrowserTab, css }
+import server/scenarios { becomes_true, wait }
+import ../share/clock { at, march }
+import ../share/notice { canceled, closed, delayed, on }
+import ./account { joined }
+import ./fixtures { asok, nana, posted, pratunam, set_up_line, thong_lo, to_work }
+import ./footpaths
+import ./journeys
+import ./main { play }
+import ./notices
+import ./piers { PierDetails }
+
+fn tuesday_for(saved: [Journey]) -> BrowserTab {
+  ann = joined("ann")
+  for journey in saved { ann.send(Server.journeys.add(journey)) }
+  ann.open_tab("/?day=2027-03-02")
+}
+
+fn figures(tab: BrowserTab) -> Text { tab.texts(css(".verdict, .figures dd")).join(" | ") }
+
+fn causes(tab: BrowserTab) -> List<Text> { tab.texts(css(".notice strong")) }
+
+const as_usual = "As usual | Boat 2 | 07:19 | 07:34"
+
+test "an open page shows only the notices that change the trip, until they're withdrawn"
+    with scenarios, test_tabs {
+  play(() => {
+    (dispatcher, tab) = (set_up_line(), tuesday_for([to_work()]))
+    posted(dispatcher, closed(asok))
+    posted(dispatcher, canceled(1))
+    posted(dispatcher, canceled(2), on(3))
+    expect becomes_true(5s, () => tab.has_text(css(".journey"), "Tested against 2 notices"))
+    expect figures(tab) == as_usual and causes(tab) == []
+
+    numbers = [posted(dispatcher, canceled(2)), posted(dispatcher, delayed(3, 4, from_pier: asok))]
+    wait(5s)
+    expect figures(tab)
+      == "19 min later | Boat 3 | usually Boat 2 | 07:34 | usually 07:19 | 07:53 | usually 07:34"
+    expect causes(tab) == ["Boat 2 canceled", "Boat 3 delayed 4 min from Asok on"]
+
+    for number in numbers { dispatcher.send(Server.notices.withdraw(number)) }
+    expect becomes_true(5s, () => figures(tab) == as_usual and causes(tab) == [])
+  })
+}
+
+test "a rider whose piers are closed is shown each step of the way round"
+    with scenarios, test_tabs {
+  play(() => {
+    dispatcher = set_up_line()
+    dispatcher.send(Server.footpaths.set(pratunam, nana, 9))
+    dispatcher.send(Server.footpaths.set(asok, thong_lo, 20))
+    for pier in [nana, thong_lo] { posted(dispatcher, closed(pier)) }
+    tab = tuesday_for([to_work()])
+    expect figures(tab)
+      == "26 min later | Boat 3 | usually Boat 2 | 07:30 | usually 07:19 | 08:00 | usually 07:34"
+    expect tab.texts(css(".steps b")) == ["07:10", "07:30", "07:40", "08:00"]
+    expect tab.texts(css(".steps span")) == [
+      "Walk 9 min from Nana to Pratunam",
+      "Board Boat 3 at Pratunam",
+      "Get off at Asok",
+      "Reach Thong Lo after 20 min on foot",
+    ]
+  })
+}
+
+test "each day of the week is marked by the worst of its journeys" with scenarios, test_tabs {
+  play(() => {
+    dispatcher = set_up_line()
+    posted(dispatcher, closed(asok), on(2))
+    posted(dispatcher, delayed(1, 8), on(3))
+    posted(dispatcher, canceled(4), on(4))
+    posted(dispatcher, delayed(2, 1), on(9))
+    home = Journey { name: "Home", from: thong_lo, to: nana, reaches: at("17:20") }
+    tab = tuesday_for([home, to_work()])
+    expect tab.texts(css(".forecast"))
+      == ["As usual", "As usual", "Changed", "No boat", "As usual", "Day off", "Day off"]
+    expect tab.texts(css(".journey h2")) == ["To work", "Home"]
+
+    tab.click(css(".day strong", text: "3"))
+    expect tab.texts(css(".verdict")) == ["7 min earlier", "As usual"]
+    tab.click(css(".day strong", text: "4"))
+    expect tab.texts(css(".verdict")) == ["As usual", "No boat"]
+      and causes(tab) == ["Boat 4 canceled"]
+    expect tab.has_text(css(".alert"), "usually arrive at 17:45 on Boat 4")
+    tab.click(css(".day strong", text: "6"))
+    expect tab.texts(css(".verdict")) == ["Day off", "Day off"]
+
+    tab.click("Next week")
+    expect tab.texts(css(".day strong")).join(" ") == "8 9 10 11 12 13 14"
+    expect tab.texts(css(".forecast"))[..3] == ["As usual", "Changed", "As usual"]
+  })
+}
+
+test "a link to a day that has passed shows today, and says when the boat has left"
+    with scenarios, test_tabs {
+  play(() => {
+    (_, ann) = (set_up_line(), joined("ann"))
+    ann.send(Server.journeys.add(to_work()))
+    wait(15h + 18m)  // It's now 07:18 on Tuesday in Bangkok.
+    tab = ann.open_tab("/?day=2027-03-01")
+    expect tab.is_visible("Tue, Mar 2, Bangkok time") and not tab.is_visible("This boat has left")
+    wait(150s)
+    expect tab.is_visible("This boat has left")
+    tab.visit("/?day=9999-12-31")
+    expect figures(tab) == as_usual
+  })
+}
+
+test "a rider is told if the timetable has no boat, or their pier has gone"
+    with scenarios, test_tabs {
+  play(() => {
+    (dispatcher, tab) =
+      (set_up_line(), tuesday_for([Journey { ..to_work(), reaches: at("09:00") }]))
+    expect tab.is_visible("The timetable has no boat for this journey from 09:00 on that day.")
+    dispatcher.send(Server.piers.remove(nana, Seen.of(PierDetails { name: "Nana", mark: 4 })))
+    expect becomes_true(5s, () => tab.has_text(css(".journey"), "is no longer on the line"))
+    wait(1s)
+    tab.click("Edit To work")
+    tab.type("From", "Asok")
+    tab.type("I reach the pier at", "07:10")
+    tab.click("Save")
+    expect figures(tab) == "As usual | Boat 1 | 07:10 | 07:19"
+  })
+}
