@@ -30,6 +30,7 @@ test "each route keeps users apart" with scenarios {
     :shared("/_calls/reset/*"),
     :shared("/_calls/notices/board"),
     :shared("/_calls/piers/whole_line"),
+    :shared("/_calls/timetable/for_day"),
   ])
 }
 

@@ -33,6 +33,7 @@ pub view Shell(children: view()) in Layout {
       <nav>
         <NavLink section=""><Icon name={icons.route}/>"Journeys"</NavLink>
         <NavLink section="notices"><Icon name={icons.megaphone}/>"Notices"</NavLink>
+        <NavLink section="timetable"><Icon name={icons.calendar_clock}/>"Timetable"</NavLink>
         if @is_dispatcher {
           <NavLink section="piers">
             <Icon name={icons.anchor}/>"Piers"

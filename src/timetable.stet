@@ -1,0 +1,44 @@
+// One day's timetable, with the notices applied.
+import time { Date }
+import server/backend { Now, User }
+import ../share/clock { Minute }
+import ../share/line { BoatNumber, Direction, Line, Pier, PierId }
+import ../share/notice { Notice }
+import ../share/trip { Sailing }
+import ./access
+import ./sailings
+import ./state { State }
+
+pub data Call { pier: PierId, at: Minute, minutes_late: Int, is_closed: Bool }
+pub data BoatTimes { boat: BoatNumber, is_canceled: Bool, calls: List<Call> }
+
+// The piers are in the order that these boats come to them.
+pub data Timetable { today: Date, day: Date, piers: List<Pier>, boats: List<BoatTimes> }
+
+export query for_day(
+  _: User,
+  db: State,
+  now: Now,
+  wanted: Date?,
+  direction: Direction,
+) -> Timetable {
+  today = clock.today(now)
+  day = clock.day_to_show(today, wanted)
+  (line, notices) = (access.whole_line(db), access.standing_notices(db, day.day_number()))
+  Timetable {
+    today,
+    day,
+    piers: if direction is :outbound { line.piers } else { line.piers.reversed() },
+    boats: sailings.on_day(line, day, direction).map(sailing => times_of(sailing, line, notices)),
+  }
+}
+
+fn times_of(sailing: Sailing, line: Line, notices: [Notice]) -> BoatTimes {
+  calls = line.piers.map(pier => {
+    minutes_late = sailings.minutes_late(sailing, line, notices, pier)
+    at = sailings.due_at(sailing, line, pier) + minutes_late
+    Call { pier: pier.id, at, minutes_late, is_closed: sailings.is_closed(notices, pier.id, at) }
+  })
+
+  BoatTimes { boat: sailing.boat, is_canceled: sailings.is_canceled(sailing, notices), calls }
+}
