@@ -108,6 +108,7 @@ fn set_up_users(name: Str) -> Customer {
       "/_calls/notices/* except /_calls/notices/board",
       "/_calls/people/*",
       "/_calls/piers/* except /_calls/piers/whole_line",
+      "/_calls/sample/*",
     ],
     refused: [(signed_out, "/_calls/account/my_name"), (clerk, only_for_admins)],
     leavers: [(leaver, admin.new_call(Server.people.set_disabled(leaver_id, true)))],

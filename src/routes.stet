@@ -11,6 +11,7 @@ import ./outlook
 import ./people
 import ./piers
 import ./reset
+import ./sample
 import ./state { database }
 import ./timetable
 
@@ -32,6 +33,7 @@ pub fn add(edit router: backend.Router) {
   people.add_routes(edit router)
   piers.add_routes(edit router)
   reset.add_routes(edit router)
+  sample.add_routes(edit router)
   timetable.add_routes(edit router)
   backend.add_sign_out(edit router, database)
   router.background(() => account_mail.send_codes(database))

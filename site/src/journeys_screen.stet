@@ -1,9 +1,11 @@
 // The first screen: what the notices do to the rider's own journeys, day by day.
 import icons { Icon }
+import router
 import time { Date }
 import ../../src/account
 import ../../src/outlook { Forecast }
 import ../../src/piers
+import ../../src/sample
 import ./day_picker { DayPicker }
 import ./journey_card { JourneyCard }
 import ./journey_forms { NewJourney }
@@ -71,9 +73,27 @@ view NoLineYet(is_dispatcher: Bool) {
     <h2>"The line hasn't been entered yet"</h2>
     if is_dispatcher {
       <p>"Riders can save their journeys once it has piers and boats."</p>
-      <div class="row"><a class="button primary" href="/piers">"Enter the piers"</a></div>
+      <div class="row">
+        <a class="button primary" href="/piers">"Enter the piers"</a><SampleButton/>
+      </div>
     } else {
       <p>"You can save your journey as soon as a dispatcher has added the piers."</p>
     }
   </div>
+}
+
+view SampleButton() {
+  live can_load = Server.sample.can_load()
+
+  if @can_load == true {
+    <button on.click={load_sample()}>"Load a sample line"</button>
+  }
+}
+
+// This is outside the button's view, which goes as soon as the line has piers.
+action load_sample() {
+  skip if running
+
+  await Server.sample.load()
+  router.push("/notices")
 }
