@@ -10,7 +10,7 @@
 .choices { display: flex; flex-flow: row wrap; gap: .375rem; border: 0; padding: 0 }
 .choices legend { font-size: inherit; font-weight: 500; margin-bottom: .375rem }
 .choices label {
-  position: relative; display: flex; flex: 1; align-items: center; justify-content: center; gap: .375rem;
+  position: relative; display: flex; flex: auto; align-items: center; justify-content: center; gap: .375rem;
   margin: 0; padding: .5rem .25rem; border: 1px solid var(--input); border-radius: var(--radius); white-space: nowrap;
 }
 .choices input { position: absolute; inset: 0; width: 100%; height: 100%; margin: 0; opacity: 0; cursor: pointer }

@@ -128,7 +128,7 @@ test "a rider's board follows what's posted and withdrawn" with scenarios, test_
     posted(dispatcher, delayed(1, 5, from_pier: nana), on(1))
     expect becomes_true(5s, () => ann.count(css(".notice")) == 3)
     expect ann.texts(css("#current strong"))
-      == ["Boat 1 delayed 5 min from Nana on", "Asok closed 07:00–09:30"]
+      == ["Boat 1 delayed 5 min from Nana onward", "Asok closed 07:00–09:30"]
     expect ann.texts(css("#upcoming strong")) == ["Nana closed all day"]
     expect ann.texts(css(".notice small")) == [
       "Notice 3 · Mon, Mar 1",
@@ -184,7 +184,7 @@ test "a dispatcher posts each kind of notice" with scenarios, test_tabs {
     tab.click("Post")
 
     expect tab.texts(css(".notice strong, .notice p, .notice small")) == [
-      "Boats to Thong Lo setting out 07:00–07:20 delayed 12 min from Nana on",
+      "Boats to Thong Lo setting out 07:00–07:20 delayed 12 min from Nana onward",
       "Notice 3 · Mon, Mar 1",
       "Asok closed all day",
       "Pontoon repairs",

@@ -38,7 +38,7 @@ test "an open page shows only the notices that change the trip, until they're wi
     wait(5s)
     expect figures(tab)
       == "19 min later | Boat 3 | usually Boat 2 | 07:34 | usually 07:19 | 07:53 | usually 07:34"
-    expect causes(tab) == ["Boat 2 canceled", "Boat 3 delayed 4 min from Asok on"]
+    expect causes(tab) == ["Boat 2 canceled", "Boat 3 delayed 4 min from Asok onward"]
 
     for number in numbers { dispatcher.send(Server.notices.withdraw(number)) }
     expect becomes_true(5s, () => figures(tab) == as_usual and causes(tab) == [])
@@ -55,6 +55,7 @@ test "a rider whose piers are closed is shown each step of the way round"
     tab = tuesday_for([to_work()])
     expect figures(tab)
       == "26 min later | Boat 3 | usually Boat 2 | 07:30 | usually 07:19 | 08:00 | usually 07:34"
+    expect tab.texts(css(".figures dt")) == ["Take", "Board at Pratunam", "Arrive"]
     expect tab.texts(css(".steps b")) == ["07:10", "07:30", "07:40", "08:00"]
     expect tab.texts(css(".steps span")) == [
       "Walk 9 min from Nana to Pratunam",

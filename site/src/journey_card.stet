@@ -22,7 +22,7 @@ pub view JourneyCard(line: Line, item: JourneyOutlook, notice_count: Int) {
     }
   }
 
-  <article class="card stack journey">
+  <section class="card stack journey">
     <header>
       <div class="row">
         <h2>{@journey.name}</h2>
@@ -46,7 +46,7 @@ pub view JourneyCard(line: Line, item: JourneyOutlook, notice_count: Int) {
         "One of these piers is no longer on the line. Edit the journey to choose another."
       </p>
     }
-  </article>
+  </section>
   if @is_editing {
     <JourneyEditor
       line={line}

@@ -22,7 +22,7 @@ view JourneysScreen(edit day: Date? = none) at "/" in Shell {
   <header>
     <hgroup><h1>"My journeys"</h1><p>"{wording.day_text(@mine.day)}, Bangkok time"</p></hgroup>
     if @line.piers.size >= 2 {
-      <button class="primary" on.click={@is_adding = true}>
+      <button class.primary={@mine.journeys.is_empty()} on.click={@is_adding = true}>
         <Icon name={icons.plus}/>"Add a journey"
       </button>
     }

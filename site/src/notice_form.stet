@@ -48,7 +48,7 @@ pub view NoticeForm(line: Line, today: Date, on.close) {
       <DatesFields dates={edit @draft.dates}/>
       <Field label="Reason" placeholder="Pontoon repairs, high water…" value={edit @draft.reason}/>
       if @draft.effect.value() is some(effect) {
-        <p class="alert preview">"Riders will read: {wording.headline(line, effect)}"</p>
+        <p class="alert">"Riders will read: {wording.headline(line, effect)}"</p>
       }
       <FormButtons submit="Post" on.cancel={on.close()}/>
     </form>
@@ -107,7 +107,7 @@ view BoatPicker(line: Line, edit numbers: Draft<BoatNumbers>) {
 
   fn choose(chosen: [Option]) {
     @numbers.clear()
-    for number in chosen.filter_map(it => it.value.to_int()) { @numbers.add().set(number) }
+    for number in chosen.filter_map(it => it.value.to_int()).sorted() { @numbers.add().set(number) }
   }
 
   <MultiSelect

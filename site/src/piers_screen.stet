@@ -23,7 +23,7 @@ view PiersScreen() at "/piers" in DispatchDesk {
     </button>
   </header>
   <div class="columns">
-    <div class="wide">
+    <div>
       if @line.piers.is_empty() { <p class="empty">"The line has no piers yet."</p> }
       <ol class="piers">
         for pier in @line.piers { <PierRow pier={pier}/> }
@@ -42,7 +42,7 @@ view PierRow(pier: Pier) {
   action remove() {
     skip if running
 
-    detail = "Its footpaths go too, and anyone who uses it will be asked to choose another pier. To close it for a while, post a notice instead."
+    detail = "Its footpaths go too, and anyone who uses it will be asked to choose another pier. If it's at an end, boats will set out from the next one. To close it for a while, post a notice instead."
     if await dialog.confirm("Remove {pier.name}?", detail, accept: "Remove", is_destructive: true) {
       await Server.piers.remove(pier.id, @decision.seen)
     }
@@ -98,5 +98,7 @@ view PierEditor(id: PierId, details: PierDetails, on.close) {
 view PierFields(edit pier: Draft<PierDetails>) {
   <Field label="Name" value={edit @pier.name} required autofocus/>
   <Field label="Minutes from the start of the line" type="number" value={edit @pier.mark} required/>
-  <p class="muted">"The first pier is at 0. These minutes put the piers in order."</p>
+  <p class="muted">
+    "The first pier is at 0. These minutes put the piers in order. Boats set out from whichever pier is at the end, so changing an end shifts their times at the others."
+  </p>
 }

@@ -4,7 +4,7 @@ import time { Date }
 import extra/data_table
 import widgets/tabs
 import ../../share/clock
-import ../../share/line { Direction }
+import ../../share/line { Direction, PierName }
 import ../../src/piers
 import ../../src/timetable { BoatTimes, Call, Timetable }
 import ./day_picker { DayPicker }
@@ -49,7 +49,13 @@ view Times(shown: Timetable) {
   live rows = shown.boats.map(times => Row { name: "Boat {times.boat}", times })
   live columns = [data_table.column("name", "Boat", sortable: false, cell_class: "boat")]
     + shown.piers.map(
-      pier => data_table.column("{pier.id}", pier.name, cell_class: "call", has_data: false)
+      pier => data_table.column(
+        "{pier.id}",
+        pier.name,
+        width: width_for(pier.name),
+        cell_class: "call",
+        has_data: false,
+      )
     )
   live table = data_table.table(@rows, row => row.name, @columns, is_paged: false)
 
@@ -58,7 +64,7 @@ view Times(shown: Timetable) {
     label="Timetable"
     empty="No boats run this way on this day."
     cards={false}
-    class="pin-first timetable"
+    class="pin-first"
     style.max-height="70vh"
   >
     view cell(row, field) {
@@ -71,6 +77,9 @@ view Times(shown: Timetable) {
     }
   </data_table.Table>
 }
+
+// This is just enough for a name or a late time, so that as many piers as possible are in view.
+fn width_for(name: PierName) -> data_table.Width { max(84, name.char_count() * 7 + 24) }
 
 view CallTime(call: Call, is_canceled: Bool) {
   live text = clock.time_text(clock.time_at(call.at))

@@ -1,7 +1,10 @@
-.figures { display: grid; grid-template-columns: repeat(3, 1fr); gap: 2px; margin: 0; border-radius: var(--radius); overflow: hidden }
-.figures > div { padding: .75rem clamp(.5rem, 2vw, 1.25rem); background: var(--selected) }
+.figures { display: grid; grid-template-columns: repeat(3, 1fr); gap: 0 2px; margin: 0; border-radius: var(--radius); overflow: hidden }
+.figures > div {
+  display: grid; grid-row: span 3; grid-template-rows: subgrid; gap: 0;
+  padding: .75rem clamp(.5rem, 2vw, 1.25rem); background: var(--selected);
+}
 .figures > .changed { background: var(--warning-soft) }
-.figures dt { color: var(--muted-foreground) }
+.figures dt { overflow-wrap: anywhere; color: var(--muted-foreground) }
 .figures dd { margin: 0; font-size: .8125rem }
 .figures .figure {
   font-size: clamp(1.125rem, 5vw, 2.25rem); font-weight: 700; line-height: 1.25;
@@ -9,6 +12,14 @@
 }
 
 h3 { margin-bottom: .25rem; font-size: .875rem; color: var(--muted-foreground) }
+.steps { isolation: isolate }
 .steps > li { flex-wrap: nowrap; gap: .75rem; min-height: 2.5rem }
 .steps b { font-variant-numeric: tabular-nums }
 .checked { display: flex; align-items: center; gap: .5rem }
+
+/* A walk is dotted, so the solid line only runs from boarding to landing. */
+.steps > .closed::before { background: repeating-linear-gradient(var(--input) 0 3px, transparent 0 7px) }
+.steps > .closed:first-child::before { bottom: -50% }
+.steps > .closed:last-child::before { top: -50%; z-index: -1 }
+.steps > .closed + li::before { top: 50% }
+.steps > li:has(+ .closed)::before { bottom: 50% }

@@ -29,7 +29,7 @@ fn difference(usual: Trip, trip: Trip) -> Text {
 // `notice_count` is how many notices the whole line has that day.
 pub view ReplayView(line: Line, journey: Journey, replay: Replay, notice_count: Int) {
   if replay.trip is some(trip) {
-    <Figures trip={trip} usual={replay.usual else trip}/>
+    <Figures line={line} trip={trip} usual={replay.usual else trip}/>
   } else if replay.usual is some(usual) {
     <p class="alert danger">
       "No boat can make this journey that day, so plan another way. You'd usually arrive at {at(usual.arrives())} on Boat {usual.sailing.boat}."
@@ -63,10 +63,14 @@ pub view ReplayView(line: Line, journey: Journey, replay: Replay, notice_count: 
   }
 }
 
-view Figures(trip: Trip, usual: Trip) {
+view Figures(line: Line, trip: Trip, usual: Trip) {
   <dl class="figures">
     <Figure label="Take" shown="Boat {trip.sailing.boat}" usual="Boat {usual.sailing.boat}"/>
-    <Figure label="Board" shown={at(trip.boards.at)} usual={at(usual.boards.at)}/>
+    <Figure
+      label="Board at {line.name_of(trip.boards.pier)}"
+      shown={at(trip.boards.at)}
+      usual={at(usual.boards.at)}
+    />
     <Figure label="Arrive" shown={at(trip.arrives())} usual={at(usual.arrives())}/>
   </dl>
 }

@@ -10,7 +10,7 @@ pub fn headline(line: Line, effect: Effect) -> Text {
     :closure(closure) => "{line.name_of(closure.pier)} closed {hours_text(closure.hours)}"
     :cancellation(boats) => "{boats_text(line, boats)} canceled"
     :delay(delay) => {
-      stretch = if delay.from_pier is some(pier) { " from {line.name_of(pier)} on" } else { "" }
+      stretch = if delay.from_pier is some(pier) { " from {line.name_of(pier)} onward" } else { "" }
       "{boats_text(line, delay.boats)} delayed {delay.minutes} min{stretch}"
     }
   }
