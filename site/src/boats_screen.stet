@@ -71,6 +71,7 @@ view BoatTable(line: Line) {
     selected = @table.rows_when_selected().map(row => row.boat)
     question = "Remove {selected.size.with_noun("boat", "boats")} from the timetable for good?"
     if await dialog.confirm(question, accept: "Remove", is_destructive: true) {
+      // allow(unchecked-edit): these are the rows as they were when they were ticked.
       await Server.boats.remove(Seen.of(selected)) catch refusal {
         @table.clear_selection()  // These rows may be out of date, and would be refused again.
         fail refusal

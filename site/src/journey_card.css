@@ -1,4 +1,5 @@
-.journey > header { display: grid; grid-template-columns: 1fr auto auto; align-items: center; gap: .125rem; overflow-wrap: anywhere }
+.journey { margin-top: 1rem }
+.journey > header { margin: 0; display: grid; grid-template-columns: 1fr auto auto; align-items: center; gap: .125rem; overflow-wrap: anywhere }
 .journey h2 { font-size: 1.25rem }
 .journey :global(.verdict) { font-size: .875rem; font-weight: 600 }
 .route { grid-column: 1 / -1 }

@@ -47,7 +47,9 @@ Row is fields.Fields
 
 view Times(shown: Timetable) {
   live rows = shown.boats.map(times => Row { name: "Boat {times.boat}", times })
-  live columns = [data_table.column("name", "Boat", sortable: false, cell_class: "boat")]
+  live columns = [
+    data_table.column("name", "Boat", sortable: false, width: 96, cell_class: "boat wrap"),
+  ]
     + shown.piers.map(
       pier => data_table.column(
         "{pier.id}",
