@@ -54,6 +54,15 @@ pub fn boat(db: State, number: BoatNumber) -> Boat {
 
 // The notices that haven't been withdrawn, and don't end before this day, oldest first.
 pub fn standing_notices(db: State, day_number: Int) -> List<Notice> {
+  claim every notice in result { notice.withdrawn_at is none }
+  claim every number: Int {
+    if db.notices.row(number) is some(notice)
+        and notice.withdrawn_at is none
+        and (notice.dates.last?.day_number() else day_number) >= day_number {
+      result.has(notice)
+    }
+  }
+
   db.notices.all_by(it => it.last_day).from(day_number).values().sorted_by(it => it.number)
 }
 

@@ -13,6 +13,17 @@ pub data Request { from: Pier, to: Pier, day: Date, reaches: ClockTime }
 pub fn Request.ready(self) -> Minute { clock.minute(@day, @reaches) }
 
 pub fn best_trip(line: Line, notices: [Notice], request: Request) -> Trip? {
+  // Nobody is sent to a closed pier, to a canceled boat, or to one that they can't reach in time.
+  claim if result is some(trip) { is_possible(notices, request, trip) }
+
+  // Nobody is stranded or kept waiting while a boat runs between their own two piers.
+  claim every sailing in sailings_for(line, request) {
+    if is_possible(notices, request, direct_trip(line, notices, request, sailing)) {
+      result is some(trip)
+        and trip.arrives() <= direct_trip(line, notices, request, sailing).arrives()
+    }
+  }
+
   trips = sailings_for(line, request).flat_map(sailing => trips_on(line, notices, request, sailing))
   trips.min_by(rank)
 }
@@ -32,6 +43,10 @@ fn sailings_for(line: Line, request: Request) -> List<Sailing> {
 }
 
 fn trips_on(line: Line, notices: [Notice], request: Request, sailing: Sailing) -> List<Trip> {
+  spec direct = direct_trip(line, notices, request, sailing)
+  claim every trip in result { is_possible(notices, request, trip) }
+  claim if is_possible(notices, request, direct) { result.has(direct) }
+
   has_gone = stop_at(line, notices, sailing, request.from, walk: 0).at < request.ready()
   if has_gone or sailings.is_canceled(sailing, notices) { return [] }
 
@@ -45,6 +60,8 @@ fn trips_on(line: Line, notices: [Notice], request: Request, sailing: Sailing) -
 
 // The rider's own pier if it's open when this boat comes, or else the open ones a walk away.
 fn open_stops(line: Line, notices: [Notice], sailing: Sailing, own_pier: Pier) -> List<Stop> {
+  claim every stop in result { is_open(notices, stop) }
+
   own = stop_at(line, notices, sailing, own_pier, walk: 0)
   if not sailings.is_closed(notices, own.pier, own.at) { return [own] }
 
@@ -55,7 +72,33 @@ fn open_stops(line: Line, notices: [Notice], sailing: Sailing, own_pier: Pier) -
   })
 }
 
-pub fn stop_at(line: Line, notices: [Notice], sailing: Sailing, pier: Pier, walk: Int) -> Stop {
+fn stop_at(line: Line, notices: [Notice], sailing: Sailing, pier: Pier, walk: Int) -> Stop {
   due = sailings.due_at(sailing, line, pier)
   Stop { pier: pier.id, due, at: due + sailings.minutes_late(sailing, line, notices, pier), walk }
+}
+
+// ## For the claims
+
+spec fn is_possible(notices: [Notice], request: Request, trip: Trip) -> Bool {
+  is_open(notices, trip.boards)
+    and is_open(notices, trip.lands)
+    and not sailings.is_canceled(trip.sailing, notices)
+    and request.ready() + trip.boards.walk <= trip.boards.at
+    and trip.boards.due < trip.lands.due
+}
+
+spec fn is_open(notices: [Notice], stop: Stop) -> Bool {
+  every notice in notices {
+    if notice.effect is :closure(closure) and closure.pier == stop.pier {
+      not sailings.falls_in(stop.at, notice.dates, closure.hours)
+    }
+  }
+}
+
+spec fn direct_trip(line: Line, notices: [Notice], request: Request, sailing: Sailing) -> Trip {
+  Trip {
+    sailing,
+    boards: stop_at(line, notices, sailing, request.from, walk: 0),
+    lands: stop_at(line, notices, sailing, request.to, walk: 0),
+  }
 }

@@ -9,6 +9,9 @@ import ./planner { Request, best_trip }
 pub data Replay { usual: Trip?, trip: Trip?, causes: List<Notice> }
 
 pub fn run(line: Line, notices: [Notice], request: Request) -> Replay {
+  claim result.trip == best_trip(line, notices, request)
+  claim result.causes.is_empty() == (result.trip == result.usual)
+
   (usual, trip) = (best_trip(line, [], request), best_trip(line, notices, request))
   if trip == usual { return Replay { usual, trip, causes: [] } }
 
@@ -20,6 +23,9 @@ pub fn run(line: Line, notices: [Notice], request: Request) -> Replay {
 // Drops notices for as long as the trip stays the same. It isn't enough to ask of each notice
 // whether the trip would differ without it, since two that cancel one boat would both be let off.
 fn pare_down(line: Line, notices: [Notice], request: Request) -> List<Notice> {
+  claim best_trip(line, result, request) == best_trip(line, notices, request)
+  claim every notice in result { notices.has(notice) }
+
   trip = best_trip(line, notices, request)
   var kept: List<Notice> = notices, index = 0
   while index < kept.size {

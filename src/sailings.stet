@@ -63,9 +63,22 @@ pub fn is_closed(notices: [Notice], pier: PierId, at: Minute) -> Bool {
 }
 
 fn is_during(at: Minute, dates: Dates, hours: Hours?) -> Bool {
+  claim result == falls_in(at, dates, hours)
+
   (day, of_day) = (at.floor_div(clock.minutes_per_day), at.floor_mod(clock.minutes_per_day))
   if day < dates.first.day_number() { return false }
   if dates.last is some(last) and last.day_number() < day { return false }
   Hours { from, until } = hours else return true
   clock.since_midnight(from) <= of_day <= clock.since_midnight(until)
+}
+
+// What a notice's dates and hours mean, for the claims. It shares no code with `is_during`.
+pub spec fn falls_in(at: Minute, dates: Dates, hours: Hours?) -> Bool {
+  at >= dates.first.day_number() * 1440
+    and (if dates.last is some(last) { at < (last.day_number() + 1) * 1440 })
+    and (if hours is some(part) {
+      part.from.hour * 60 + part.from.minute
+        <= at.floor_mod(1440)
+        <= part.until.hour * 60 + part.until.minute
+    })
 }
