@@ -1,5 +1,7 @@
 // Finds the trip that a rider should take. It keeps nothing between calls, so its answer depends
 // only on the notices that it's given.
+part planner_claims
+
 import time { Date }
 import ../share/clock { ClockTime, Minute }
 import ../share/line { Direction, Line, Pier }
@@ -75,30 +77,4 @@ fn open_stops(line: Line, notices: [Notice], sailing: Sailing, own_pier: Pier) -
 fn stop_at(line: Line, notices: [Notice], sailing: Sailing, pier: Pier, walk: Int) -> Stop {
   due = sailings.due_at(sailing, line, pier)
   Stop { pier: pier.id, due, at: due + sailings.minutes_late(sailing, line, notices, pier), walk }
-}
-
-// ## For the claims
-
-spec fn is_possible(notices: [Notice], request: Request, trip: Trip) -> Bool {
-  is_open(notices, trip.boards)
-    and is_open(notices, trip.lands)
-    and not sailings.is_canceled(trip.sailing, notices)
-    and request.ready() + trip.boards.walk <= trip.boards.at
-    and trip.boards.due < trip.lands.due
-}
-
-spec fn is_open(notices: [Notice], stop: Stop) -> Bool {
-  every notice in notices {
-    if notice.effect is :closure(closure) and closure.pier == stop.pier {
-      not sailings.falls_in(stop.at, notice.dates, closure.hours)
-    }
-  }
-}
-
-spec fn direct_trip(line: Line, notices: [Notice], request: Request, sailing: Sailing) -> Trip {
-  Trip {
-    sailing,
-    boards: stop_at(line, notices, sailing, request.from, walk: 0),
-    lands: stop_at(line, notices, sailing, request.to, walk: 0),
-  }
 }
