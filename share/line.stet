@@ -8,8 +8,9 @@ pub type PierId = Int
 pub type PierName = Text
   where not it.is_blank() and it.char_count() <= 40, "Enter a name of up to 40 characters."
 
-// A pier's place on the line is how many minutes a boat takes to reach it from the start.
-pub type Mark = Int where 0 <= it <= 300, "Enter a number of minutes from 0 to 300."
+// A pier's place on the line is how many minutes a boat takes to reach it from the start. It can be
+// negative, so that the line can grow at that end without moving every other pier.
+pub type Mark = Int where -300 <= it <= 300, "Enter a number of minutes from -300 to 300."
 
 pub data Pier { key id: PierId, name: PierName, mark: Mark }
 

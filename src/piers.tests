@@ -9,15 +9,15 @@ test "piers are listed in the line's order, however they were entered" with scen
   play(() => {
     tab = signed_in("admin").open_tab("/piers")
     expect tab.is_visible("The line has no piers yet.")
-    for (name, mark) in [("Asok", "10"), ("Pratunam", "0"), ("Nana", "4")] {
+    for (name, mark) in [("Asok", "10"), ("Pratunam", "0"), ("Bobae", "-9"), ("Nana", "4")] {
       tab.click("Add a pier")
       tab.type("Name", name)
       tab.type("Minutes from the start of the line", mark)
       tab.click("Save")
     }
 
-    expect tab.texts(css(".piers strong")) == ["Pratunam", "Nana", "Asok"]
-    expect tab.texts(css(".piers .mark")) == ["0 min", "4 min", "10 min"]
+    expect tab.texts(css(".piers strong")) == ["Bobae", "Pratunam", "Nana", "Asok"]
+    expect tab.texts(css(".piers .mark")) == ["-9 min", "0 min", "4 min", "10 min"]
   })
 }
 

@@ -99,6 +99,6 @@ view PierFields(edit pier: Draft<PierDetails>) {
   <Field label="Name" value={edit @pier.name} required autofocus/>
   <Field label="Minutes from the start of the line" type="number" value={edit @pier.mark} required/>
   <p class="muted">
-    "The first pier is at 0. These minutes put the piers in order. Boats set out from whichever pier is at the end, so changing an end shifts their times at the others."
+    "These minutes put the piers in order. Start at 0, and go below it to add a pier in front. Boats set out from whichever pier is at the end, so changing an end shifts their times at the others."
   </p>
 }
