@@ -13,6 +13,7 @@ import ./main { play }
 import ./outlook
 import ./people { invited }
 import ./piers { PierDetails }
+import ./sample
 
 fn play_with_line(scene: fn()) {
   play(() => {
@@ -69,11 +70,12 @@ test "only dispatchers can tell what a rider's email address is" with scenarios 
   })
 }
 
-// two_worlds tries every other call by itself, but can't make up a time of day.
+// two_worlds tries every other call by itself, but can't get these to work.
 fn try_remaining_calls(client: TestClient) {
   _ = client.post_call(Server.journeys.update(1, Edit.of(to_work(), to_work())))
   _ = client.post_call(Server.journeys.remove(1, Seen.of(to_work())))
   _ = client.post_call(Server.journeys.add(to_work()))
+  _ = client.post_call(Server.sample.load())
   _ = client.post_call(Server.outlook.mine(march(2)))
 
   details = BoatDetails { departs: at("12:00") }

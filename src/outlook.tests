@@ -5,6 +5,7 @@ import server/scenarios { becomes_true, wait }
 import ../share/clock { at, march }
 import ../share/notice { canceled, closed, delayed, on }
 import ./account { joined }
+import ./boats { BoatDetails, Series }
 import ./fixtures { asok, nana, posted, pratunam, set_up_line, thong_lo, to_work }
 import ./footpaths
 import ./journeys
@@ -123,5 +124,29 @@ test "a rider is told if the timetable has no boat, or their pier has gone"
     tab.type("I reach the pier at", "07:10")
     tab.click("Save")
     expect figures(tab) == "As usual | Boat 1 | 07:10 | 07:19"
+  })
+}
+
+test "a late boat can stand in for a canceled one, or come after the last"
+    with scenarios, test_tabs {
+  play(() => {
+    dispatcher = set_up_line()
+    for effect in [canceled(2), delayed(1, 15), delayed(3, 30)] { posted(dispatcher, effect) }
+    tab = tuesday_for([to_work(), Journey { ..to_work(), name: "Lie-in", reaches: at("08:00") }])
+    expect tab.texts(css(".verdict")) == ["Changed, same arrival", "A late boat will get you there"]
+    expect tab.texts(css(".figure")) == ["Boat 1", "07:19", "07:34", "Boat 3", "08:04", "08:19"]
+    expect causes(tab) == ["Boat 2 canceled", "Boat 1 delayed 15 min", "Boat 3 delayed 30 min"]
+  })
+}
+
+test "a canceled night boat stays canceled once midnight has passed" with scenarios, test_tabs {
+  play(() => {
+    dispatcher = set_up_line()
+    _ = dispatcher.send(Server.boats.add(Series { first: BoatDetails { departs: at("23:59") } }))
+    posted(dispatcher, canceled(5), on(1))
+    wait(8h + 1m)
+    tab = tuesday_for([Journey { ..to_work(), reaches: at("00:02") }])
+    expect tab.texts(css(".figure")) == ["Boat 1", "07:04", "07:19"]
+      and causes(tab) == ["Boat 5 canceled"]
   })
 }

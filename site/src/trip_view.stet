@@ -32,7 +32,7 @@ pub view ReplayView(line: Line, journey: Journey, replay: Replay, notice_count: 
     <Figures line={line} trip={trip} usual={replay.usual else trip}/>
   } else if replay.usual is some(usual) {
     <p class="alert danger">
-      "No boat can make this journey that day, so plan another way. You'd usually arrive at {at(usual.arrives())} on Boat {usual.sailing.boat}."
+      "No boat can make this journey from {clock.time_text(journey.reaches)} on, so plan another way. You'd usually arrive at {at(usual.arrives())} on Boat {usual.sailing.boat}."
     </p>
   } else {
     <p class="alert">
