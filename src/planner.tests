@@ -134,6 +134,17 @@ test "a rider whose pier is closed walks, if there's time" {
   expect advice(commute(), [closed(nana), closed(each(asok, thong_lo))], line) == "no boat"
 }
 
+test "nobody walks for nothing, or after a boat that passed before they came" {
+  var line = small_line()
+  line.footpaths = [
+    Footpath { from: nana, to: asok, minutes: 3 },
+    Footpath { from: asok, to: thong_lo, minutes: 24 },
+  ]
+  expect advice(commute(), [closed(thong_lo, between("07:30", "07:40"))], line) == next_boat
+  expect advice(going(nana, thong_lo, "07:06"), [closed(nana, between("07:00", "07:05"))], line)
+    == as_usual
+}
+
 test "a boat that runs past midnight meets the next day's closures and riders" {
   var line = small_line()
   line.boats.push(boat(5, :outbound, "23:55"))

@@ -1,7 +1,9 @@
 import test_tabs { BrowserTab, css }
 import server/scenarios
+import ../share/clock { at, march }
 import ../share/notice { between, canceled, closed, delayed }
 import ./account { joined }
+import ./boats { BoatDetails, Series }
 import ./fixtures { asok, nana, posted, set_up_line }
 import ./main { play }
 
@@ -36,5 +38,17 @@ test "the timetable shows each call as the notices leave it" with scenarios, tes
     expect rows(tab) == ["Boat 4 | 17:30 | 17:39 | 17:45 | 17:49"]
     tab.click(css(".day strong", text: "6"))
     expect tab.is_visible("No boats run this way on this day.")
+  })
+}
+
+test "boats are in the order that they set out, and a late one can meet a closure" with scenarios {
+  play(() => {
+    dispatcher = set_up_line()
+    _ = dispatcher.send(Server.boats.add(Series { first: BoatDetails { departs: at("06:00") } }))
+    posted(dispatcher, delayed(5, 10))
+    posted(dispatcher, closed(nana, between("06:10", "06:20")))
+    shown = dispatcher.send(Server.timetable.for_day(march(2), :outbound))
+    expect shown.boats.map(it => it.boat) == [5, 1, 2, 3]
+    expect shown.boats[0].calls.map(it => it.is_closed) == [false, true, false, false]
   })
 }
