@@ -12,7 +12,7 @@ Anyone can join as a rider, with a code that's mailed to them, and `stet run` pr
 
 ## What's proved
 `stet prove --thorough` shows these of the planner, for any line and notices:
-- A suggested trip never boards or lands at a pier that's closed at the minute shown, and never boards before the rider can get there.
+- A suggested trip never boards or lands at a pier that's closed at the minute shown, and never boards before the rider can get there, with the walk that it shows. Finding that walk is only tested.
 - If one of the day's boats can take a rider between their own two piers, they're shown a trip that arrives no later. A boat that's found to be canceled is never suggested. Listing the day's boats, and working out their times and which are canceled, is only tested.
 - While no notice closes a rider's own piers, adding a closure of any other leaves their trip exactly as it was.
 - A trip is blamed on at least one notice if it differs from the usual one, and on none if it doesn't.

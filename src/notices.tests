@@ -64,8 +64,8 @@ test "a rider can't post or withdraw, and a notice is only withdrawn once" with 
 
 test "two dispatchers who report one delay at once don't double it" with scenarios {
   play(() => {
+    dispatchers = [set_up_line(), invited("dao", :dispatcher).0]
     simulate(only: [], () => {
-      dispatchers = [set_up_line(), invited("dao", :dispatcher).0]
       posting = Server.notices.post(NewNotice { effect: delayed(1, 10), dates: on(2) })
       replies = tasks.map_index(2, i => dispatchers[i].post_call(posting))
       expect replies.count(reply => reply.status() == 200) == 1

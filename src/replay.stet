@@ -9,6 +9,7 @@ import ./planner { Request, best_trip }
 pub data Replay { usual: Trip?, trip: Trip?, causes: List<Notice> }
 
 pub fn run(line: Line, notices: [Notice], request: Request) -> Replay {
+  claim result.usual == best_trip(line, [], request)
   claim result.trip == best_trip(line, notices, request)
   claim result.causes.is_empty() == (result.trip == result.usual)
 
