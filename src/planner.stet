@@ -7,6 +7,7 @@ import ../share/clock { ClockTime, Minute }
 import ../share/line { Direction, Line, Pier }
 import ../share/notice { Notice }
 import ../share/trip { Sailing, Stop, Trip }
+import ./rulebook
 import ./sailings
 
 // A journey on one day. `reaches` is when the rider gets to the pier `from`.

@@ -12,7 +12,7 @@ spec fn is_possible(notices: [Notice], request: Request, trip: Trip) -> Bool {
 spec fn is_open(notices: [Notice], stop: Stop) -> Bool {
   every notice in notices {
     if notice.effect is :closure(closure) and closure.pier == stop.pier {
-      not sailings.falls_in(stop.at, notice.dates, closure.hours)
+      not rulebook.falls_in(stop.at, notice.dates, closure.hours)
     }
   }
 }

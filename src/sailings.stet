@@ -4,8 +4,14 @@ import ../share/clock { Minute }
 import ../share/line { Direction, Line, Pier, PierId }
 import ../share/notice { Boats, Dates, Delay, Hours, Notice }
 import ../share/trip { Sailing }
+import ./rulebook
 
 pub fn on_day(line: Line, day: Date, direction: Direction) -> List<Sailing> {
+  claim every sailing: Sailing {
+    result.has(sailing)
+      == (sailing.direction == direction and rulebook.sets_out_on(line, day, sailing))
+  }
+
   line.boats
     .filter(boat => boat.direction == direction and boat.days.has(clock.weekday(day)))
     .map(boat => Sailing { boat: boat.number, direction, departs: clock.minute(day, boat.departs) })
@@ -13,6 +19,8 @@ pub fn on_day(line: Line, day: Date, direction: Direction) -> List<Sailing> {
 
 // When the timetable has it at this pier.
 pub fn due_at(sailing: Sailing, line: Line, pier: Pier) -> Minute {
+  claim result == rulebook.due_at(line, sailing, pier)
+
   match sailing.direction {
     :outbound => sailing.departs + pier.mark - (line.piers.first()?.mark else pier.mark)
     :inbound => sailing.departs + (line.piers.last()?.mark else pier.mark) - pier.mark
@@ -20,15 +28,21 @@ pub fn due_at(sailing: Sailing, line: Line, pier: Pier) -> Minute {
 }
 
 pub fn is_canceled(sailing: Sailing, notices: [Notice]) -> Bool {
+  claim result != rulebook.is_running(notices, sailing)
+
   notices.any(it => it.effect is :cancellation(boats) and is_among(sailing, boats, it.dates))
 }
 
 // Delays add up.
 pub fn minutes_late(sailing: Sailing, line: Line, notices: [Notice], pier: Pier) -> Int {
+  claim result == rulebook.total_delay(line, notices, sailing, pier)
+
   notices.sum(it => minutes_lost(sailing, line, it, pier))
 }
 
 fn minutes_lost(sailing: Sailing, line: Line, notice: Notice, pier: Pier) -> Int {
+  claim result == rulebook.delay_by(line, notice, sailing, pier)
+
   :delay(delay) = notice.effect else return 0
   if is_among(sailing, delay.boats, notice.dates) and has_met(sailing, line, delay, pier) {
     delay.minutes
@@ -55,6 +69,8 @@ fn has_met(sailing: Sailing, line: Line, delay: Delay, pier: Pier) -> Bool {
 }
 
 pub fn is_closed(notices: [Notice], pier: PierId, at: Minute) -> Bool {
+  claim result != rulebook.is_open(notices, pier, at)
+
   notices.any(
     it => it.effect is :closure(closure)
       and closure.pier == pier
@@ -63,22 +79,11 @@ pub fn is_closed(notices: [Notice], pier: PierId, at: Minute) -> Bool {
 }
 
 fn is_during(at: Minute, dates: Dates, hours: Hours?) -> Bool {
-  claim result == falls_in(at, dates, hours)
+  claim result == rulebook.falls_in(at, dates, hours)
 
   (day, of_day) = (at.floor_div(clock.minutes_per_day), at.floor_mod(clock.minutes_per_day))
   if day < dates.first.day_number() { return false }
   if dates.last is some(last) and last.day_number() < day { return false }
   Hours { from, until } = hours else return true
   clock.since_midnight(from) <= of_day <= clock.since_midnight(until)
-}
-
-// What a notice's dates and hours mean, for the claims. It shares no code with `is_during`.
-pub spec fn falls_in(at: Minute, dates: Dates, hours: Hours?) -> Bool {
-  at >= dates.first.day_number() * 1440
-    and (if dates.last is some(last) { at < (last.day_number() + 1) * 1440 })
-    and (if hours is some(part) {
-      part.from.hour * 60 + part.from.minute
-        <= at.floor_mod(1440)
-        <= part.until.hour * 60 + part.until.minute
-    })
 }
