@@ -4,10 +4,10 @@ part planner_claims
 
 import time { Date }
 import ../share/clock { ClockTime, Minute }
-import ../share/line { Direction, Line, Pier }
+import ../share/line { Direction, Line, Pier, PierId }
 import ../share/notice { Notice }
 import ../share/trip { Sailing, Stop, Trip }
-import ./rulebook
+import ./rulebook { is_best, is_no_worse, is_possible }
 import ./sailings
 
 // A journey on one day. `reaches` is when the rider gets to the pier `from`.
@@ -16,29 +16,67 @@ pub data Request { from: Pier, to: Pier, day: Date, reaches: ClockTime }
 pub fn Request.ready(self) -> Minute { clock.minute(@day, @reaches) }
 
 pub fn best_trip(line: Line, notices: [Notice], request: Request) -> Trip? {
-  // Nobody is sent to a closed pier, to a canceled boat, or to one that they can't reach in time.
-  claim if result is some(trip) { is_possible(notices, request, trip) }
-
-  // Nobody is stranded or kept waiting while a boat runs between their own two piers.
-  claim every sailing in sailings_for(line, request) {
-    if is_possible(notices, request, direct_trip(line, notices, request, sailing)) {
-      result is some(trip)
-        and trip.arrives() <= direct_trip(line, notices, request, sailing).arrives()
-    }
+  // Nobody is told to board or land at a pier while it's closed.
+  claim if result is some(trip) {
+    rulebook.is_open(notices, trip.boards.pier, trip.boards.at)
+      and rulebook.is_open(notices, trip.lands.pier, trip.lands.at)
   }
 
-  trips = sailings_for(line, request).flat_map(sailing => trips_on(line, notices, request, sailing))
+  // The trip can be made, and of all that can, none is better.
+  claim is_best(line, notices, request, result)
+
+  first_in_rank(possible_trips(line, notices, request))
+}
+
+fn possible_trips(line: Line, notices: [Notice], request: Request) -> List<Trip> {
+  claim every trip in result { is_possible(line, notices, request, trip) }
+  claim every trip: Trip {
+    if is_possible(line, notices, request, trip) { result.has(trip) }
+  }
+
+  boats = sailings_for(line, request)
+  prove every trip: Trip {
+    if is_possible(line, notices, request, trip) { boats.has(trip.sailing) }
+  }
+
+  var trips = List<Trip>()
+  for done, sailing in boats {
+    invariant every trip: Trip {
+      if is_possible(line, notices, request, trip) and boats[..done].has(trip.sailing) {
+        trips.has(trip)
+      }
+    }
+
+    trips.append(trips_on(line, notices, request, sailing))
+  }
+
+  trips
+}
+
+fn first_in_rank(trips: [Trip]) -> Trip? {
+  claim if result is some(best) { trips.has(best) }
+  claim every trip in trips { result is some(best) and is_no_worse(best, trip) }
+
   trips.min_by(rank)
 }
 
 // In a tie, the boat that's nearer to its timetable wins. So a rider isn't moved off their usual
-// boat just because an earlier one is late enough to arrive with it.
-fn rank(trip: Trip) -> (Minute, Int, Int) {
-  (trip.arrives(), trip.boards.walk + trip.lands.walk, trip.lands.at - trip.lands.due)
+// boat just because an earlier one is late enough to arrive with it. No two trips rank the same,
+// so the winner doesn't depend on the order that they're found in.
+fn rank(trip: Trip) -> [Int; 8] {
+  Trip { sailing, boards, lands } = trip
+  [
+    trip.arrives(), boards.walk + lands.walk, lands.at - lands.due,
+    sailing.departs, sailing.boat, boards.pier, lands.pier, boards.walk,
+  ]
 }
 
 // A boat that set out the evening before may still be on the water after midnight.
 fn sailings_for(line: Line, request: Request) -> List<Sailing> {
+  claim every sailing: Sailing {
+    result.has(sailing) == rulebook.serves(line, request, sailing)
+  }
+
   direction: Direction = if request.from.mark < request.to.mark { :outbound } else { :inbound }
   same_day = sailings.on_day(line, request.day, direction)
   day_before = request.day.plus_days(-1) else return same_day
@@ -46,24 +84,56 @@ fn sailings_for(line: Line, request: Request) -> List<Sailing> {
 }
 
 fn trips_on(line: Line, notices: [Notice], request: Request, sailing: Sailing) -> List<Trip> {
-  spec direct = direct_trip(line, notices, request, sailing)
-  claim every trip in result { is_possible(notices, request, trip) }
-  claim if is_possible(notices, request, direct) { result.has(direct) }
+  proved require rulebook.serves(line, request, sailing)
+  claim every trip in result { is_possible(line, notices, request, trip) }
+  claim every trip: Trip {
+    if trip.sailing == sailing and is_possible(line, notices, request, trip) { result.has(trip) }
+  }
 
   has_gone = stop_at(line, notices, sailing, request.from, walk: 0).at < request.ready()
   if has_gone or sailings.is_canceled(sailing, notices) { return [] }
 
   landings = open_stops(line, notices, sailing, request.to)
-  open_stops(line, notices, sailing, request.from)
+  boardings = open_stops(line, notices, sailing, request.from)
     .filter(boards => request.ready() + boards.walk <= boards.at)
-    .flat_map(boards => landings
-      .filter(lands => boards.due < lands.due)
-      .map(lands => Trip { sailing, boards, lands }))
+  prove every trip: Trip {
+    if trip.sailing == sailing {
+      is_possible(line, notices, request, trip)
+        == (boardings.has(trip.boards)
+          and landings.has(trip.lands)
+          and trip.boards.due < trip.lands.due)
+    }
+  }
+
+  rides(sailing, boardings, landings)
+}
+
+// Each way to get on at one stop and off at a later one.
+fn rides(sailing: Sailing, boardings: [Stop], landings: [Stop]) -> List<Trip> {
+  claim every trip: Trip {
+    result.has(trip)
+      == (trip.sailing == sailing
+        and boardings.has(trip.boards)
+        and landings.has(trip.lands)
+        and trip.boards.due < trip.lands.due)
+  }
+
+  var trips = List<Trip>()
+  for boards in boardings {
+    for lands in landings {
+      if boards.due < lands.due { trips.push(Trip { sailing, boards, lands }) }
+    }
+  }
+
+  trips
 }
 
 // The rider's own pier if it's open when this boat comes, or else the open ones a walk away.
 fn open_stops(line: Line, notices: [Notice], sailing: Sailing, own_pier: Pier) -> List<Stop> {
-  claim every stop in result { is_open(notices, stop) }
+  claim every stop in result { rulebook.may_use(line, notices, sailing, own_pier, stop) }
+  claim every stop: Stop {
+    if rulebook.may_use(line, notices, sailing, own_pier, stop) { result.has(stop) }
+  }
 
   own = stop_at(line, notices, sailing, own_pier, walk: 0)
   if not sailings.is_closed(notices, own.pier, own.at) { return [own] }

@@ -145,6 +145,25 @@ test "nobody walks for nothing, or after a boat that passed before they came" {
     == as_usual
 }
 
+test "a full tie goes to the boat that sets out first, and then to the older pier" {
+  var line = small_line()
+  line.footpaths = [
+    Footpath { from: pratunam, to: nana, minutes: 5 },
+    Footpath { from: nana, to: asok, minutes: 5 },
+  ]
+  expect advice(commute(), [closed(nana)], line)
+    == "Boat 2, Pratunam 07:15 (walk 5), Thong Lo 07:34"
+
+  // Boat 2 lands at Nana in the same minute, and the walk from there is as long.
+  line.footpaths = [
+    Footpath { from: nana, to: asok, minutes: 9 },
+    Footpath { from: asok, to: thong_lo, minutes: 9 },
+  ]
+  closures = [closed(asok), closed(nana, between("07:00", "07:10"))]
+  expect advice(going(pratunam, asok, "07:00"), closures, line)
+    == "Boat 1, Pratunam 07:00, Thong Lo 07:19 (walk 9)"
+}
+
 test "a boat that runs past midnight meets the next day's closures and riders" {
   var line = small_line()
   line.boats.push(boat(5, :outbound, "23:55"))

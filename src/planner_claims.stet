@@ -1,77 +1,132 @@
-// What the planner's claims mean, and the one that compares two calls. None of this is built.
+// The claims that compare two calls of the planner. None of this is built.
 part of planner
 
-spec fn is_possible(notices: [Notice], request: Request, trip: Trip) -> Bool {
-  is_open(notices, trip.boards)
-    and is_open(notices, trip.lands)
-    and not sailings.is_canceled(trip.sailing, notices)
-    and request.ready() + trip.boards.walk <= trip.boards.at
-    and trip.boards.due < trip.lands.due
-}
+// The rulebook allows just one answer, so what it says of that one is true of the planner's.
+pub proof fn only_one_is_best(
+  line: Line,
+  notices: [Notice],
+  request: Request,
+  one: Trip?,
+  other: Trip?,
+) {
+  require is_best(line, notices, request, one)
+  claim is_best(line, notices, request, other) == (one == other)
 
-spec fn is_open(notices: [Notice], stop: Stop) -> Bool {
-  every notice in notices {
-    if notice.effect is :closure(closure) and closure.pier == stop.pier {
-      not rulebook.falls_in(stop.at, notice.dates, closure.hours)
-    }
+  if is_best(line, notices, request, other) and one is some(a) and other is some(b) {
+    no_ties(line, notices, request, a, b)
   }
 }
 
-spec fn direct_trip(line: Line, notices: [Notice], request: Request, sailing: Sailing) -> Trip {
-  Trip {
-    sailing,
-    boards: stop_at(line, notices, sailing, request.from, walk: 0),
-    lands: stop_at(line, notices, sailing, request.to, walk: 0),
-  }
+proof fn no_ties(line: Line, notices: [Notice], request: Request, a: Trip, b: Trip) {
+  require is_possible(line, notices, request, a) and is_possible(line, notices, request, b)
+  require is_no_worse(a, b) and is_no_worse(b, a)
+  claim a == b
+
+  prove a.sailing == b.sailing
+  prove a.boards == b.boards
+  prove a.lands == b.lands
 }
 
-// While a rider's own piers are open, closing any other leaves their trip exactly as it was.
+// A closure that a rider merely passes leaves their trip exactly as it was, wherever it comes among
+// the notices, and whatever the others say.
 pub proof fn passing_changes_nothing(
   line: Line,
   before: [Notice],
-  added: Notice,
   after: [Notice],
+  index: Int,
   request: Request,
 ) {
-  require after == before + [added] and added.effect is :closure(_)
-  require spares(after, request.from) and spares(after, request.to)
+  require 0 <= index < after.size and before == rulebook.without(after, index)
+  require rulebook.is_merely_passed(
+    line,
+    before,
+    request,
+    best_trip(line, before, request),
+    after[index],
+  )
   claim best_trip(line, after, request) == best_trip(line, before, request)
 
-  prove every sailing in sailings_for(line, request) {
-    trips_on(line, after, request, sailing) == trips_on(line, before, request, sailing)
-  } by {
-    same_trips(line, before, added, after, request, sailing)
-  }
-
-  prove identical(
-    sailings_for(line, request).flat_map(sailing => trips_on(line, after, request, sailing)),
-    sailings_for(line, request).flat_map(sailing => trips_on(line, before, request, sailing)),
+  stays_best(line, after, index, request, best_trip(line, before, request))
+  only_one_is_best(
+    line,
+    after,
+    request,
+    best_trip(line, after, request),
+    best_trip(line, before, request),
   )
 }
 
-proof fn same_trips(
-  line: Line,
-  before: [Notice],
-  added: Notice,
-  after: [Notice],
-  request: Request,
-  sailing: Sailing,
-) {
-  require after == before + [added] and added.effect is :closure(_)
-  require spares(after, request.from) and spares(after, request.to)
-  claim trips_on(line, after, request, sailing) == trips_on(line, before, request, sailing)
+proof fn stays_best(line: Line, after: [Notice], index: Int, request: Request, answer: Trip?) {
+  require 0 <= index < after.size
+  require rulebook.is_merely_passed(
+    line,
+    rulebook.without(after, index),
+    request,
+    answer,
+    after[index],
+  )
+  require is_best(line, rulebook.without(after, index), request, answer)
+  claim is_best(line, after, request, answer)
 
-  prove stop_at(line, after, sailing, request.from, 0)
-    == stop_at(line, before, sailing, request.from, 0)
-  prove sailings.is_canceled(sailing, after) == sailings.is_canceled(sailing, before)
-  prove open_stops(line, after, sailing, request.from)
-    == open_stops(line, before, sailing, request.from)
-  prove open_stops(line, after, sailing, request.to)
-    == open_stops(line, before, sailing, request.to)
+  prove every trip: Trip {
+    is_possible(line, after, request, trip)
+      == (is_possible(line, rulebook.without(after, index), request, trip)
+        and not rulebook.blocks(after[index], trip))
+  } by {
+    only_blocks(line, after, index, request, trip)
+  }
 }
 
-spec fn spares(notices: [Notice], pier: Pier) -> Bool {
-  every notice in notices {
-    if notice.effect is :closure(closure) { closure.pier != pier.id }
+// A closure that spares a rider's own piers rules out the trips that it blocks, and allows no new
+// one.
+pub proof fn only_blocks(line: Line, after: [Notice], index: Int, request: Request, trip: Trip) {
+  require 0 <= index < after.size and after[index].effect is :closure(_)
+  require rulebook.spares_own_piers(line, rulebook.without(after, index), request, after[index])
+  claim is_possible(line, after, request, trip)
+    == (is_possible(line, rulebook.without(after, index), request, trip)
+      and not rulebook.blocks(after[index], trip))
+
+  if rulebook.serves(line, request, trip.sailing) {
+    only_closes(line, after, index, trip.sailing)
+    only_closes_stop(line, after, index, trip.sailing, request.from, trip.boards)
+    only_closes_stop(line, after, index, trip.sailing, request.to, trip.lands)
+  }
+}
+
+proof fn only_closes_stop(
+  line: Line,
+  after: [Notice],
+  index: Int,
+  sailing: Sailing,
+  own: Pier,
+  stop: Stop,
+) {
+  require 0 <= index < after.size and after[index].effect is :closure(_)
+  require not rulebook.closes(
+    after[index],
+    own.id,
+    rulebook.comes_at(line, rulebook.without(after, index), sailing, own),
+  )
+  claim rulebook.may_use(line, after, sailing, own, stop)
+    == (rulebook.may_use(line, rulebook.without(after, index), sailing, own, stop)
+      and not rulebook.closes(after[index], stop.pier, stop.at))
+
+  only_closes(line, after, index, sailing)
+}
+
+proof fn only_closes(line: Line, after: [Notice], index: Int, sailing: Sailing) {
+  require 0 <= index < after.size and after[index].effect is :closure(_)
+
+  spec before = rulebook.without(after, index)
+  claim rulebook.is_running(after, sailing) == rulebook.is_running(before, sailing)
+  claim every pier: Pier {
+    rulebook.comes_at(line, after, sailing, pier) == rulebook.comes_at(line, before, sailing, pier)
+  }
+
+  claim every pier: PierId {
+    every at: Minute {
+      rulebook.is_open(after, pier, at)
+        == (rulebook.is_open(before, pier, at) and not rulebook.closes(after[index], pier, at))
+    }
   }
 }

@@ -2,9 +2,10 @@
 // this is built. It calls none of the app's code, so a slip there can't change a rule as well.
 import time { Date, TimeOfDay }
 import ../share/clock { Minute, Weekday }
-import ../share/line { Direction, Line, Pier, PierId }
+import ../share/line { Direction, Footpath, Line, Pier, PierId }
 import ../share/notice { Boats, Dates, Hours, Notice }
-import ../share/trip { Sailing }
+import ../share/trip { Sailing, Stop, Trip }
+import ./planner { Request }
 
 // ## The timetable
 
@@ -91,4 +92,138 @@ pub spec fn is_running(notices: [Notice], sailing: Sailing) -> Bool {
 
 pub spec fn total_delay(line: Line, notices: [Notice], sailing: Sailing, pier: Pier) -> Int {
   notices.sum(notice => delay_by(line, notice, sailing, pier))
+}
+
+// When the boat really comes to this pier.
+pub spec fn comes_at(line: Line, notices: [Notice], sailing: Sailing, pier: Pier) -> Minute {
+  due_at(line, sailing, pier) + total_delay(line, notices, sailing, pier)
+}
+
+// ## Trips
+
+// Whether a rider may be told to make this trip.
+pub spec fn is_possible(line: Line, notices: [Notice], request: Request, trip: Trip) -> Bool {
+  opaque
+
+  Trip { sailing, boards, lands } = trip
+  ready = minute_on(request.day, request.reaches)
+  serves(line, request, sailing)
+    and is_running(notices, sailing)
+    and may_use(line, notices, sailing, request.from, boards)
+    and may_use(line, notices, sailing, request.to, lands)
+    and ready <= comes_at(line, notices, sailing, request.from)
+    and ready + boards.walk <= boards.at
+    and boards.due < lands.due
+}
+
+// Whether it goes the rider's way, and is in the timetable for their day or the one before.
+pub spec fn serves(line: Line, request: Request, sailing: Sailing) -> Bool {
+  opaque
+
+  (sailing.direction is :outbound) == (request.from.mark < request.to.mark)
+    and (sets_out_on(line, request.day, sailing)
+      or (request.day.plus_days(-1) is some(eve) and sets_out_on(line, eve, sailing)))
+}
+
+// A stop is at an open pier, at that boat's times. It's the rider's own pier, unless that's closed
+// when the boat comes, and then it's one footpath away.
+pub spec fn may_use(
+  line: Line,
+  notices: [Notice],
+  sailing: Sailing,
+  own: Pier,
+  stop: Stop,
+) -> Bool {
+  opaque
+
+  is_open(notices, stop.pier, stop.at)
+    and if is_open(notices, own.id, comes_at(line, notices, sailing, own)) {
+      is_call(line, notices, sailing, own, stop) and stop.walk == 0
+    } else {
+      pier_with(line, stop.pier) is some(pier)
+        and is_call(line, notices, sailing, pier, stop)
+        and any path in line.footpaths {
+          joins(path, own.id, pier.id) and path.minutes == stop.walk
+        }
+    }
+}
+
+spec fn is_call(line: Line, notices: [Notice], sailing: Sailing, pier: Pier, stop: Stop) -> Bool {
+  stop.pier == pier.id
+    and stop.due == due_at(line, sailing, pier)
+    and stop.at == comes_at(line, notices, sailing, pier)
+}
+
+pub spec fn joins(path: Footpath, one: PierId, other: PierId) -> Bool {
+  (path.from == one and path.to == other) or (path.from == other and path.to == one)
+}
+
+// Whether a rider should be given this answer, where none says that there's no boat.
+pub spec fn is_best(line: Line, notices: [Notice], request: Request, answer: Trip?) -> Bool {
+  opaque
+
+  (if answer is some(trip) { is_possible(line, notices, request, trip) }) and every other: Trip {
+    if is_possible(line, notices, request, other) {
+      answer is some(trip) and is_no_worse(trip, other)
+    }
+  }
+}
+
+// The earlier arrival wins, then the shorter walk, and then the boat that's less late. The rest
+// only leave no tie unbroken.
+pub spec fn is_no_worse(a: Trip, b: Trip) -> Bool {
+  if arrival(a) != arrival(b) { return arrival(a) < arrival(b) }
+  if walking(a) != walking(b) { return walking(a) < walking(b) }
+  if lateness(a) != lateness(b) { return lateness(a) < lateness(b) }
+  if a.sailing.departs != b.sailing.departs { return a.sailing.departs < b.sailing.departs }
+  if a.sailing.boat != b.sailing.boat { return a.sailing.boat < b.sailing.boat }
+  if a.boards.pier != b.boards.pier { return a.boards.pier < b.boards.pier }
+  if a.lands.pier != b.lands.pier { return a.lands.pier < b.lands.pier }
+  a.boards.walk <= b.boards.walk
+}
+
+spec fn arrival(trip: Trip) -> Minute { trip.lands.at + trip.lands.walk }
+
+spec fn walking(trip: Trip) -> Int { trip.boards.walk + trip.lands.walk }
+
+spec fn lateness(trip: Trip) -> Int { trip.lands.at - trip.lands.due }
+
+// ## Passing a closed pier
+
+pub spec fn without(notices: [Notice], index: Int) -> [Notice] {
+  require 0 <= index < notices.size
+
+  notices[..index] + notices[index + 1..]
+}
+
+// Whether this is a closure that's nothing to a rider whose answer, under the others, is `answer`.
+pub spec fn is_merely_passed(
+  line: Line,
+  others: [Notice],
+  request: Request,
+  answer: Trip?,
+  notice: Notice,
+) -> Bool {
+  notice.effect is :closure(_)
+    and spares_own_piers(line, others, request, notice)
+    and (if answer is some(trip) { not blocks(notice, trip) })
+}
+
+// It may close them on another day, or between two boats.
+pub spec fn spares_own_piers(
+  line: Line,
+  others: [Notice],
+  request: Request,
+  notice: Notice,
+) -> Bool {
+  every sailing: Sailing {
+    if serves(line, request, sailing) {
+      not closes(notice, request.from.id, comes_at(line, others, sailing, request.from))
+        and not closes(notice, request.to.id, comes_at(line, others, sailing, request.to))
+    }
+  }
+}
+
+pub spec fn blocks(notice: Notice, trip: Trip) -> Bool {
+  closes(notice, trip.boards.pier, trip.boards.at) or closes(notice, trip.lands.pier, trip.lands.at)
 }
