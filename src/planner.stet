@@ -7,7 +7,9 @@ import ../share/clock { ClockTime, Minute }
 import ../share/line { Direction, Line, Pier, PierId }
 import ../share/notice { Notice }
 import ../share/trip { Sailing, Stop, Trip }
-import ./rulebook { is_best, is_no_worse, is_possible }
+import ./rulebook {
+  blocks, closes, comes_at, is_best, is_no_worse, is_of_use, is_possible, without,
+}
 import ./sailings
 
 // A journey on one day. `reaches` is when the rider gets to the pier `from`.

@@ -36,7 +36,7 @@ pub proof fn passing_changes_nothing(
   index: Int,
   request: Request,
 ) {
-  require 0 <= index < after.size and before == rulebook.without(after, index)
+  require 0 <= index < after.size and before == without(after, index)
   require rulebook.is_merely_passed(
     line,
     before,
@@ -58,33 +58,55 @@ pub proof fn passing_changes_nothing(
 
 proof fn stays_best(line: Line, after: [Notice], index: Int, request: Request, answer: Trip?) {
   require 0 <= index < after.size
-  require rulebook.is_merely_passed(
-    line,
-    rulebook.without(after, index),
-    request,
-    answer,
-    after[index],
-  )
-  require is_best(line, rulebook.without(after, index), request, answer)
+  require rulebook.is_merely_passed(line, without(after, index), request, answer, after[index])
+  require is_best(line, without(after, index), request, answer)
   claim is_best(line, after, request, answer)
 
   prove every trip: Trip {
     is_possible(line, after, request, trip)
-      == (is_possible(line, rulebook.without(after, index), request, trip)
-        and not rulebook.blocks(after[index], trip))
+      == (is_possible(line, without(after, index), request, trip)
+        and not blocks(after[index], trip))
   } by {
     only_blocks(line, after, index, request, trip)
   }
 }
 
+pub proof fn unused_pier_changes_nothing(
+  line: Line,
+  after: [Notice],
+  index: Int,
+  request: Request,
+  answer: Trip?,
+) {
+  require 0 <= index < after.size
+  require after[index].effect is :closure(closure)
+    and not is_of_use(line, without(after, index), request, closure.pier)
+  claim is_best(line, after, request, answer)
+    == is_best(line, without(after, index), request, answer)
+
+  prove every trip: Trip {
+    is_possible(line, after, request, trip)
+      == is_possible(line, without(after, index), request, trip)
+  } by {
+    only_blocks(line, after, index, request, trip)
+    stops_are_of_use(line, without(after, index), request, trip)
+  }
+}
+
+proof fn stops_are_of_use(line: Line, notices: [Notice], request: Request, trip: Trip) {
+  claim if is_possible(line, notices, request, trip) {
+    is_of_use(line, notices, request, trip.boards.pier)
+      and is_of_use(line, notices, request, trip.lands.pier)
+  }
+}
+
 // A closure that spares a rider's own piers rules out the trips that it blocks, and allows no new
 // one.
-pub proof fn only_blocks(line: Line, after: [Notice], index: Int, request: Request, trip: Trip) {
+proof fn only_blocks(line: Line, after: [Notice], index: Int, request: Request, trip: Trip) {
   require 0 <= index < after.size and after[index].effect is :closure(_)
-  require rulebook.spares_own_piers(line, rulebook.without(after, index), request, after[index])
+  require rulebook.spares_own_piers(line, without(after, index), request, after[index])
   claim is_possible(line, after, request, trip)
-    == (is_possible(line, rulebook.without(after, index), request, trip)
-      and not rulebook.blocks(after[index], trip))
+    == (is_possible(line, without(after, index), request, trip) and not blocks(after[index], trip))
 
   if rulebook.serves(line, request, trip.sailing) {
     only_closes(line, after, index, trip.sailing)
@@ -102,14 +124,10 @@ proof fn only_closes_stop(
   stop: Stop,
 ) {
   require 0 <= index < after.size and after[index].effect is :closure(_)
-  require not rulebook.closes(
-    after[index],
-    own.id,
-    rulebook.comes_at(line, rulebook.without(after, index), sailing, own),
-  )
+  require not closes(after[index], own.id, comes_at(line, without(after, index), sailing, own))
   claim rulebook.may_use(line, after, sailing, own, stop)
-    == (rulebook.may_use(line, rulebook.without(after, index), sailing, own, stop)
-      and not rulebook.closes(after[index], stop.pier, stop.at))
+    == (rulebook.may_use(line, without(after, index), sailing, own, stop)
+      and not closes(after[index], stop.pier, stop.at))
 
   only_closes(line, after, index, sailing)
 }
@@ -117,16 +135,16 @@ proof fn only_closes_stop(
 proof fn only_closes(line: Line, after: [Notice], index: Int, sailing: Sailing) {
   require 0 <= index < after.size and after[index].effect is :closure(_)
 
-  spec before = rulebook.without(after, index)
+  spec before = without(after, index)
   claim rulebook.is_running(after, sailing) == rulebook.is_running(before, sailing)
   claim every pier: Pier {
-    rulebook.comes_at(line, after, sailing, pier) == rulebook.comes_at(line, before, sailing, pier)
+    comes_at(line, after, sailing, pier) == comes_at(line, before, sailing, pier)
   }
 
   claim every pier: PierId {
     every at: Minute {
       rulebook.is_open(after, pier, at)
-        == (rulebook.is_open(before, pier, at) and not rulebook.closes(after[index], pier, at))
+        == (rulebook.is_open(before, pier, at) and not closes(after[index], pier, at))
     }
   }
 }

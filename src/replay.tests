@@ -1,10 +1,11 @@
+import ../share/line { Footpath }
 import ../share/notice { Effect, between, canceled, closed, delayed }
 import ./fixtures { asok, nana, thong_lo }
 import ./planner { commute, notices_of, small_line }
 
 // The numbers of the notices that are blamed. The commute is usually on Boat 2.
-fn blamed(effects: [Effect]) -> List<Int> {
-  run(small_line(), notices_of(effects), commute()).causes.map(it => it.number)
+fn blamed(effects: [Effect], line: Line = small_line()) -> List<Int> {
+  run(line, notices_of(effects), commute()).causes.map(it => it.number)
 }
 
 test "notices about other boats and piers aren't blamed" {
@@ -21,6 +22,7 @@ test "each notice in a chain is blamed" {
 test "of two notices that would each be enough, both are blamed" {
   expect blamed([canceled(2), closed(asok), closed(nana, between("07:00", "07:20"))]) == [1, 3]
   expect blamed([closed(nana), closed(thong_lo)]) == [1, 2]
+  expect blamed([delayed(2, 20), canceled(2)]) == [1, 2]
 }
 
 test "a notice whose effect is lost in a larger one isn't blamed" {
@@ -31,4 +33,12 @@ test "a notice whose effect is lost in a larger one isn't blamed" {
 test "two notices that undo each other aren't blamed" {
   expect blamed([canceled(1), delayed(1, 8)]) == []
   expect blamed([canceled(1), delayed(1, 8), delayed(2, 2)]) == [3]
+}
+
+test "a closed pier on the way is only blamed if the rider would have walked to it" {
+  line = Line { ..small_line(), footpaths: [Footpath { from: nana, to: asok, minutes: 5 }] }
+  shut = closed(nana, between("07:15", "07:20"))
+  expect blamed([closed(asok), canceled(2)], line) == [2]
+  expect blamed([closed(asok), shut]) == [2]
+  expect blamed([closed(asok), shut], line) == [1, 2]
 }

@@ -227,3 +227,41 @@ pub spec fn spares_own_piers(
 pub spec fn blocks(notice: Notice, trip: Trip) -> Bool {
   closes(notice, trip.boards.pier, trip.boards.at) or closes(notice, trip.lands.pier, trip.lands.at)
 }
+
+// ## Blame
+
+// Whether these notices lead to the answer, with none to spare.
+pub spec fn explains(line: Line, needed: [Notice], request: Request, answer: Trip?) -> Bool {
+  is_best(line, needed, request, answer)
+    and every i in 0..needed.size { not is_best(line, without(needed, i), request, answer) }
+}
+
+// Whether it would lead to the answer in the place of a needed one, as each of those does itself.
+pub spec fn shares_blame(
+  line: Line,
+  needed: [Notice],
+  request: Request,
+  answer: Trip?,
+  notice: Notice,
+) -> Bool {
+  any i in 0..needed.size { is_best(line, swapped(needed, i, notice), request, answer) }
+}
+
+pub spec fn swapped(notices: [Notice], index: Int, notice: Notice) -> [Notice] {
+  require 0 <= index < notices.size
+
+  notices[..index] + [notice] + notices[index + 1..]
+}
+
+// Whether a rider could have any reason to use this pier: it's their own, or a walk from an own
+// pier that one of these notices closes.
+pub spec fn is_of_use(line: Line, notices: [Notice], request: Request, pier: PierId) -> Bool {
+  can_replace(line, notices, request.from.id, pier)
+    or can_replace(line, notices, request.to.id, pier)
+}
+
+pub spec fn can_replace(line: Line, notices: [Notice], own: PierId, pier: PierId) -> Bool {
+  pier == own
+    or ((any path in line.footpaths { joins(path, own, pier) })
+      and any notice in notices { notice.effect is :closure(closure) and closure.pier == own })
+}

@@ -1,0 +1,40 @@
+// The lemmas for the claims on blame. None of this is built.
+part of replay
+
+proof fn needed_share_blame(
+  line: Line,
+  needed: [Notice],
+  request: Request,
+  trip: Trip?,
+  notice: Notice,
+) {
+  require is_best(line, needed, request, trip) and needed.has(notice)
+  claim shares_blame(line, needed, request, trip, notice)
+
+  if needed.find(notice) is some(i) { prove identical(swapped(needed, i, notice), needed) }
+}
+
+// Putting such a closure in the place of a needed notice is the same as leaving that one out.
+proof fn passed_pier_is_blameless(
+  line: Line,
+  needed: [Notice],
+  request: Request,
+  trip: Trip?,
+  notice: Notice,
+) {
+  require explains(line, needed, request, trip)
+    and shares_blame(line, needed, request, trip, notice)
+  claim if notice.effect is :closure(closure) {
+    rulebook.is_of_use(line, needed, request, closure.pier)
+  }
+
+  if notice.effect is :closure(closure)
+      and not rulebook.is_of_use(line, needed, request, closure.pier) {
+    prove every i in 0..needed.size {
+      not is_best(line, swapped(needed, i, notice), request, trip)
+    } by {
+      prove identical(without(swapped(needed, i, notice), i), without(needed, i))
+      planner.unused_pier_changes_nothing(line, swapped(needed, i, notice), i, request, trip)
+    }
+  }
+}
