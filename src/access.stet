@@ -6,6 +6,7 @@ import server/private_rows { Private }
 import ../share/journey { Journey }
 import ../share/line { Boat, BoatNumber, Line, Pier, PierId }
 import ../share/notice { Notice }
+import ./rulebook { is_standing }
 import ./state { SavedJourney, State }
 
 // ## Journeys
@@ -54,16 +55,45 @@ pub fn boat(db: State, number: BoatNumber) -> Boat {
 
 // The notices that haven't been withdrawn, and don't end before this day, oldest first.
 pub fn standing_notices(db: State, day_number: Int) -> List<Notice> {
-  claim every notice in result { notice.withdrawn_at is none }
+  claim every notice in result { is_standing(notice, day_number) }
   claim every number: Int {
-    if db.notices.row(number) is some(notice)
-        and notice.withdrawn_at is none
-        and (notice.dates.last?.day_number() else day_number) >= day_number {
+    if db.notices.row(number) is some(notice) and is_standing(notice, day_number) {
       result.has(notice)
     }
   }
 
-  db.notices.all_by(it => it.last_day).from(day_number).values().sorted_by(it => it.number)
+  // Each is just as it's saved, and none comes twice, which would double a delay.
+  claim if db.is_valid() {
+    result.strictly_sorted((a, b) => a.number < b.number)
+      and every notice in result { db.notices.row(notice.number) == notice }
+  }
+
+  numbers = in_order(standing_numbers(db, day_number))
+  numbers.map(number => db.notices.get(number) else panic("an indexed notice is missing"))
+}
+
+fn standing_numbers(db: State, day_number: Int) -> List<Int> {
+  claim every number in result {
+    db.notices.row(number) is some(notice) and is_standing(notice, day_number)
+  }
+
+  claim every number: Int {
+    if db.notices.row(number) is some(notice) and is_standing(notice, day_number) {
+      result.has(number)
+    }
+  }
+
+  db.notices.all_by(it => it.last_day).from(day_number).keys()
+}
+
+// An index gives a row once for each of its keys, and a proof can't tell that a notice has one.
+fn in_order(take numbers: List<Int>) -> List<Int> {
+  claim result.strictly_sorted((a, b) => a < b)
+  claim every number: Int { result.has(number) == (old numbers).has(number) }
+
+  numbers.sort()
+  numbers.dedup()
+  numbers
 }
 
 pub fn newest_notices(db: State, count: Size) -> List<Notice> {

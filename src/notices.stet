@@ -31,6 +31,18 @@ export query board(_: User, db: State, now: Now) -> Board {
 
 // Returns the notice's number.
 export mutation post(_: Staff, edit db: State, edit tx: Tx, new: NewNotice) -> Int {
+  claim if succeeds {
+    (old db).notices.row(result) is none
+      and db.notices.row(result) == Notice {
+        number: result,
+        effect: new.effect,
+        dates: new.dates,
+        reason: new.reason,
+        posted_at: tx.now,
+      }
+      and changes_only(old db, db, result)
+  }
+
   check_sensible(db, new, clock.today(tx.now))
   number = db.notices.size() + 1  // No notice is ever removed, so this is free.
   NewNotice { effect, dates, reason } = new
@@ -40,12 +52,28 @@ export mutation post(_: Staff, edit db: State, edit tx: Tx, new: NewNotice) -> I
 
 // A notice is never reworded, so its number alone says what the dispatcher saw.
 export mutation withdraw(_: Staff, edit db: State, edit tx: Tx, number: Int) {
+  spec was = (old db).notices.row(number)
+  claim succeeds
+    == (was is some(it)
+      and it.withdrawn_at is none
+      and (if it.dates.last is some(last) { clock.today(tx.now) <= last }))
+  claim if succeeds and was is some(it) {
+    db.notices.row(number) == Notice { ..it, withdrawn_at: tx.now }
+  }
+
+  claim changes_only(old db, db, number)
+
   saved = db.notices.get(number) else fail calls.not_found("There's no such notice.")
   match saved.status(clock.today(tx.now)) {
     :withdrawn => fail calls.invalid("That notice has already been withdrawn.")
     :ended => fail calls.invalid("That notice has already ended.")
     :current | :upcoming => db.notices.put(number, Notice { ..saved, withdrawn_at: tx.now })
   }
+}
+
+spec fn changes_only(before: State, after: State, number: Int) -> Bool {
+  after.notices.differs_only_at(before.notices, number)
+    and identical(after, State { ..before, notices: after.notices })
 }
 
 fn check_sensible(db: State, new: NewNotice, today: Date) {

@@ -42,6 +42,12 @@ pub spec fn due_at(line: Line, sailing: Sailing, pier: Pier) -> Minute {
 
 // ## What one notice says
 
+// It hasn't been withdrawn, and doesn't end before this day.
+pub spec fn is_standing(notice: Notice, day_number: Int) -> Bool {
+  notice.withdrawn_at is none
+    and (if notice.dates.last is some(last) { day_number <= last.day_number() })
+}
+
 pub spec fn falls_in(at: Minute, dates: Dates, hours: Hours?) -> Bool {
   at >= dates.first.day_number() * 1440
     and (if dates.last is some(last) { at < (last.day_number() + 1) * 1440 })

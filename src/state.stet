@@ -128,4 +128,23 @@ pub State is saved_state.Stored {
     kept_journeys = tx.keeps_rule("nobody changes another's journeys", only_own_journeys)
     proved require kept_journeys
   }
+
+  // This runs after every change too, and on all the rows when a new release first starts.
+  fn invariants(before: State, after: State, edit checks: saved_state.Checks) {
+    is_filed_right = after.notices.all_changes(before.notices, (number, _, new_notice) => {
+      new_notice is none or new_notice?.number == number
+    })
+
+    checks.guard_rule("a notice is saved under its number", is_filed_right)
+    proved require if before.is_valid() and checks.have_passed() { after.is_valid() }
+  }
 }
+
+// So the number that a dispatcher sees on a notice is the one that withdraws it.
+pub spec fn State.is_valid(self) -> Bool {
+  every number: Int {
+    if @notices.row(number) is some(posted) { posted.number == number }
+  }
+}
+
+pub proof fn new_state_is_valid() { claim State {}.is_valid() }

@@ -8,8 +8,8 @@ const dispatcher = Role.dispatcher.rank()
 
 fn now() -> Moment { march(2).start_of_day() }
 
-fn notice_for(day: Int) -> Notice {
-  Notice { number: 1, effect: closed(1), dates: on(day), reason: "", posted_at: now() }
+fn notice_for(day: Int, number: Int = 1) -> Notice {
+  Notice { number, effect: closed(1), dates: on(day), reason: "", posted_at: now() }
 }
 
 fn journey_of(rider: Str) -> Private<SavedJourney> {
@@ -29,7 +29,7 @@ fn sample_state() -> State {
   })
 
   sample.notices.put(1, notice_for(2))
-  sample.notices.put(2, Notice { ..notice_for(2), withdrawn_at: now() })
+  sample.notices.put(2, Notice { ..notice_for(2, number: 2), withdrawn_at: now() })
   sample.journeys.put(("ann", 1), journey_of("ann"))
   sample
 }
@@ -63,7 +63,7 @@ test "only a dispatcher changes the line" {
 }
 
 test "only a dispatcher posts or withdraws a notice" {
-  expect is_only_for_dispatchers(db => db.notices.put(3, notice_for(2)))
+  expect is_only_for_dispatchers(db => db.notices.put(3, notice_for(2, number: 3)))
   expect is_only_for_dispatchers(db => db.notices.put(1, Notice {
     ..notice_for(2),
     withdrawn_at: now(),
@@ -73,11 +73,15 @@ test "only a dispatcher posts or withdraws a notice" {
 test "a notice can only be withdrawn, and that's final" {
   expect not is_allowed("dao", dispatcher, db => db.notices.remove(1))
   expect not is_allowed("dao", dispatcher, db => db.notices.put(1, notice_for(3)))
-  expect not is_allowed("dao", dispatcher, db => db.notices.put(2, notice_for(2)))
+  expect not is_allowed("dao", dispatcher, db => db.notices.put(2, notice_for(2, number: 2)))
 }
 
 test "nobody posts a notice for a day that has passed" {
-  expect not is_allowed("dao", dispatcher, db => db.notices.put(3, notice_for(1)))
+  expect not is_allowed("dao", dispatcher, db => db.notices.put(3, notice_for(1, number: 3)))
+}
+
+test "a notice is saved under its number" {
+  expect not is_allowed("dao", dispatcher, db => db.notices.put(3, notice_for(2, number: 1)))
 }
 
 test "nobody changes another's journeys" {
