@@ -16,6 +16,7 @@ import ./access
 import ./people
 import ./routes
 import ./state { database }
+import ./withdrawal
 
 // Only access.own can look inside a saved journey, and it only does so for its rider.
 claim never uses private_rows.read_as except [access.own]

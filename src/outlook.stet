@@ -9,6 +9,7 @@ import ../share/notice { Notice }
 import ./access
 import ./planner { Request, best_trip }
 import ./replay { Replay }
+import ./rulebook
 import ./state { SavedJourney, State }
 
 // The worst that happens to any of a day's journeys. These go from best to worst.
@@ -30,12 +31,60 @@ pub data Outlook {
 }
 
 export query mine(user: User, db: State, now: Now, wanted: Date?) -> Outlook {
-  today = clock.today(now)
-  day = clock.day_to_show(today, wanted)
-  (line, saved) = (access.whole_line(db), access.own_journeys(db, user))
+  spec own = access.own_journeys(db, user)
+  spec today = clock.today(now)
+  spec standing = access.standing_notices(db, today.day_number() - 1)
+  claim succeeds and result.day == if wanted is some(day) and day >= today { day } else { today }
+  claim succeeds and lists_each(own, result.journeys)
+  claim succeeds and every item in result.journeys {
+    is_replayed(access.whole_line(db), standing, item.journey, result.day, item.prospect)
+  }
 
   // Yesterday's notices still apply to any of its boats that run past midnight.
-  notices = access.standing_notices(db, today.day_number() - 1)
+  notices = access.standing_notices(db, clock.today(now).day_number() - 1)
+  outlook_for(access.whole_line(db), notices, access.own_journeys(db, user), now, wanted)
+}
+
+spec fn lists_each(saved: [SavedJourney], items: [JourneyOutlook]) -> Bool {
+  items.size == saved.size
+    and (every it in saved {
+      any item in items { item.number == it.number and item.journey == it.journey }
+    })
+    and (every item in items {
+      any it in saved { item.number == it.number and item.journey == it.journey }
+    })
+}
+
+// Whether this is what should be said of a journey on that day, under those notices.
+spec fn is_replayed(
+  line: Line,
+  notices: [Notice],
+  journey: Journey,
+  day: Date,
+  prospect: Prospect,
+) -> Bool {
+  from = rulebook.pier_with(line, journey.from) else return prospect is :pier_removed
+  to = rulebook.pier_with(line, journey.to) else return prospect is :pier_removed
+  if not rulebook.is_one_of(day, journey.days) { return prospect is :day_off }
+  request = Request { from, to, day, reaches: journey.reaches }
+  prospect is :replayed(shown) and replay.is_right(line, notices, request, shown)
+}
+
+fn outlook_for(
+  line: Line,
+  notices: [Notice],
+  saved: [SavedJourney],
+  now: Moment,
+  wanted: Date?,
+) -> Outlook {
+  claim result.day == clock.day_to_show(clock.today(now), wanted)
+  claim lists_each(saved, result.journeys)
+  claim every item in result.journeys {
+    is_replayed(line, notices, item.journey, result.day, item.prospect)
+  }
+
+  today = clock.today(now)
+  day = clock.day_to_show(today, wanted)
   journeys = saved.map(it => look_ahead(line, notices, it, day, now))
   Outlook {
     today,
@@ -56,6 +105,9 @@ fn look_ahead(
   day: Date,
   now: Moment,
 ) -> JourneyOutlook {
+  claim result.number == saved.number and result.journey == saved.journey
+  claim is_replayed(line, notices, result.journey, day, result.prospect)
+
   SavedJourney { number, journey } = saved
   prospect: Prospect = match request_for(line, journey, day) {
     none => :pier_removed

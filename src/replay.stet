@@ -15,9 +15,7 @@ pub fn run(line: Line, notices: [Notice], request: Request) -> Replay {
   claim result.usual == best_trip(line, [], request)
   claim result.trip == best_trip(line, notices, request)
   claim result.causes.is_empty() == (result.trip == result.usual)
-
-  // The blame goes to a set that explains the trip, and to any that could stand in for one of them.
-  claim any needed: List<Notice> { is_fair_blame(line, notices, request, needed, result) }
+  claim is_right(line, notices, request, result)
 
   // Nobody is told of a closure at a pier that they'd only pass.
   claim every cause in result.causes {
@@ -52,6 +50,15 @@ pub fn run(line: Line, notices: [Notice], request: Request) -> Replay {
   changed
 }
 
+pub spec fn is_right(line: Line, notices: [Notice], request: Request, replay: Replay) -> Bool {
+  opaque
+
+  is_best(line, [], request, replay.usual)
+    and is_best(line, notices, request, replay.trip)
+    and any needed: List<Notice> { is_fair_blame(line, notices, request, needed, replay) }
+}
+
+// The blame goes to a set that explains the trip, and to any that could stand in for one of them.
 spec fn is_fair_blame(
   line: Line,
   notices: [Notice],

@@ -1,0 +1,83 @@
+// Proves that a withdrawn notice leaves no trace on a rider's page. Nothing calls this code.
+import time { Date }
+import server/backend { Now, Staff, Tx, User }
+import ../share/clock
+import ./access
+import ./notices { NewNotice }
+import ./outlook
+import ./rulebook { is_standing }
+import ./state { State }
+
+// Whatever else has been saved since a notice was posted, withdrawing it leaves each rider with the
+// outlook that they'd have if it weren't there at all.
+pub fn is_as_if_never_posted(
+  edit db: State,
+  edit tx: Tx,
+  dispatcher: Staff,
+  number: Int,
+  rider: User,
+  now: Now,
+  wanted: Date?,
+) -> ProofOnly<Bool> fails nothing {
+  proved require db.is_valid()
+  claim result
+
+  var unposted = copy db
+
+  // allow(lost-edit): this world is only for comparison.
+  unposted.notices.remove(number)
+  notices.withdraw(dispatcher, edit db, edit tx, number) catch _ { return proof_only(true) }
+  proof same_standing(db, unposted, clock.today(now).day_number() - 1)
+  shown = outlook.mine(rider, db, now, wanted) catch _ { return proof_only(false) }
+  expected = outlook.mine(rider, unposted, now, wanted) catch _ { return proof_only(false) }
+  proof_only(identical(shown, expected))
+}
+
+// Posting a notice and withdrawing it brings back the very outlook that a rider had before.
+pub fn restores_the_outlook(
+  edit db: State,
+  edit posting: Tx,
+  edit withdrawing: Tx,
+  dispatcher: Staff,
+  new: NewNotice,
+  rider: User,
+  now: Now,
+  wanted: Date?,
+) -> ProofOnly<Bool> fails nothing {
+  proved require db.is_valid()
+  claim result
+
+  original = copy db
+  number = notices.post(dispatcher, edit db, edit posting, new) catch _ { return proof_only(true) }
+  notices.withdraw(dispatcher, edit db, edit withdrawing, number) catch _ {
+    return proof_only(true)
+  }
+
+  proof same_standing(db, original, clock.today(now).day_number() - 1)
+  shown = outlook.mine(rider, db, now, wanted) catch _ { return proof_only(false) }
+  expected = outlook.mine(rider, original, now, wanted) catch _ { return proof_only(false) }
+  proof_only(identical(shown, expected))
+}
+
+proof fn same_standing(one: State, other: State, day_number: Int) {
+  require one.is_valid() and other.is_valid()
+  require keeps_standing(one, other, day_number) and keeps_standing(other, one, day_number)
+  claim identical(
+    access.standing_notices(one, day_number),
+    access.standing_notices(other, day_number),
+  )
+
+  same_members_sorted(
+    access.standing_notices(one, day_number),
+    access.standing_notices(other, day_number),
+    (a, b) => a.number < b.number,
+  )
+}
+
+spec fn keeps_standing(one: State, other: State, day_number: Int) -> Bool {
+  every number: Int {
+    if one.notices.row(number) is some(notice) and is_standing(notice, day_number) {
+      identical(other.notices.row(number), some(notice))
+    }
+  }
+}
