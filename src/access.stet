@@ -23,11 +23,11 @@ pub fn own<T>(user: User, stored: Private<T>) -> read T? {
 
 // They're in the order of their numbers.
 pub fn own_journeys(db: State, user: User) -> List<SavedJourney> {
-  db.journeys.all().under(user.id).values().filter_map(stored => some(copy try own(user, stored)))
+  db.journey_rows(user).filter_map(stored => some(copy try own(user, stored)))
 }
 
 pub fn own_journey(db: State, user: User, number: Int) -> Journey {
-  if db.journeys.get((user.id, number)) is some(stored) and own(user, stored) is some(saved) {
+  if db.journey_row(user, number) is some(stored) and own(user, stored) is some(saved) {
     return saved.journey
   }
 

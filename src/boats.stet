@@ -4,7 +4,7 @@ import server/backend { Staff }
 import ../share/clock { ClockTime, Weekdays }
 import ../share/line { Boat, BoatNumber, Direction }
 import ./access
-import ./state { State }
+import ./state { BoatTable, State }
 
 pub data BoatDetails {
   direction: Direction = :outbound,
@@ -27,12 +27,7 @@ export mutation add(_: Staff, edit db: State, series: Series) -> Int {
   }
 
   times = departures(series)
-  for departs in times {
-    db.last_boat_number += 1
-    number = db.last_boat_number
-    save(edit db, number, BoatDetails { ..series.first, departs })
-  }
-
+  save_each(edit db.boats, edit db.last_boat_number, series.first, times)
   times.size
 }
 
@@ -43,7 +38,7 @@ export mutation update(
   change: Edit<BoatDetails>,
 ) -> BoatDetails {
   details = change.over(details_of(access.boat(db, number)))
-  save(edit db, number, details)
+  save(edit db.boats, number, details)
   details
 }
 
@@ -54,7 +49,18 @@ export mutation remove(_: Staff, edit db: State, seen: Seen<List<NumberedBoat>>)
     details: details_of(access.boat(db, number)),
   }))
 
-  for number in numbers { db.boats.remove(number) }
+  remove_each(edit db.boats, numbers)
+}
+
+fn save_each(edit boats: BoatTable, edit last_number: Int, first: BoatDetails, times: [ClockTime]) {
+  for departs in times {
+    last_number += 1
+    save(edit boats, last_number, BoatDetails { ..first, departs })
+  }
+}
+
+fn remove_each(edit boats: BoatTable, numbers: [BoatNumber]) {
+  for number in numbers { boats.remove(number) }
 }
 
 fn departures(series: Series) -> List<ClockTime> {
@@ -74,16 +80,16 @@ fn details_of(boat: Boat) -> BoatDetails {
   BoatDetails { direction: boat.direction, departs: boat.departs, days: boat.days }
 }
 
-fn save(edit db: State, number: BoatNumber, details: BoatDetails) {
+fn save(edit boats: BoatTable, number: BoatNumber, details: BoatDetails) {
   BoatDetails { direction, departs, days } = details
   boat = Boat { number, direction, departs, days }
-  if db.boats.all().values().first_where(other => clashes(boat, other)) is some(twin) {
+  if boats.all().values().first_where(other => clashes(boat, other)) is some(twin) {
     fail calls.invalid(
       "Boat {twin.number} already sets out that way at {clock.time_text(departs)}."
     )
   }
 
-  db.boats.put(number, boat)
+  boats.put(number, boat)
 }
 
 fn clashes(boat: Boat, other: Boat) -> Bool {

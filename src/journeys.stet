@@ -1,7 +1,6 @@
 // Saving, changing and deleting a rider's own journeys.
 import calls { Edit, Seen }
 import server/backend { Tx, User }
-import server/private_rows { Private }
 import ../share/journey { Journey }
 import ./access
 import ./state { SavedJourney, State }
@@ -10,6 +9,8 @@ import ./state { SavedJourney, State }
 const max_per_rider = 10
 
 export mutation add(user: User, edit db: State, edit tx: Tx, journey: Journey) {
+  claim is_hidden_from_others(old db, db, tx.user_id)
+
   own = access.own_journeys(db, user)
   if own.size >= max_per_rider {
     fail calls.invalid("You can save up to {max_per_rider} journeys. Remove one first.")
@@ -27,17 +28,26 @@ export mutation update(
   number: Int,
   change: Edit<Journey>,
 ) -> Journey {
+  claim is_hidden_from_others(old db, db, tx.user_id)
+
   journey = change.over(access.own_journey(db, user, number))
   save(edit db, tx.user_id, SavedJourney { number, journey })
   journey
 }
 
 export mutation remove(user: User, edit db: State, edit tx: Tx, number: Int, seen: Seen<Journey>) {
+  claim is_hidden_from_others(old db, db, tx.user_id)
+
   seen.check_unchanged(access.own_journey(db, user, number))
-  db.journeys.remove((tx.user_id, number))
+  db.remove_journey(tx.user_id, number)
 }
 
 fn save(edit db: State, rider: Str, saved: SavedJourney) {
   for id in [saved.journey.from, saved.journey.to] { _ = access.pier(db, id) }
-  db.journeys.put((rider, saved.number), Private(rider, saved))
+  db.put_journey(rider, saved)
+}
+
+// So nothing of a journey is copied to a table or a counter that someone else can read.
+spec fn is_hidden_from_others(before: State, after: State, rider: Text) -> Bool {
+  every other: Text { other == rider or state.look_alike(before, after, other) }
 }

@@ -40,7 +40,7 @@ export mutation post(_: Staff, edit db: State, edit tx: Tx, new: NewNotice) -> I
         reason: new.reason,
         posted_at: tx.now,
       }
-      and changes_only(old db, db, result)
+      and db.differs_only_in_notice(old db, result)
   }
 
   check_sensible(db, new, clock.today(tx.now))
@@ -61,7 +61,7 @@ export mutation withdraw(_: Staff, edit db: State, edit tx: Tx, number: Int) {
     db.notices.row(number) == Notice { ..it, withdrawn_at: tx.now }
   }
 
-  claim changes_only(old db, db, number)
+  claim db.differs_only_in_notice(old db, number)
 
   saved = db.notices.get(number) else fail calls.not_found("There's no such notice.")
   match saved.status(clock.today(tx.now)) {
@@ -69,11 +69,6 @@ export mutation withdraw(_: Staff, edit db: State, edit tx: Tx, number: Int) {
     :ended => fail calls.invalid("That notice has already ended.")
     :current | :upcoming => db.notices.put(number, Notice { ..saved, withdrawn_at: tx.now })
   }
-}
-
-spec fn changes_only(before: State, after: State, number: Int) -> Bool {
-  after.notices.differs_only_at(before.notices, number)
-    and identical(after, State { ..before, notices: after.notices })
 }
 
 fn check_sensible(db: State, new: NewNotice, today: Date) {

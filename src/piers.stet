@@ -4,8 +4,9 @@ import unicode
 import server/backend { Now, Staff, User }
 import ../share/clock
 import ../share/line { Line, Mark, Pier, PierId, PierName }
+import ../share/notice { Notice }
 import ./access
-import ./state { State }
+import ./state { FootpathTable, State }
 
 pub data PierDetails { name: PierName, mark: Mark }
 
@@ -29,17 +30,21 @@ export mutation update(
 
 export mutation remove(_: Staff, edit db: State, now: Now, id: PierId, seen: Seen<PierDetails>) {
   seen.check_unchanged(details_of(access.pier(db, id)))
-  for notice in access.standing_notices(db, clock.today(now).day_number()) {
-    if notice.effect.pier() == id {
-      fail calls.invalid("Notice {notice.number} names this pier. Withdraw it first.")
-    }
-  }
-
-  for ends in db.footpaths.all().keys() {
-    if ends.0 == id or ends.1 == id { db.footpaths.remove(ends) }
-  }
-
+  check_unnamed(access.standing_notices(db, clock.today(now).day_number()), id)
+  remove_footpaths(edit db.footpaths, id)
   db.piers.remove(id)
+}
+
+fn check_unnamed(notices: [Notice], id: PierId) {
+  if notices.first_where(it => it.effect.pier() == id) is some(notice) {
+    fail calls.invalid("Notice {notice.number} names this pier. Withdraw it first.")
+  }
+}
+
+fn remove_footpaths(edit footpaths: FootpathTable, id: PierId) {
+  for ends in footpaths.all().keys() {
+    if ends.0 == id or ends.1 == id { footpaths.remove(ends) }
+  }
 }
 
 fn details_of(pier: Pier) -> PierDetails { PierDetails { name: pier.name, mark: pier.mark } }

@@ -5,7 +5,7 @@ import server/backend { Staff, Tx }
 import ../share/clock { every_day, work_week }
 import ../share/line { Boat, Direction, Footpath, Mark, Pier, PierId, PierName, WalkMinutes }
 import ../share/notice { BoatFilter, Closure, Dates, Delay, Effect, Hours, Notice, Reason }
-import ./state { State }
+import ./state { BoatTable, FootpathTable, PierTable, State }
 
 // `walk` is the minutes on foot from the pier before.
 table SamplePier   | title: Str         | mark: Mark | walk: WalkMinutes? {
@@ -35,32 +35,33 @@ export mutation load(_: Staff, edit db: State, edit tx: Tx) {
     fail calls.invalid("The sample can only be loaded before any pier is entered.")
   }
 
-  add_piers(edit db)
-  for direction in Direction.all { add_boats(edit db, direction) }
+  add_piers(edit db.piers, edit db.footpaths, edit db.last_pier_id)
+  add_boats(edit db.boats, edit db.last_boat_number, :outbound)
+  add_boats(edit db.boats, edit db.last_boat_number, :inbound)
   add_notices(edit db, tx.now)
 }
 
-fn add_piers(edit db: State) {
+fn add_piers(edit piers: PierTable, edit footpaths: FootpathTable, edit last_id: Int) {
   for pier in SamplePier.all {
     id = id_of(pier)
-    db.piers.put(id, Pier { id, name: pier.title, mark: pier.mark })
+    piers.put(id, Pier { id, name: pier.title, mark: pier.mark })
     if pier.walk is some(minutes) {
-      db.footpaths.put((id - 1, id), Footpath { from: id - 1, to: id, minutes })
+      footpaths.put((id - 1, id), Footpath { from: id - 1, to: id, minutes })
     }
 
-    db.last_pier_id = id
+    last_id = id
   }
 }
 
 // They go every half hour, and every ten minutes in a weekday's rush hours.
-fn add_boats(edit db: State, direction: Direction) {
+fn add_boats(edit boats: BoatTable, edit last_number: Int, direction: Direction) {
   for minute in 6 * 60..=20 * 60 by 10 {
     (is_half_hourly, is_rush_hour) = (minute % 30 == 0, minute / 60 is 6..=8 | 16..=18)
     if not (is_half_hourly or is_rush_hour) { continue }
 
-    db.last_boat_number += 1
-    (number, days) = (db.last_boat_number, if is_half_hourly { every_day } else { work_week })
-    db.boats.put(number, Boat { number, direction, departs: clock.time_at(minute), days })
+    last_number += 1
+    (number, days) = (last_number, if is_half_hourly { every_day } else { work_week })
+    boats.put(number, Boat { number, direction, departs: clock.time_at(minute), days })
   }
 }
 

@@ -1,6 +1,9 @@
 // What the server saves, and the rules that it follows. Rows are held in memory, and each change is
 // synced to a log on disk before the reply is sent.
+part journey_table
+
 import unicode
+import server/backend { User }
 import server/members
 import server/private_rows { Private }
 import server/saved_state
@@ -37,17 +40,22 @@ pub NoticeIndexes is store.Indexes<Int, Notice> {
 
 pub data SavedJourney { number: Int, journey: Journey }
 
+pub type PierTable = store.Table<PierId, Pier, store.InMemory, PierIndexes>
+pub type FootpathTable = store.Table<(PierId, PierId), Footpath>  // lower id first
+pub type BoatTable = store.Table<BoatNumber, Boat>
+
 pub type State {
   // By user id. Show these to others, and not email addresses.
   pub names: store.Table<Text, UserName> = store.Table(),
-  pub piers: store.Table<PierId, Pier, store.InMemory, PierIndexes> = store.Table(),
-  pub footpaths: store.Table<(PierId, PierId), Footpath> = store.Table(),  // lower id first
-  pub boats: store.Table<BoatNumber, Boat> = store.Table(),
+  pub piers: PierTable = store.Table(),
+  pub footpaths: FootpathTable = store.Table(),
+  pub boats: BoatTable = store.Table(),
   // by number
   pub notices: store.Table<Int, Notice, store.InMemory, NoticeIndexes> = store.Table(),
 
-  // By rider and number. These say where someone is each day, so only access.own can read them.
-  pub journeys: store.Table<(Text, Int), Private<SavedJourney>> = store.Table(),
+  // By rider and number. These say where someone is each day, so only journey_table.stet can
+  // find them, and only access.own can read them.
+  journeys: store.Table<(Text, Int), Private<SavedJourney>> = store.Table(),
 
   // These only go up, so nothing that names a removed pier or boat can come to mean another.
   pub last_pier_id: Int = 0,
@@ -148,3 +156,8 @@ pub spec fn State.is_valid(self) -> Bool {
 }
 
 pub proof fn new_state_is_valid() { claim State {}.is_valid() }
+
+pub spec fn State.differs_only_in_notice(self, before: State, number: Int) -> Bool {
+  @notices.differs_only_at(before.notices, number)
+    and identical(self, State { ..before, notices: @notices })
+}
