@@ -31,7 +31,14 @@ pub const every_day: Weekdays = [
   :monday, :tuesday, :wednesday, :thursday, :friday, :saturday, :sunday,
 ]
 
-pub fn today(now: Moment) -> Date { time.date(now + utc_offset) }
+pub fn today(now: Moment) -> Date {
+  // The day changes at 17:00 UTC. A Date stops at the year 9999.
+  claim if 0 <= now.ms() < 250_000_000_000_000 {
+    result.day_number() == (now.ms() / 3_600_000 + 7) / 24
+  }
+
+  time.date(now + utc_offset)
+}
 
 // An old link or a page that was left open may ask for a day that has passed, and gets today.
 pub fn day_to_show(earliest: Date, wanted: Date?) -> Date {

@@ -38,6 +38,12 @@ pub fn own_journey(db: State, user: User, number: Int) -> Journey {
 // Everyone who has signed in may see all of these.
 
 pub fn whole_line(db: State) -> Line {
+  claim is_permutation(result.piers, db.piers.entries().map(row => row.1))
+  claim is_permutation(result.footpaths, db.footpaths.entries().map(row => row.1))
+  claim is_permutation(result.boats, db.boats.entries().map(row => row.1))
+  claim rulebook.has_piers_in_order(result)
+  claim every i in 1..result.boats.size { result.boats[i - 1].departs <= result.boats[i].departs }
+
   Line {
     piers: db.piers.all().values().sorted_by(it => it.mark),
     footpaths: db.footpaths.all().values(),

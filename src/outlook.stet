@@ -33,7 +33,7 @@ pub data Outlook {
 export query mine(user: User, db: State, now: Now, wanted: Date?) -> Outlook {
   spec own = access.own_journeys(db, user)
   spec today = clock.today(now)
-  spec standing = access.standing_notices(db, today.day_number() - 1)
+  spec standing = access.standing_notices(db, rulebook.earliest_in_play(today))
   claim succeeds and result.day == if wanted is some(day) and day >= today { day } else { today }
   claim succeeds and lists_each(own, result.journeys)
   claim succeeds and every item in result.journeys {
@@ -129,9 +129,19 @@ fn forecast(line: Line, notices: [Notice], saved: [SavedJourney], day: Date) -> 
 }
 
 fn forecast_one(line: Line, notices: [Notice], journey: Journey, day: Date) -> Forecast {
+  // The week's marks never disagree with what the rider finds on opening that day.
+  claim every shown: Replay {
+    if is_replayed(line, notices, journey, day, :replayed(shown)) { result == summary(shown) }
+  }
+
   request = request_for(line, journey, day) else return :no_boat
   trip = best_trip(line, notices, request) else return :no_boat
   if best_trip(line, [], request) == trip { :as_usual } else { :changed }
+}
+
+spec fn summary(shown: Replay) -> Forecast {
+  if shown.trip is none { return :no_boat }
+  if shown.trip == shown.usual { :as_usual } else { :changed }
 }
 
 // Returns none if one of its piers has been removed.

@@ -26,6 +26,11 @@ pub fn best_trip(line: Line, notices: [Notice], request: Request) -> Trip? {
 
   // The trip can be made, and of all that can, none is better.
   claim is_best(line, notices, request, result)
+  claim every other: Trip? {
+    if is_best(line, notices, request, other) { other == result }
+  } by {
+    only_one_is_best(line, notices, request, result, other)
+  }
 
   first_in_rank(possible_trips(line, notices, request))
 }

@@ -148,3 +148,26 @@ proof fn only_closes(line: Line, after: [Notice], index: Int, sailing: Sailing) 
     }
   }
 }
+
+// A notice that ended before yesterday says nothing about any boat that a journey can use, from
+// today on. So a replay loses nothing by leaving it out.
+pub proof fn ended_notice_says_nothing(
+  line: Line,
+  today: Date,
+  notice: Notice,
+  request: Request,
+  sailing: Sailing,
+  pier: Pier,
+) {
+  require notice.withdrawn_at is none
+    and not rulebook.is_standing(notice, rulebook.earliest_in_play(today))
+  require today <= request.day and rulebook.serves(line, request, sailing)
+  require rulebook.has_piers_in_order(line) and line.piers.has(pier)
+  claim not rulebook.cancels(notice, sailing)
+    and rulebook.delay_by(line, notice, sailing, pier) == 0
+  claim every at: Minute {
+    if at >= rulebook.due_at(line, sailing, pier) { not closes(notice, pier.id, at) }
+  }
+
+  prove sailing.departs >= rulebook.earliest_in_play(today) * 1440
+}

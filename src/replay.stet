@@ -122,7 +122,5 @@ fn can_stand_in(
 fn leads_to(line: Line, notices: [Notice], request: Request, trip: Trip?) -> Bool {
   claim result == is_best(line, notices, request, trip)
 
-  best = best_trip(line, notices, request)
-  proof planner.only_one_is_best(line, notices, request, best, trip)
-  best == trip
+  best_trip(line, notices, request) == trip
 }

@@ -30,6 +30,12 @@ pub spec fn pier_with(line: Line, id: PierId) -> Pier? {
   line.piers.first_where(pier => pier.id == id)
 }
 
+pub spec fn has_piers_in_order(line: Line) -> Bool {
+  every j in 0..line.piers.size {
+    every i in 0..j { line.piers[i].mark <= line.piers[j].mark }
+  }
+}
+
 // How long a boat takes from one pier to another. It's negative if it comes to `to` first.
 spec fn run_time(direction: Direction, from: Pier, to: Pier) -> Int {
   if direction is :outbound { to.mark - from.mark } else { from.mark - to.mark }
@@ -47,6 +53,9 @@ pub spec fn is_standing(notice: Notice, day_number: Int) -> Bool {
   notice.withdrawn_at is none
     and (if notice.dates.last is some(last) { day_number <= last.day_number() })
 }
+
+// The number of the earliest day whose notices can still matter.
+pub spec fn earliest_in_play(today: Date) -> Int { today.day_number() - 1 }
 
 pub spec fn falls_in(at: Minute, dates: Dates, hours: Hours?) -> Bool {
   at >= dates.first.day_number() * 1440

@@ -6,6 +6,7 @@ import ../share/line { BoatNumber, Direction, Line, Pier, PierId }
 import ../share/notice { Notice }
 import ../share/trip { Sailing }
 import ./access
+import ./rulebook
 import ./sailings
 import ./state { State }
 
@@ -34,6 +35,16 @@ export query for_day(
 }
 
 fn times_of(sailing: Sailing, line: Line, notices: [Notice]) -> BoatTimes {
+  claim result.boat == sailing.boat and result.is_canceled != rulebook.is_running(notices, sailing)
+  claim result.calls.size == line.piers.size
+  claim every i, call in result.calls {
+    line.piers.get(i) is some(pier)
+      and call.pier == pier.id
+      and call.at == rulebook.comes_at(line, notices, sailing, pier)
+      and call.minutes_late == rulebook.total_delay(line, notices, sailing, pier)
+      and call.is_closed != rulebook.is_open(notices, pier.id, call.at)
+  }
+
   calls = line.piers.map(pier => {
     minutes_late = sailings.minutes_late(sailing, line, notices, pier)
     at = sailings.due_at(sailing, line, pier) + minutes_late
