@@ -86,16 +86,8 @@ pub State is saved_state.Stored {
   // nothing is saved. state.tests breaks each one on purpose.
   fn rules(before: State, after: State, edit tx: saved_state.Tx) {
     // A new table won't compile until it's listed here. Give it a rule, or write `name: _`.
-    State {
-      names,
-      piers,
-      footpaths,
-      boats,
-      notices,
-      journeys,
-      last_pier_id: _,
-      last_boat_number: _,
-    } = after
+    State { names, piers, footpaths, boats, notices, journeys, last_pier_id, last_boat_number } =
+      after
 
     is_dispatcher = tx.role >= Role.dispatcher.rank()
 
@@ -107,6 +99,22 @@ pub State is saved_state.Stored {
       and boats.all_changes(before.boats, (_, _, _) => false)
     kept_line = tx.keeps_rule("only a dispatcher changes the line", is_same_line or is_dispatcher)
     proved require kept_line
+
+    has_fresh_piers = before.last_pier_id <= last_pier_id
+      and piers.all_changes(before.piers, (id, old_pier, _) => {
+        old_pier is not none or before.last_pier_id < id <= last_pier_id
+      })
+
+    kept_pier_ids = tx.keeps_rule("a pier's id is never used again", has_fresh_piers)
+    proved require kept_pier_ids
+
+    has_fresh_boats = before.last_boat_number <= last_boat_number
+      and boats.all_changes(before.boats, (number, old_boat, _) => {
+        old_boat is not none or before.last_boat_number < number <= last_boat_number
+      })
+
+    kept_boat_numbers = tx.keeps_rule("a boat's number is never used again", has_fresh_boats)
+    proved require kept_boat_numbers
 
     is_same_board = notices.all_changes(before.notices, (_, _, _) => false)
     kept_board =

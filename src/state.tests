@@ -12,22 +12,21 @@ fn notice_for(day: Int, number: Int = 1) -> Notice {
   Notice { number, effect: closed(1), dates: on(day), reason: "", posted_at: now() }
 }
 
+fn boat_numbered(number: Int) -> Boat {
+  Boat { number, direction: :outbound, departs: at("07:00"), days: work_week }
+}
+
 fn journey_of(rider: Str) -> Private<SavedJourney> {
   Private(rider, SavedJourney { number: 1, journey: to_work() })
 }
 
+// Pier 4 and Boat 2 have been removed.
 fn sample_state() -> State {
-  var sample = State {}
+  var sample = State { last_pier_id: 4, last_boat_number: 2 }
   sample.piers.put(1, Pier { id: 1, name: "Pratunam", mark: 0 })
   sample.piers.put(2, Pier { id: 2, name: "Nana", mark: 4 })
   sample.piers.put(3, Pier { id: 3, name: "Asok", mark: 10 })
-  sample.boats.put(1, Boat {
-    number: 1,
-    direction: :outbound,
-    departs: at("07:00"),
-    days: work_week,
-  })
-
+  sample.boats.put(1, boat_numbered(1))
   sample.notices.put(1, notice_for(2))
   sample.notices.put(2, Notice { ..notice_for(2, number: 2), withdrawn_at: now() })
   sample.journeys.put(("ann", 1), journey_of("ann"))
@@ -60,6 +59,23 @@ test "only a dispatcher changes the line" {
     to: 2,
     minutes: 9,
   }))
+}
+
+// Each case has the new row's number, what the counter becomes, and whether that's allowed.
+test "a pier's id is never used again" {
+  (id, last, is_fresh) = each((5, 5, true), (4, 5, false), (5, 4, false), (3, 3, false))
+  expect is_fresh == is_allowed("dao", dispatcher, db => {
+    db.piers.put(id, Pier { id, name: "Thong Lo", mark: 19 })
+    db.last_pier_id = last
+  })
+}
+
+test "a boat's number is never used again" {
+  (number, last, is_fresh) = each((3, 3, true), (2, 3, false), (3, 2, false), (1, 1, false))
+  expect is_fresh == is_allowed("dao", dispatcher, db => {
+    db.boats.put(number, boat_numbered(number))
+    db.last_boat_number = last
+  })
 }
 
 test "only a dispatcher posts or withdraws a notice" {

@@ -23,6 +23,11 @@ export query for_day(
   wanted: Date?,
   direction: Direction,
 ) -> Timetable {
+  spec saved_line = access.whole_line(db)
+  claim succeeds
+    and result.boats == sailings.on_day(saved_line, result.day, direction)
+      .map(it => times_of(it, saved_line, access.standing_notices(db, result.day.day_number())))
+
   today = clock.today(now)
   day = clock.day_to_show(today, wanted)
   (line, notices) = (access.whole_line(db), access.standing_notices(db, day.day_number()))
