@@ -14,4 +14,5 @@ test "the day changes at midnight in Bangkok" {
 expect weekday(march(1)) == :monday and weekday(march(7)) == :sunday
 expect time_text(time_at(minute(march(1), at("23:50")) + 15)) == "00:05"
 expect days_text([:sunday, :saturday, :sunday]) == "Sat, Sun"
+expect days_text(every_day) == "Every day"
 expect days_text(work_week.reversed()) == "Mon–Fri"

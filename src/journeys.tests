@@ -1,3 +1,4 @@
+import tasks
 import test_tabs { css }
 import server/scenarios { TestClient, kill, start, wait }
 import ../share/clock { at, march }
@@ -82,6 +83,19 @@ test "a journey needs piers that exist, and a rider can save ten" with scenarios
     for _ in 0..10 { ann.send(Server.journeys.add(to_work())) }
     expect ann.send(Server.journeys.add(to_work())) fails e
       and e.message == "You can save up to 10 journeys. Remove one first."
+  })
+}
+
+test "two devices that save at once can't go past ten journeys, or lose one" with scenarios {
+  play(() => {
+    (_, ann, already) = (set_up_line(), joined("ann"), each(8, 9))
+    for _ in 0..already { ann.send(Server.journeys.add(to_work())) }
+    simulate(only: [], () => {
+      replies = tasks.map_index(2, _ => ann.post_call(Server.journeys.add(to_work())))
+      expect replies.count(reply => reply.status() == 200) == 10 - already
+    })
+
+    expect names(ann).size == 10
   })
 }
 

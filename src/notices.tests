@@ -2,9 +2,10 @@ import calls { Seen }
 import tasks
 import test_tabs { css }
 import server/scenarios { TestClient, becomes_true, kill, start, wait }
-import ../share/clock { march }
+import ../share/clock { at, march }
 import ../share/notice { between, canceled, closed, delayed, on }
 import ./account { joined }
+import ./boats { BoatDetails, Series }
 import ./fixtures { asok, nana, posted, set_up_line }
 import ./main { play }
 import ./people { invited }
@@ -49,6 +50,31 @@ test "a notice has to be about piers and boats that it could affect" with scenar
   })
 }
 
+test "six days can miss a boat that runs once a week" with scenarios {
+  play(() => {
+    dispatcher = set_up_line()
+    mondays = BoatDetails { departs: at("12:00"), days: [:monday] }
+    _ = dispatcher.send(Server.boats.add(Series { first: mondays }))
+    expect posted(dispatcher, canceled(5), Dates { first: march(2), last: march(7) }) fails e
+      and e.message == "Boat 5 doesn't run on any of those days."
+    expect posted(dispatcher, canceled(5), Dates { first: march(2), last: march(8) }) == 1
+  })
+}
+
+test "a notice is refused as a repeat just if it shares a day with a standing one" with scenarios {
+  play(() => {
+    (dispatcher, delay) = (set_up_line(), delayed(1, 5))
+    posted(dispatcher, delay, Dates { first: march(3), last: march(4) })
+    for dates in [on(3), on(4), Dates { first: march(2), last: none }] {
+      expect posted(dispatcher, delay, dates) fails e
+        and e.message == "Notice 1 already says that. To change it, withdraw it first."
+    }
+
+    expect posted(dispatcher, delay, on(2)) == 2
+    expect posted(dispatcher, delay, Dates { first: march(5), last: none }) == 3
+  })
+}
+
 test "a rider can't post or withdraw, and a notice is only withdrawn once" with scenarios {
   play(() => {
     (dispatcher, ann) = (set_up_line(), joined("ann"))
@@ -71,6 +97,26 @@ test "two dispatchers who report one delay at once don't double it" with scenari
       expect replies.count(reply => reply.status() == 200) == 1
       expect replies.any(reply => reply.contains("Notice 1 already says that."))
     })
+  })
+}
+
+test "if a pier is closed and removed at once, only one of those happens" with scenarios {
+  play(() => {
+    (closer, remover) = (set_up_line(), invited("dao", :dispatcher).0)
+    closing = Server.notices.post(NewNotice { effect: closed(asok), dates: on(2) })
+    removing = Server.piers.remove(asok, Seen.of(PierDetails { name: "Asok", mark: 10 }))
+    simulate(only: [], () => {
+      replies = tasks.map_index(2, i => if i == 0 {
+        closer.post_call(closing)
+      } else {
+        remover.post_call(removing)
+      })
+
+      expect replies.count(reply => reply.status() == 200) == 1
+    })
+
+    is_on_line = closer.send(Server.piers.whole_line()).pier(asok) is not none
+    expect numbers_on_board(closer) == if is_on_line { " / 1 / " } else { " /  / " }
   })
 }
 

@@ -103,7 +103,9 @@ test "a link to a day that has passed shows today, and says when the boat has le
     wait(15h + 18m)  // It's now 07:18 on Tuesday in Bangkok.
     tab = ann.open_tab("/?day=2027-03-01")
     expect tab.is_visible("Tue, Mar 2, Bangkok time") and not tab.is_visible("This boat has left")
-    wait(150s)
+    wait(1m)
+    expect not tab.is_visible("This boat has left")
+    wait(90s)
     expect tab.is_visible("This boat has left")
     tab.visit("/?day=9999-12-31")
     expect figures(tab) == as_usual

@@ -1,7 +1,9 @@
+import calls { Seen }
 import test_tabs { css }
 import server/scenarios
 import ./account { joined, signed_in }
 import ./main { play }
+import ./piers { PierDetails }
 
 test "a dispatcher can load the sample, but only on an empty line" with scenarios, test_tabs {
   play(() => {
@@ -12,6 +14,17 @@ test "a dispatcher can load the sample, but only on an empty line" with scenario
     tab.click("Load a sample line")
     expect tab.address() == "/notices"
     expect tab.count(css("#current .notice")) == 3 and tab.count(css(".piers li")) == 14
+    expect admin.send(Server.sample.load()) fails e
+      and e.message.contains("before any pier is entered")
+  })
+}
+
+test "the sample isn't loaded on a line whose piers have all been removed" with scenarios {
+  play(() => {
+    (admin, details) = (signed_in("admin"), PierDetails { name: "Asok", mark: 10 })
+    admin.send(Server.piers.add(details))
+    admin.send(Server.piers.remove(1, Seen.of(details)))
+    expect not admin.send(Server.sample.can_load())
     expect admin.send(Server.sample.load()) fails e
       and e.message.contains("before any pier is entered")
   })
