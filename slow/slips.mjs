@@ -1,0 +1,95 @@
+#!/usr/bin/env node
+// Makes each slip below in a clone of the last commit, and fails if its check doesn't notice.
+// Run it from the project's top. With a word, it tries just the slips whose titles have it.
+import assert from "node:assert/strict";
+import { execFileSync, spawnSync } from "node:child_process";
+import { mkdtempSync, readFileSync, rmSync, writeFileSync } from "node:fs";
+import { tmpdir } from "node:os";
+import { join } from "node:path";
+
+// Each has a title, the check that should notice, a file, some of its text, and what that becomes.
+const slips = [
+  // These four once got past the tests.
+  ["a tie ignores walking", "test src/planner.tests",
+    "src/planner.stet", "boards.walk + lands.walk,", "0,"],
+  ["a rider chases a boat that has gone", "test src/planner.tests",
+    "src/planner.stet", ".at < request.ready()", ".at < request.ready() - 60"],
+  ["boats are listed by number", "test src/timetable.tests",
+    "src/access.stet", ".sorted_by(it => it.departs)", ""],
+  ["the timetable's closures ignore delays", "test src/timetable.tests",
+    "src/timetable.stet", "pier.id, at)", "pier.id, at - minutes_late)"],
+
+  // The claims once allowed these.
+  ["a boat runs on its day off", "prove on_day",
+    "src/sailings.stet", " and boat.days.has(clock.weekday(day))", ""],
+  ["a delay begins a pier late", "prove minutes_lost",
+    "src/sailings.stet", "start) <= due_at", "start) < due_at"],
+  ["a stop ignores delays", "prove open_stops",
+    "src/planner.stet", "at: due + sailings", "at: due + 0 * sailings"],
+  ["a footpath only goes one way", "prove open_stops",
+    "share/line.stet", " else if pier == @to { @from }", ""],
+  ["a rider walks from an open pier", "prove open_stops",
+    "src/planner.stet", "own.pier, own.at)", "own.pier, own.due)"],
+  ["every closure is blamed", "prove run",
+    "src/replay.stet", "it => can_stand_in", "it => it.effect is :closure(_) or can_stand_in"],
+  ["a withdrawal does nothing to an upcoming notice", "prove withdraw",
+    "src/notices.stet", ":current | :upcoming =>", ":upcoming => {}\n    :current =>"],
+  ["the outlook uses withdrawn notices", "prove mine",
+    "src/outlook.stet", "access.standing_notices(db, clock.today(now).day_number() - 1)", "access.newest_notices(db, 99)"],
+  ["the outlook counts withdrawn notices", "prove is_as_if_never_posted",
+    "src/outlook.stet", "  outlook_for(access.whole_line(db), notices, access.own_journeys(db, user), now, wanted)",
+    "  shown = outlook_for(access.whole_line(db), notices, access.own_journeys(db, user), now, wanted)\n  Outlook { ..shown, notice_count: db.notices.size() }"],
+  ["a refusal gives away another's journey", "prove mutation_reveals_nothing",
+    "src/journey_table.stet", "  @journeys.get((user.id, number))", `  if @journeys.has(("ann", 7)) { return none }\n  @journeys.get((user.id, number))`],
+  ["the timetable uses withdrawn notices", "prove for_day",
+    "src/timetable.stet", "access.standing_notices(db, day.day_number())", "access.newest_notices(db, 99)"],
+  ["a removed boat's number is used again", "prove",
+    "src/boats.stet", "last_number += 1", "last_number = (boats.all().keys().max() else 0) + 1"],
+  ["a removed pier's id is used again", "prove",
+    "src/piers.stet", "db.last_pier_id += 1", "db.last_pier_id = (db.piers.all().keys().max() else 0) + 1"],
+
+  // These rules are only tested.
+  ["a footpath outlives its later pier", "test src/piers.tests",
+    "src/piers.stet", " or ends.1 == id", ""],
+  ["a footpath outlives its earlier pier", "test src/piers.tests",
+    "src/piers.stet", "ends.0 == id or ", ""],
+  ["the sample loads once the piers are removed", "test src/sample.tests",
+    "src/sample.stet", "if db.last_pier_id > 0", "if db.piers.size() > 0"],
+  ["a repeat with no last day is accepted", "test src/notices.tests",
+    "src/notices.stet", "else other.dates.first", "else new.dates.first"],
+  ["a boat is taken to run in any six days", "test src/notices.tests",
+    "src/notices.stet", ">= 6", ">= 5"],
+  ["a day's mark is its best journey's", "test src/outlook.tests",
+    "src/outlook.stet", "forecasts.max_by", "forecasts.min_by"],
+  ["a boat has left in the minute that it comes", "test src/outlook.tests",
+    "src/outlook.stet", "at < clock.minute_of", "at <= clock.minute_of"],
+  ["the page's arrival leaves out the walk", "test src/outlook.tests",
+    "site/src/trip_view.stet", "shown={at(trip.arrives())}", "shown={at(trip.lands.at)}"],
+];
+
+const clone = mkdtempSync(join(tmpdir(), "slips-"));
+const passes = (command) => spawnSync("stet", command.split(" "), { cwd: clone, stdio: "ignore" }).status === 0;
+
+function isCaught([title, check, file, right, wrong]) {
+  const path = join(clone, file);
+  const source = readFileSync(path, "utf8");
+  assert.equal(source.split(right).length, 2, `${title}: its text isn't in ${file} just once.`);
+  assert.ok(passes(check), `${title}: \`stet ${check}\` fails even without the slip.`);
+
+  writeFileSync(path, source.replace(right, wrong));
+  assert.ok(passes("check"), `${title}: the slip doesn't compile.`);
+  const caught = !passes(check);
+  writeFileSync(path, source);
+  return caught;
+}
+
+try {
+  execFileSync("git", ["clone", "--quiet", ".", clone]);
+  for (const slip of slips.filter(([title]) => title.includes(process.argv[2] ?? ""))) {
+    const caught = isCaught(slip);
+    console.log(caught ? "caught" : "MISSED", slip[0]);
+    if (!caught) process.exitCode = 1;
+  }
+} finally {
+  rmSync(clone, { recursive: true });
+}
