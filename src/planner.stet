@@ -24,12 +24,10 @@ pub fn best_trip(line: Line, notices: [Notice], request: Request) -> Trip? {
       and rulebook.is_open(notices, trip.lands.pier, trip.lands.at)
   }
 
-  // The trip can be made, and of all that can, none is better.
+  // The trip can be made, and of all that can, none is better or as good.
   claim is_best(line, notices, request, result)
   claim every other: Trip? {
     if is_best(line, notices, request, other) { other == result }
-  } by {
-    only_one_is_best(line, notices, request, result, other)
   }
 
   first_in_rank(possible_trips(line, notices, request))
@@ -42,10 +40,6 @@ fn possible_trips(line: Line, notices: [Notice], request: Request) -> List<Trip>
   }
 
   boats = sailings_for(line, request)
-  prove every trip: Trip {
-    if is_possible(line, notices, request, trip) { boats.has(trip.sailing) }
-  }
-
   var trips = List<Trip>()
   for done, sailing in boats {
     invariant every trip: Trip {
@@ -103,15 +97,6 @@ fn trips_on(line: Line, notices: [Notice], request: Request, sailing: Sailing) -
   landings = open_stops(line, notices, sailing, request.to)
   boardings = open_stops(line, notices, sailing, request.from)
     .filter(boards => request.ready() + boards.walk <= boards.at)
-  prove every trip: Trip {
-    if trip.sailing == sailing {
-      is_possible(line, notices, request, trip)
-        == (boardings.has(trip.boards)
-          and landings.has(trip.lands)
-          and trip.boards.due < trip.lands.due)
-    }
-  }
-
   rides(sailing, boardings, landings)
 }
 

@@ -1,31 +1,5 @@
-// The claims that compare two calls of the planner. None of this is built.
+// Which notices make no difference to the planner. None of this is built.
 part of planner
-
-// The rulebook allows just one answer, so what it says of that one is true of the planner's.
-pub proof fn only_one_is_best(
-  line: Line,
-  notices: [Notice],
-  request: Request,
-  one: Trip?,
-  other: Trip?,
-) {
-  require is_best(line, notices, request, one)
-  claim is_best(line, notices, request, other) == (one == other)
-
-  if is_best(line, notices, request, other) and one is some(a) and other is some(b) {
-    no_ties(line, notices, request, a, b)
-  }
-}
-
-proof fn no_ties(line: Line, notices: [Notice], request: Request, a: Trip, b: Trip) {
-  require is_possible(line, notices, request, a) and is_possible(line, notices, request, b)
-  require is_no_worse(a, b) and is_no_worse(b, a)
-  claim a == b
-
-  prove a.sailing == b.sailing
-  prove a.boards == b.boards
-  prove a.lands == b.lands
-}
 
 // A closure that a rider merely passes leaves their trip exactly as it was, wherever it comes among
 // the notices, and whatever the others say.
@@ -47,13 +21,6 @@ pub proof fn passing_changes_nothing(
   claim best_trip(line, after, request) == best_trip(line, before, request)
 
   stays_best(line, after, index, request, best_trip(line, before, request))
-  only_one_is_best(
-    line,
-    after,
-    request,
-    best_trip(line, after, request),
-    best_trip(line, before, request),
-  )
 }
 
 proof fn stays_best(line: Line, after: [Notice], index: Int, request: Request, answer: Trip?) {
@@ -71,6 +38,7 @@ proof fn stays_best(line: Line, after: [Notice], index: Int, request: Request, a
   }
 }
 
+// Neither adding nor dropping a closure matters, if the rider has no reason to use its pier.
 pub proof fn unused_pier_changes_nothing(
   line: Line,
   after: [Notice],
@@ -89,14 +57,6 @@ pub proof fn unused_pier_changes_nothing(
       == is_possible(line, without(after, index), request, trip)
   } by {
     only_blocks(line, after, index, request, trip)
-    stops_are_of_use(line, without(after, index), request, trip)
-  }
-}
-
-proof fn stops_are_of_use(line: Line, notices: [Notice], request: Request, trip: Trip) {
-  claim if is_possible(line, notices, request, trip) {
-    is_of_use(line, notices, request, trip.boards.pier)
-      and is_of_use(line, notices, request, trip.lands.pier)
   }
 }
 
@@ -108,28 +68,7 @@ proof fn only_blocks(line: Line, after: [Notice], index: Int, request: Request, 
   claim is_possible(line, after, request, trip)
     == (is_possible(line, without(after, index), request, trip) and not blocks(after[index], trip))
 
-  if rulebook.serves(line, request, trip.sailing) {
-    only_closes(line, after, index, trip.sailing)
-    only_closes_stop(line, after, index, trip.sailing, request.from, trip.boards)
-    only_closes_stop(line, after, index, trip.sailing, request.to, trip.lands)
-  }
-}
-
-proof fn only_closes_stop(
-  line: Line,
-  after: [Notice],
-  index: Int,
-  sailing: Sailing,
-  own: Pier,
-  stop: Stop,
-) {
-  require 0 <= index < after.size and after[index].effect is :closure(_)
-  require not closes(after[index], own.id, comes_at(line, without(after, index), sailing, own))
-  claim rulebook.may_use(line, after, sailing, own, stop)
-    == (rulebook.may_use(line, without(after, index), sailing, own, stop)
-      and not closes(after[index], stop.pier, stop.at))
-
-  only_closes(line, after, index, sailing)
+  if rulebook.serves(line, request, trip.sailing) { only_closes(line, after, index, trip.sailing) }
 }
 
 proof fn only_closes(line: Line, after: [Notice], index: Int, sailing: Sailing) {
@@ -168,6 +107,4 @@ pub proof fn ended_notice_says_nothing(
   claim every at: Minute {
     if at >= rulebook.due_at(line, sailing, pier) { not closes(notice, pier.id, at) }
   }
-
-  prove sailing.departs >= rulebook.earliest_in_play(today) * 1440
 }

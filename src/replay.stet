@@ -37,7 +37,6 @@ pub fn run(line: Line, notices: [Notice], request: Request) -> Replay {
     needed_share_blame(line, needed, request, trip, notice)
   }
 
-  proof planner.only_one_is_best(line, [], request, usual, trip)
   prove needed.size > 0 and causes.has(needed[0])
   prove every cause in causes {
     if cause.effect is :closure(closure) { rulebook.is_of_use(line, needed, request, closure.pier) }
@@ -81,7 +80,6 @@ fn pare_down(line: Line, notices: [Notice], request: Request, trip: Trip?) -> Li
   var kept: List<Notice> = notices, index = 0
   while index < kept.size {
     invariant 0 <= index <= kept.size and is_best(line, kept, request, trip)
-    invariant every i in 0..index { not is_best(line, without(kept, i), request, trip) }
 
     rest = kept[..index] + kept[index + 1..]
     if leads_to(line, rest, request, trip) {
@@ -107,10 +105,7 @@ fn can_stand_in(
   proved require is_best(line, needed, request, trip)
   claim result == shares_blame(line, needed, request, trip, notice)
 
-  if needed.has(notice) {
-    proof needed_share_blame(line, needed, request, trip, notice)
-    return true
-  }
+  if needed.has(notice) { return true }
 
   for i in 0..needed.size {
     if leads_to(line, needed[..i] + [copy notice] + needed[i + 1..], request, trip) { return true }

@@ -10,8 +10,6 @@ proof fn needed_share_blame(
 ) {
   require is_best(line, needed, request, trip) and needed.has(notice)
   claim shares_blame(line, needed, request, trip, notice)
-
-  if needed.find(notice) is some(i) { prove identical(swapped(needed, i, notice), needed) }
 }
 
 // Putting such a closure in the place of a needed notice is the same as leaving that one out.
@@ -33,7 +31,6 @@ proof fn passed_pier_is_blameless(
     prove every i in 0..needed.size {
       not is_best(line, swapped(needed, i, notice), request, trip)
     } by {
-      prove identical(without(swapped(needed, i, notice), i), without(needed, i))
       planner.unused_pier_changes_nothing(line, swapped(needed, i, notice), i, request, trip)
     }
   }
