@@ -35,14 +35,14 @@ What's saved:
 - A boat takes as long in either direction, and sets out from whichever pier is at the end. So adding, moving or removing an end pier shifts its times at the others.
 - A rider who reaches the pier in the same minute as the boat catches it. They're never sent after one that had already passed.
 - A journey can use that day's boats, and the previous day's that are still running, but not the next day's.
-- If two trips arrive together, the one with less walking wins, and then the boat that's less late.
+- If two trips arrive together, the one with less walking wins, then the boat that's less late, then the one that sets out first, and then the piers that were entered first.
 - A delay can make a rider early, by letting them catch the boat before their usual one.
 - A closure goes by when the boat really reaches the pier. A cancellation or a delay goes by when the boat is timetabled to set out.
 - A notice's hours apply on each of its days, and can't run past midnight. One that has ended can't be withdrawn.
 - A notice is refused if a standing one says exactly the same for any of its days, or if it names a boat that runs on none of them.
 - The board lists every standing notice, and the 20 newest that have ended or been withdrawn.
 - Journeys and timetables are shown from today on. A link to an earlier day shows today.
-- A pier can't be removed while a standing notice names it. Riders' journeys never stop that, since it would give them away, so those riders are asked to choose another pier.
+- A pier can't be removed while a standing notice names it. Yesterday's notices don't stop that, so a boat that's still running after midnight loses a delay that began at that pier. Riders' journeys never stop it either, since it would give them away, so those riders are asked to choose another pier.
 - Boats are numbered as they're added, and a number is never used again. No two set out the same way at the same time.
 - A rider can save ten journeys.
 - The sample line can only be loaded if no pier has ever been entered.

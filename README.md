@@ -11,28 +11,44 @@ Open http://127.0.0.1:8081 and sign in. Enter your own piers and boats, or press
 Anyone can join as a rider, with a code that's mailed to them, and `stet run` prints that mail. An admin appoints dispatchers under Your account, then People. Admins can demote or disable each other.
 
 ## What's proved
-`stet prove --thorough` shows these of the planner, for any line and notices:
-- A suggested trip never boards or lands at a pier that's closed at the minute shown, and never boards before the rider can get there, with the walk that it shows. Finding that walk is only tested.
-- If one of the day's boats can take a rider between their own two piers, they're shown a trip that arrives no later. A boat that's found to be canceled is never suggested. Listing the day's boats, and working out their times and which are canceled, is only tested.
-- While no notice closes a rider's own piers, adding a closure of any other leaves their trip exactly as it was.
-- A trip is blamed on at least one notice if it differs from the usual one, and on none if it doesn't.
+`stet prove --thorough` shows these of the planner, for any line and notices. They're stated by src/rulebook.stet, which calls none of the app's code.
+- A suggested trip never boards or lands at a pier that's closed at that minute.
+- It's on a boat from the timetable that goes the rider's way and isn't canceled, at that boat's times with its delays added, and the rider can reach it in time.
+- It uses the rider's own pier unless that's closed when the boat comes, and then one that's a footpath away, with that footpath's minutes.
+- No other such trip arrives sooner, and ties go as NOTES.md says. A rider is only told that there's no boat if there's no such trip.
+- A closure changes nothing if it spares the trip's two stops, and the rider's own piers whenever a boat going their way is there. That holds whatever else is closed, and in any order of the notices.
+- A changed trip is blamed on a set of notices that explains it with none to spare, and on just those others that could stand in for one of them. An unchanged trip is blamed on none.
+- A closure is only blamed if it's at the rider's own pier, or a footpath from an own pier whose closure is blamed too.
 
 And these of the server:
-- The notices that are fetched for a replay include none that was withdrawn, and every other that hasn't ended.
-- Only one function can look inside a saved journey, and it does so only for the user who owns it. No mutation changes someone else's.
-- Only a dispatcher or an admin changes the line, or posts or withdraws a notice.
-- A notice is never reworded, erased or brought back, and never begins before the day that it's posted. Telling Bangkok's date is only tested.
+- Each journey in a rider's outlook is replayed that way, for the day that they asked for, on the saved line and under just the notices that haven't been withdrawn, each once. Those that ended before yesterday are left out, and can't touch a boat that the rider could take.
+- A withdrawal succeeds for any notice that hasn't ended or been withdrawn, and changes that notice and nothing else. Every rider's outlook is then exactly what it would be without that notice. Posting one and withdrawing it brings back the outlook that they had.
+- A notice is saved as it was posted. It's never reworded, erased or brought back, and never begins before that day in Bangkok.
+- The timetable has the day's boats, and gives their times, cancellations and closed piers by the same rules.
+- No reply or refusal depends on another rider's journeys, and saving, changing or removing a journey changes no other data of the app's. No mutation changes someone else's journey, and only one function can look inside one, for its owner alone.
+- Only a dispatcher or an admin changes the line, or posts or withdraws a notice. A removed pier's id or boat's number is never used again.
+
+Where the proofs stop:
+- They cover calls that return, and trust Stet's libraries, including its store and that sign-in finds the right user. They end at an export's result, so none covers the page.
+- The proof of privacy covers the exports that are listed in src/privacy.stet, which leaves out those for accounts, apart from `my_name`. It says nothing of how long a reply takes. The table of journeys is private to its module, so an export that isn't listed can only read its caller's.
+- The proofs that a withdrawal restores the outlook, and that no notice counts twice, rest on each being saved under its number, which is checked at run time.
+- If several sets of notices would explain a trip, they don't say which is chosen.
+
+## What's checked at run time
+A change is refused if it would save a notice under another's number, give two piers one name or place, or let a rider set someone else's name.
 
 ## What's only tested
 `stet test --thorough --scripts` covers the rest:
-- Arrival times, with delays, walks and boats that run past midnight. They're compared with answers worked out by hand, and with a separate model on random lines.
-- That a withdrawal restores the arrival to the minute, and just which notices are blamed.
-- That a passed pier changes nothing for a rider who is already being sent on foot.
-- That no reply gives a journey away. A scene is played with one and without, and what an admin, another rider and a visitor are sent is compared.
-- Everything on the page, as well as stale screens, lost replies, two dispatchers at once, crashes and restarts.
+- That the rulebook says what was meant. Trips are compared with answers worked out by hand, and with a separate model on random lines.
+- That journeys, piers, footpaths and boats are saved as they were entered, that a rider gets all of their journeys back, and when one of those or a new notice is refused.
+- The board's lists, the order of journeys, the count of notices, which day the timetable shows, "This boat has left", and marking each day of the week by its worst journey.
+- That the exports for accounts give no journey away. A scene is played with one and without, and all that an admin, another rider and a visitor are sent is compared.
+- Everything on the page, as well as stale screens, lost replies, two dispatchers or devices at once, crashes and restarts.
+
+slow/slips.mjs makes deliberate mistakes in a clone, and fails unless a proof or a test notices each one. It takes some minutes.
 
 ## Reading the code
-NOTES.md has the rules and the open questions. share/ has the types that the server and the page both use. In src/, start with sailings, planner and replay.stet, which are pure functions, and then state and access.stet. The screens are in site/src/.
+NOTES.md has the rules and the open questions. share/ has the types that the server and the page both use. In src/, start with rulebook.stet, then sailings, planner and replay.stet, which are pure functions, and then state and access.stet. withdrawal and privacy.stet hold proofs that compare two runs. The screens are in site/src/.
 
 The page uses Stet's look, data table, dialogs, toasts, tabs, MultiSelect and icons. These parts were left out:
 - extra/sortable, since a pier's minutes already fix its place, and a drag couldn't say what they become.
