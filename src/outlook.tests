@@ -103,8 +103,8 @@ test "a link to a day that has passed shows today, and says when the boat has le
     wait(15h + 18m)  // It's now 07:18 on Tuesday in Bangkok.
     tab = ann.open_tab("/?day=2027-03-01")
     expect tab.is_visible("Tue, Mar 2, Bangkok time") and not tab.is_visible("This boat has left")
-    wait(1m)
-    expect not tab.is_visible("This boat has left")
+    wait(1m)  // The boat is at the pier. An open page can lag, so this asks the server.
+    expect not ann.send(Server.outlook.mine(none)).journeys[0].has_left
     wait(90s)
     expect tab.is_visible("This boat has left")
     tab.visit("/?day=9999-12-31")
