@@ -25,7 +25,7 @@ And these of the server:
 - A withdrawal succeeds for any notice that hasn't ended or been withdrawn, and changes that notice and nothing else. Every rider's outlook is then exactly what it would be without that notice. Posting one and withdrawing it brings back the outlook that they had.
 - A notice is saved as it was posted. It's never reworded, erased or brought back, and never begins before that day in Bangkok.
 - The timetable has the day's boats, and gives their times, cancellations and closed piers by the same rules.
-- No reply or refusal depends on another rider's journeys, and saving, changing or removing a journey changes no other data of the app's. No mutation changes someone else's journey, and only one function can look inside one, for its owner alone.
+- No reply or refusal depends on another rider's journeys, and saving, changing or removing a journey changes none of the app's data but that rider's journeys. No mutation changes someone else's journey, and only one function can look inside one, for its owner alone.
 - Only a dispatcher or an admin changes the line, or posts or withdraws a notice. A removed pier's id or boat's number is never used again.
 
 Where the proofs stop:
