@@ -1,5 +1,5 @@
 #!/usr/bin/env node
-// Runs a very bad day through the built server: 40 piers, 602 boats, 62 notices and 10 journeys.
+// Runs very bad days through the built server, with 40 piers, 602 boats and 10 journeys.
 // `stet test --scripts` starts it in an empty folder, and sets PROGRAM, PORT and URL.
 import assert from "node:assert/strict";
 import { spawn } from "node:child_process";
@@ -8,7 +8,8 @@ import { setTimeout as sleep } from "node:timers/promises";
 
 const admin = { email: "admin@example.com", password: "a-long-password" };
 const days = ["monday", "tuesday", "wednesday", "thursday", "friday", "saturday", "sunday"];
-const day = "2999-01-01";
+const dayAt = (offset) => new Date(Date.UTC(2999, 0, 1 + offset)).toISOString().slice(0, 10);
+const range = (first, last) => Array.from({ length: last - first + 1 }, (_, i) => first + i);
 const origin = process.env.URL;
 let cookie = "";
 
@@ -38,28 +39,45 @@ async function enterLine() {
   }
 }
 
-// These close Piers 2 to 30, and cancel Boats 13 to 45.
-async function postNotices() {
-  const post = (effect) => call("notices/post", { new: { effect, dates: { first: day, last: day } } });
-  for (let boat = 45; boat >= 13; boat--) await post({ cancellation: { numbered: [boat] } });
-  for (let pier = 2; pier <= 30; pier++) await post({ closure: { pier } });
-}
-
-async function checkJourneys() {
-  for (let to = 31; to <= 40; to++) {
+async function saveJourneys() {
+  for (const to of range(31, 40)) {
     await call("journeys/add", { journey: { name: `To ${to}`, from: 1, to, reaches: "07:00", days } });
   }
+}
 
-  console.time("replaying ten journeys");
+// Posts a notice for each effect, and returns their numbers.
+async function post(day, effects) {
+  const numbers = [];
+  for (const effect of effects) {
+    numbers.push(await call("notices/post", { new: { effect, dates: { first: day, last: day } } }));
+  }
+  return numbers;
+}
+
+const cancelEach = (first, last) => range(first, last).map((boat) => ({ cancellation: { numbered: [boat] } }));
+
+async function expectJourneys(day, { boat, minutesLater, blamed }) {
   const { journeys } = await call("outlook/mine", { wanted: day });
-  console.timeEnd("replaying ten journeys");
   assert.equal(journeys.length, 10);
   for (const { prospect } of journeys) {
     const { usual, trip, causes } = prospect.replayed;
-    assert.equal(trip.sailing.boat, 46);
-    assert.equal(trip.lands.at - usual.lands.at, 15);
-    assert.deepEqual(causes.map((notice) => notice.number), [1, 2, 3, 4, 5]);
+    assert.equal(trip.sailing.boat, boat);
+    assert.equal(trip.lands.at - usual.lands.at, minutesLater);
+    assert.deepEqual(causes.map((notice) => notice.number), blamed);
   }
+}
+
+async function mostNoticesMissTheRider(day) {
+  const blamed = await post(day, cancelEach(41, 45));
+  await post(day, cancelEach(13, 40));
+  await post(day, range(2, 30).map((pier) => ({ closure: { pier } })));
+  await expectJourneys(day, { boat: 46, minutesLater: 15, blamed });
+}
+
+async function boatsAreCanceledOneByOne(day) {
+  const blamed = await post(day, cancelEach(41, 140));
+  await post(day, cancelEach(342, 441));
+  await expectJourneys(day, { boat: 141, minutesLater: 300, blamed });
 }
 
 const env = { ...process.env, ADMIN_EMAIL: admin.email, ADMIN_PASSWORD: admin.password };
@@ -69,8 +87,9 @@ try {
   await waitForServer();
   await call("account/sign_in", admin);
   await enterLine();
-  await postNotices();
-  await checkJourneys();
+  await saveJourneys();
+  await mostNoticesMissTheRider(dayAt(0));
+  await boatsAreCanceledOneByOne(dayAt(1));
 } finally {
   server.kill();
   await stopped;
