@@ -13,6 +13,9 @@ const range = (first, last) => Array.from({ length: last - first + 1 }, (_, i) =
 const origin = process.env.URL;
 let cookie = "";
 
+// An open page asks again every two seconds. This leaves room for a slow or busy machine.
+const longestReplayMs = 10_000;
+
 async function waitForServer() {
   for (let tries = 0; tries < 300; tries++) {
     if (await fetch(`${origin}/healthz`).then((reply) => reply.ok, () => false)) return;
@@ -56,8 +59,12 @@ async function post(day, effects) {
 
 const cancelEach = (first, last) => range(first, last).map((boat) => ({ cancellation: { numbered: [boat] } }));
 
-async function expectJourneys(day, { boat, minutesLater, blamed }) {
+async function expectJourneys(title, day, { boat, minutesLater, blamed }) {
+  const start = performance.now();
   const { journeys } = await call("outlook/mine", { wanted: day });
+  const ms = Math.round(performance.now() - start);
+  console.log(`${title}: ${ms} ms`);
+  assert.ok(ms <= longestReplayMs, `${title}: the journeys took too long.`);
   assert.equal(journeys.length, 10);
   for (const { prospect } of journeys) {
     const { usual, trip, causes } = prospect.replayed;
@@ -71,13 +78,35 @@ async function mostNoticesMissTheRider(day) {
   const blamed = await post(day, cancelEach(41, 45));
   await post(day, cancelEach(13, 40));
   await post(day, range(2, 30).map((pier) => ({ closure: { pier } })));
-  await expectJourneys(day, { boat: 46, minutesLater: 15, blamed });
+  await expectJourneys("most notices miss the rider", day, { boat: 46, minutesLater: 15, blamed });
 }
 
 async function boatsAreCanceledOneByOne(day) {
   const blamed = await post(day, cancelEach(41, 140));
   await post(day, cancelEach(342, 441));
-  await expectJourneys(day, { boat: 141, minutesLater: 300, blamed });
+  await expectJourneys("boats canceled one by one", day, { boat: 141, minutesLater: 300, blamed });
+}
+
+// Each kind of notice that can pile up beside those that matter, and whether it's for later days.
+const delay = (boats, i, from_pier) => ({ delay: { boats, minutes: 1 + (i % 180), from_pier } });
+const piles = [
+  ["other boats' cancellations", false, (i) => ({ cancellation: { numbered: [200 + i] } })],
+  ["other boats' delays", false, (i) => delay({ numbered: [200 + i] }, i, 20)],
+  ["other days' cancellations", true, () => ({ cancellation: { matching: {} } })],
+  ["other days' delays", true, (i) => delay({ matching: {} }, i)],
+  ["other days' closures on the way", true, () => ({ closure: { pier: 2 } })],
+  ["other days' closures of the rider's pier", true, () => ({ closure: { pier: 1 } })],
+];
+
+async function noticesPileUp(offset) {
+  const day = dayAt(offset);
+  const blamed = await post(day, cancelEach(41, 50));
+  for (const [title, isForLaterDays, effect] of piles) {
+    const pile = [];
+    for (const i of range(1, 300)) pile.push(...(await post(isForLaterDays ? dayAt(offset + i) : day, [effect(i)])));
+    await expectJourneys(title, day, { boat: 51, minutesLater: 30, blamed });
+    for (const number of pile) await call("notices/withdraw", { number });
+  }
 }
 
 const env = { ...process.env, ADMIN_EMAIL: admin.email, ADMIN_PASSWORD: admin.password };
@@ -89,7 +118,8 @@ try {
   await enterLine();
   await saveJourneys();
   await mostNoticesMissTheRider(dayAt(0));
-  await boatsAreCanceledOneByOne(dayAt(1));
+  await noticesPileUp(1);
+  await boatsAreCanceledOneByOne(dayAt(2));
 } finally {
   server.kill();
   await stopped;
