@@ -31,7 +31,7 @@ const slips = [
   ["a rider walks from an open pier", "prove open_stops",
     "src/planner.stet", "own.pier, own.at)", "own.pier, own.due)"],
   ["every closure is blamed", "prove run",
-    "src/replay.stet", "it => can_stand_in", "it => it.effect is :closure(_) or can_stand_in"],
+    "src/replay.stet", "it => blamed.has", "it => it.effect is :closure(_) or blamed.has"],
   ["a withdrawal does nothing to an upcoming notice", "prove withdraw",
     "src/notices.stet", ":current | :upcoming =>", ":upcoming => {}\n    :current =>"],
   ["the outlook uses withdrawn notices", "prove mine",

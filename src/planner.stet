@@ -5,7 +5,7 @@ part planner_claims
 import time { Date }
 import ../share/clock { ClockTime, Minute }
 import ../share/line { Direction, Line, Pier, PierId }
-import ../share/notice { Notice }
+import ../share/notice { Delay, Notice }
 import ../share/trip { Sailing, Stop, Trip }
 import ./rulebook {
   blocks, closes, comes_at, is_best, is_no_worse, is_of_use, is_possible, without,
@@ -30,16 +30,118 @@ pub fn best_trip(line: Line, notices: [Notice], request: Request) -> Trip? {
     if is_best(line, notices, request, other) { other == result }
   }
 
-  first_in_rank(possible_trips(line, notices, request))
+  first_in_rank(possible_trips(line, notices, request, sailings_for(line, request)))
 }
 
-fn possible_trips(line: Line, notices: [Notice], request: Request) -> List<Trip> {
-  claim every trip in result { is_possible(line, notices, request, trip) }
-  claim every trip: Trip {
-    if is_possible(line, notices, request, trip) { result.has(trip) }
+// Whether the best trip would be another without one of the notices. This is asked of each in turn,
+// so it only looks again at the boats that the notice concerns.
+pub fn depends_on(
+  line: Line,
+  notices: [Notice],
+  index: Int,
+  request: Request,
+  best: Trip?,
+) -> Bool {
+  proved require 0 <= index < notices.size and is_best(line, notices, request, best)
+  claim result != is_best(line, without(notices, index), request, best)
+
+  var boats =
+    sailings_for(line, request).filter(it => concerns(line, notices, request, notices[index], it))
+  prove every trip: Trip {
+    if not boats.has(trip.sailing) {
+      is_possible(line, notices, request, trip)
+        == is_possible(line, without(notices, index), request, trip)
+    }
+  } by {
+    if rulebook.serves(line, request, trip.sailing) {
+      untouched_trip_stays(line, notices, index, request, trip)
+    }
   }
 
-  boats = sailings_for(line, request)
+  if boats.is_empty() { return false }
+
+  if best is some(trip) { boats.push(trip.sailing) }
+  not is_best_on(line, notices[..index] + notices[index + 1..], request, boats, best)
+}
+
+// The caller knows that no other boat has a better trip.
+fn is_best_on(
+  line: Line,
+  notices: [Notice],
+  request: Request,
+  boats: [Sailing],
+  answer: Trip?,
+) -> Bool {
+  proved require every sailing in boats { rulebook.serves(line, request, sailing) }
+  proved require if answer is some(trip) { boats.has(trip.sailing) }
+  proved require every other: Trip {
+    if is_possible(line, notices, request, other) and not boats.has(other.sailing) {
+      answer is some(trip) and is_no_worse(trip, other)
+    }
+  }
+
+  claim result == is_best(line, notices, request, answer)
+
+  first_in_rank(possible_trips(line, notices, request, boats)) == answer
+}
+
+pub fn touches(
+  line: Line,
+  notices: [Notice],
+  request: Request,
+  notice: Notice,
+  answer: Trip?,
+) -> Bool {
+  answer is some(trip) and concerns(line, notices, request, notice, trip.sailing)
+}
+
+// If this is false, the notice makes no difference to any trip on that boat. `notices` say how late
+// the boat is.
+fn concerns(
+  line: Line,
+  notices: [Notice],
+  request: Request,
+  notice: Notice,
+  sailing: Sailing,
+) -> Bool {
+  claim result or leaves_alone(line, notices, request, notice, sailing)
+
+  match notice.effect {
+    :closure(closure) => shuts(line, notices, notice, sailing, request.from)
+      or shuts(line, notices, notice, sailing, request.to)
+      or (a_walk_away(line, request, closure.pier) is some(pier)
+        and shuts(line, notices, notice, sailing, pier))
+    :cancellation(boats) | :delay(Delay { boats, .. }) =>
+      sailings.is_among(sailing, boats, notice.dates)
+  }
+}
+
+// Whether the notice closes this pier just when the boat is there.
+fn shuts(line: Line, notices: [Notice], notice: Notice, sailing: Sailing, pier: Pier) -> Bool {
+  notice.effect is :closure(closure)
+    and closure.pier == pier.id
+    and sailings.is_during(
+      stop_at(line, notices, sailing, pier, walk: 0).at,
+      notice.dates,
+      closure.hours,
+    )
+}
+
+// The pier with this id, if a footpath leads there from one of the rider's own.
+fn a_walk_away(line: Line, request: Request, id: PierId) -> read Pier? {
+  has_path = line.footpaths.any(
+    it => it.other_end(request.from.id) == id or it.other_end(request.to.id) == id
+  )
+  if has_path { line.pier(id) } else { none }
+}
+
+fn possible_trips(line: Line, notices: [Notice], request: Request, boats: [Sailing]) -> List<Trip> {
+  proved require every sailing in boats { rulebook.serves(line, request, sailing) }
+  claim every trip in result { is_possible(line, notices, request, trip) }
+  claim every trip: Trip {
+    if is_possible(line, notices, request, trip) and boats.has(trip.sailing) { result.has(trip) }
+  }
+
   var trips = List<Trip>()
   for done, sailing in boats {
     invariant every trip: Trip {

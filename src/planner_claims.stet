@@ -72,7 +72,8 @@ proof fn only_blocks(line: Line, after: [Notice], index: Int, request: Request, 
 }
 
 proof fn only_closes(line: Line, after: [Notice], index: Int, sailing: Sailing) {
-  require 0 <= index < after.size and after[index].effect is :closure(_)
+  require 0 <= index < after.size and not rulebook.cancels(after[index], sailing)
+  require every pier: Pier { rulebook.delay_by(line, after[index], sailing, pier) == 0 }
 
   spec before = without(after, index)
   claim rulebook.is_running(after, sailing) == rulebook.is_running(before, sailing)
@@ -86,6 +87,98 @@ proof fn only_closes(line: Line, after: [Notice], index: Int, sailing: Sailing) 
         == (rulebook.is_open(before, pier, at) and not closes(after[index], pier, at))
     }
   }
+}
+
+// It doesn't cancel or delay this boat, or close a pier that the rider could use when it's there.
+pub spec fn leaves_alone(
+  line: Line,
+  notices: [Notice],
+  request: Request,
+  notice: Notice,
+  sailing: Sailing,
+) -> Bool {
+  opaque
+
+  not rulebook.cancels(notice, sailing)
+    and (every pier: Pier { rulebook.delay_by(line, notice, sailing, pier) == 0 })
+    and leaves_open(line, notices, request.from, notice, sailing)
+    and leaves_open(line, notices, request.to, notice, sailing)
+}
+
+spec fn leaves_open(
+  line: Line,
+  notices: [Notice],
+  own: Pier,
+  notice: Notice,
+  sailing: Sailing,
+) -> Bool {
+  not closes(notice, own.id, comes_at(line, notices, sailing, own)) and every id: PierId {
+    if rulebook.pier_with(line, id) is some(pier)
+        and (any path in line.footpaths { rulebook.joins(path, own.id, id) }) {
+      not closes(notice, id, comes_at(line, notices, sailing, pier))
+    }
+  }
+}
+
+// A notice can't move a rider from one boat to another unless it acts on one of them.
+pub proof fn untouched_answer_stays(
+  line: Line,
+  after: [Notice],
+  index: Int,
+  request: Request,
+  was: Trip?,
+  answer: Trip?,
+) {
+  require 0 <= index < after.size and is_best(line, without(after, index), request, was)
+  require if was is some(trip) {
+    leaves_alone(line, without(after, index), request, after[index], trip.sailing)
+  }
+
+  require if answer is some(trip) {
+    leaves_alone(line, without(after, index), request, after[index], trip.sailing)
+  }
+
+  claim if is_best(line, after, request, answer) {
+    is_best(line, without(after, index), request, answer)
+  }
+
+  if was is some(trip) { untouched_trip_stays(line, after, index, request, trip) }
+  if answer is some(trip) { untouched_trip_stays(line, after, index, request, trip) }
+}
+
+proof fn untouched_trip_stays(
+  line: Line,
+  after: [Notice],
+  index: Int,
+  request: Request,
+  trip: Trip,
+) {
+  require 0 <= index < after.size
+  require leaves_alone(line, after, request, after[index], trip.sailing)
+    or leaves_alone(line, without(after, index), request, after[index], trip.sailing)
+  claim is_possible(line, after, request, trip)
+    == is_possible(line, without(after, index), request, trip)
+
+  only_closes(line, after, index, trip.sailing)
+  untouched_stop_stays(line, after, index, trip.sailing, request.from, trip.boards)
+  untouched_stop_stays(line, after, index, trip.sailing, request.to, trip.lands)
+}
+
+proof fn untouched_stop_stays(
+  line: Line,
+  after: [Notice],
+  index: Int,
+  sailing: Sailing,
+  own: Pier,
+  stop: Stop,
+) {
+  require 0 <= index < after.size and not rulebook.cancels(after[index], sailing)
+  require every pier: Pier { rulebook.delay_by(line, after[index], sailing, pier) == 0 }
+  require leaves_open(line, after, own, after[index], sailing)
+  claim rulebook.may_use(line, after, sailing, own, stop)
+    == rulebook.may_use(line, without(after, index), sailing, own, stop)
+
+  only_closes(line, after, index, sailing)
 }
 
 // A notice that ended before yesterday says nothing about any boat that a journey can use, from

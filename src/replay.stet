@@ -5,7 +5,7 @@ part replay_claims
 import ../share/line { Line }
 import ../share/notice { Notice }
 import ../share/trip { Trip }
-import ./planner { Request, best_trip }
+import ./planner { Request, best_trip, touches }
 import ./rulebook { explains, is_best, shares_blame, swapped, without }
 
 // A trip is none if there's no boat to take.
@@ -32,7 +32,8 @@ pub fn run(line: Line, notices: [Notice], request: Request) -> Replay {
   }
 
   needed = pare_down(line, notices, request, trip)
-  causes = notices.filter(it => can_stand_in(line, needed, request, it, trip))
+  blamed = stand_ins(line, notices, needed, request, trip)
+  causes = notices.filter(it => blamed.has(it))
   prove every notice in needed { causes.has(notice) } by {
     needed_share_blame(line, needed, request, trip, notice)
   }
@@ -77,41 +78,102 @@ fn pare_down(line: Line, notices: [Notice], request: Request, trip: Trip?) -> Li
   claim explains(line, result, request, trip)
   claim every notice in result { notices.has(notice) }
 
+  var kept: List<Notice> = notices
+  loop {
+    invariant is_best(line, kept, request, trip)
+
+    // It takes another pass if a notice was only needed to undo one that has now gone.
+    fewer = drop_spares(line, kept, request, trip)
+    if fewer.size == kept.size { return kept }
+    kept = fewer
+  }
+}
+
+fn drop_spares(line: Line, notices: [Notice], request: Request, trip: Trip?) -> List<Notice> {
+  proved require is_best(line, notices, request, trip)
+  claim is_best(line, result, request, trip)
+  claim every notice in result { notices.has(notice) }
+  claim if result.size == notices.size { explains(line, notices, request, trip) }
+
   var kept: List<Notice> = notices, index = 0
   while index < kept.size {
-    invariant 0 <= index <= kept.size and is_best(line, kept, request, trip)
+    invariant 0 <= index <= kept.size <= notices.size and is_best(line, kept, request, trip)
+    invariant if kept.size == notices.size {
+      kept == notices
+        and every i in 0..index { not is_best(line, without(notices, i), request, trip) }
+    }
 
-    rest = kept[..index] + kept[index + 1..]
-    if leads_to(line, rest, request, trip) {
-      kept = rest
-      index = 0  // An earlier notice may only have been needed to undo this one.
-    } else {
+    if planner.depends_on(line, kept, index, request, trip) {
       index += 1
+    } else {
+      _ = kept.remove(index)
     }
   }
 
   kept
 }
 
-// Whether this notice would lead to the same trip in the place of a needed one. A rider whose two
-// piers are both closed should hear of both, though either is enough to strand them.
-fn can_stand_in(
+// The notices that would lead to the same trip in the place of a needed one, which include those
+// themselves. A rider whose two piers are both closed should hear of both, though either is enough
+// to strand them.
+fn stand_ins(
   line: Line,
+  notices: [Notice],
   needed: [Notice],
   request: Request,
-  notice: Notice,
   trip: Trip?,
-) -> Bool {
-  proved require is_best(line, needed, request, trip)
-  claim result == shares_blame(line, needed, request, trip, notice)
-
-  if needed.has(notice) { return true }
-
-  for i in 0..needed.size {
-    if leads_to(line, needed[..i] + [copy notice] + needed[i + 1..], request, trip) { return true }
+) -> List<Notice> {
+  proved require explains(line, needed, request, trip)
+  claim every notice in notices {
+    result.has(notice) == shares_blame(line, needed, request, trip, notice)
   }
 
-  false
+  var found = List<Notice>()
+  for index in 0..needed.size {
+    invariant every notice in notices {
+      found.has(notice)
+        == any i in 0..index { is_best(line, swapped(needed, i, notice), request, trip) }
+    }
+
+    found.append(stand_ins_for(line, notices, needed, index, request, trip))
+  }
+
+  found
+}
+
+fn stand_ins_for(
+  line: Line,
+  notices: [Notice],
+  needed: [Notice],
+  index: Int,
+  request: Request,
+  trip: Trip?,
+) -> List<Notice> {
+  proved require 0 <= index < needed.size
+    and not is_best(line, without(needed, index), request, trip)
+  claim every notice in notices {
+    result.has(notice) == is_best(line, swapped(needed, index, notice), request, trip)
+  }
+
+  others = needed[..index] + needed[index + 1..]
+  rival = best_trip(line, others, request)
+  notices.filter(notice => {
+    // It would have to act on the rider's boat, or on the one that they'd take instead.
+    if not (touches(line, others, request, notice, trip)
+        or touches(line, others, request, notice, rival)) {
+      proof planner.untouched_answer_stays(
+        line,
+        swapped(needed, index, notice),
+        index,
+        request,
+        rival,
+        trip,
+      )
+      return false
+    }
+
+    leads_to(line, needed[..index] + [copy notice] + needed[index + 1..], request, trip)
+  })
 }
 
 fn leads_to(line: Line, notices: [Notice], request: Request, trip: Trip?) -> Bool {

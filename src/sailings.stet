@@ -53,7 +53,7 @@ fn minutes_lost(sailing: Sailing, line: Line, notice: Notice, pier: Pier) -> Int
 
 // A notice about boats goes by when they're timetabled to set out, so one delay can't move a boat
 // into or out of another notice.
-fn is_among(sailing: Sailing, boats: Boats, dates: Dates) -> Bool {
+pub fn is_among(sailing: Sailing, boats: Boats, dates: Dates) -> Bool {
   match boats {
     :numbered(numbers) => numbers.has(sailing.boat) and is_during(sailing.departs, dates, none)
     :matching(filter) => (filter.direction else sailing.direction) == sailing.direction
@@ -78,7 +78,7 @@ pub fn is_closed(notices: [Notice], pier: PierId, at: Minute) -> Bool {
   )
 }
 
-fn is_during(at: Minute, dates: Dates, hours: Hours?) -> Bool {
+pub fn is_during(at: Minute, dates: Dates, hours: Hours?) -> Bool {
   claim result == rulebook.falls_in(at, dates, hours)
 
   (day, of_day) = (at.floor_div(clock.minutes_per_day), at.floor_mod(clock.minutes_per_day))
