@@ -1,5 +1,5 @@
 import ../share/line { Footpath }
-import ../share/notice { Effect, between, canceled, closed, delayed }
+import ../share/notice { Delay, Effect, between, canceled, closed, delayed }
 import ./fixtures { asok, nana, thong_lo }
 import ./planner { commute, notices_of, small_line }
 
@@ -41,4 +41,15 @@ test "a closed pier on the way is only blamed if the rider would have walked to 
   expect blamed([closed(asok), canceled(2)], line) == [2]
   expect blamed([closed(asok), shut]) == [2]
   expect blamed([closed(asok), shut], line) == [1, 2]
+}
+
+test "a closure that the boats would miss doesn't hide their cancellations" {
+  both_late: Effect = :delay(Delay { boats: :numbered([2, 3]), minutes: 20 })
+  shut = closed(nana, between("07:15", "07:35"))
+  expect blamed([both_late, canceled(2), canceled(3), shut]) == [2, 3, 4]
+}
+
+test "a rider who was told to take a late boat is told that it's canceled" {
+  expect blamed([delayed(1, 20), delayed(2, 10)]) == [1, 2]
+  expect blamed([delayed(1, 20), delayed(2, 10), canceled(1)]) == [2, 3]
 }
