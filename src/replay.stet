@@ -6,7 +6,7 @@ import ../share/line { Line }
 import ../share/notice { Notice }
 import ../share/trip { Trip }
 import ./planner { Request, best_trip, touches }
-import ./rulebook { explains, is_best, shares_blame, swapped, without }
+import ./rulebook { explains, is_best, is_decisive, shares_blame, swapped, without }
 
 // A trip is none if there's no boat to take.
 pub data Replay { usual: Trip?, trip: Trip?, causes: List<Notice> }
@@ -16,6 +16,13 @@ pub fn run(line: Line, notices: [Notice], request: Request) -> Replay {
   claim result.trip == best_trip(line, notices, request)
   claim result.causes.is_empty() == (result.trip == result.usual)
   claim is_right(line, notices, request, result)
+
+  // A changed trip never hangs on a notice that the rider isn't shown.
+  claim every notice in notices {
+    if result.trip != result.usual and is_decisive(line, notices, request, result.trip, notice) {
+      result.causes.has(notice)
+    }
+  }
 
   // Nobody is told of a closure at a pier that they'd only pass.
   claim every cause in result.causes {

@@ -245,6 +245,19 @@ pub spec fn blocks(notice: Notice, trip: Trip) -> Bool {
 
 // ## Blame
 
+// Whether withdrawing just this notice would change the answer.
+pub spec fn is_decisive(
+  line: Line,
+  notices: [Notice],
+  request: Request,
+  answer: Trip?,
+  notice: Notice,
+) -> Bool {
+  any i in 0..notices.size {
+    notices[i] == notice and not is_best(line, without(notices, i), request, answer)
+  }
+}
+
 // Whether these notices lead to the answer, with none to spare.
 pub spec fn explains(line: Line, needed: [Notice], request: Request, answer: Trip?) -> Bool {
   is_best(line, needed, request, answer)
