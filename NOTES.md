@@ -4,7 +4,7 @@
 The brief leaves these open. Each says what the app does today.
 
 - **What should a rider do when their own pier is closed?** They wait for it to open, or walk to another pier by a footpath that the dispatcher has entered, whichever arrives first. If neither works, they're told that there's no boat.
-- **Which notices are "responsible" when several overlap?** A set that explains the whole change with none to spare, and any other notice that could stand in for one of those. So two notices that cancel the same boat are both shown, but a delay to a canceled boat isn't, unless it's long enough to have the same result.
+- **Which notices are "responsible" when several overlap?** A set that explains the whole change with none to spare, any other notice that could stand in for one of those, and any whose withdrawal would change the trip. So two notices that cancel the same boat are both shown, but a delay to a canceled boat isn't, unless it's long enough to have the same result.
 - **Is a pier that's closed "07:00–09:00" open at 09:00?** No. Both ends count, which is the safer reading.
 - **Do two delays to one boat add up?** Yes. To correct a delay, withdraw it and post another.
 

@@ -17,8 +17,8 @@ Anyone can join as a rider, with a code that's mailed to them, and `stet run` pr
 - It uses the rider's own pier unless that's closed when the boat comes, and then one that's a footpath away, with that footpath's minutes.
 - No other such trip arrives sooner, and ties go as NOTES.md says. A rider is only told that there's no boat if there's no such trip.
 - A closure changes nothing if it spares the trip's two stops, and the rider's own piers whenever a boat going their way is there. That holds whatever else is closed, and in any order of the notices.
-- A changed trip is blamed on a set of notices that explains it with none to spare, and on just those others that could stand in for one of them. An unchanged trip is blamed on none.
-- A closure is only blamed if it's at the rider's own pier, or a footpath from an own pier whose closure is blamed too.
+- A changed trip is blamed on a set of notices that explains it with none to spare, on any other that could stand in for one of them, on any whose withdrawal would change it, and on no others. An unchanged trip is blamed on none.
+- A closure is only blamed if it's at the rider's own pier, or a footpath from an own pier that a notice closes. Then that notice is blamed too, or else withdrawing the closure would change the trip.
 
 And these of the server:
 - Each journey in a rider's outlook is replayed that way, for the day that they asked for, on the saved line and under just the notices that haven't been withdrawn, each once. Those that ended before yesterday are left out, and can't touch a boat that the rider could take.

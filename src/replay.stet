@@ -28,6 +28,8 @@ pub fn run(line: Line, notices: [Notice], request: Request) -> Replay {
   claim every cause in result.causes {
     if cause.effect is :closure(closure) {
       rulebook.is_of_use(line, result.causes, request, closure.pier)
+        or (is_decisive(line, notices, request, result.trip, cause)
+          and rulebook.is_of_use(line, notices, request, closure.pier))
     }
   }
 
@@ -39,7 +41,7 @@ pub fn run(line: Line, notices: [Notice], request: Request) -> Replay {
   }
 
   needed = pare_down(line, notices, request, trip)
-  blamed = stand_ins(line, notices, needed, request, trip)
+  blamed = stand_ins(line, notices, needed, request, trip) + decisive(line, notices, request, trip)
   causes = notices.filter(it => blamed.has(it))
   prove every notice in needed { causes.has(notice) } by {
     needed_share_blame(line, needed, request, trip, notice)
@@ -47,9 +49,17 @@ pub fn run(line: Line, notices: [Notice], request: Request) -> Replay {
 
   prove needed.size > 0 and causes.has(needed[0])
   prove every cause in causes {
-    if cause.effect is :closure(closure) { rulebook.is_of_use(line, needed, request, closure.pier) }
+    if cause.effect is :closure(closure) {
+      rulebook.is_of_use(line, needed, request, closure.pier)
+        or (is_decisive(line, notices, request, trip, cause)
+          and rulebook.is_of_use(line, notices, request, closure.pier))
+    }
   } by {
-    passed_pier_is_blameless(line, needed, request, trip, cause)
+    if is_decisive(line, notices, request, trip, cause) {
+      passed_pier_decides_nothing(line, notices, request, trip, cause)
+    } else {
+      passed_pier_is_blameless(line, needed, request, trip, cause)
+    }
   }
 
   changed = Replay { usual, trip, causes }
@@ -65,7 +75,8 @@ pub spec fn is_right(line: Line, notices: [Notice], request: Request, replay: Re
     and any needed: List<Notice> { is_fair_blame(line, notices, request, needed, replay) }
 }
 
-// The blame goes to a set that explains the trip, and to any that could stand in for one of them.
+// The blame goes to a set that explains the trip, to any that could stand in for one of them, and
+// to any that a changed trip hangs on.
 spec fn is_fair_blame(
   line: Line,
   notices: [Notice],
@@ -75,7 +86,31 @@ spec fn is_fair_blame(
 ) -> Bool {
   explains(line, needed, request, replay.trip)
     and (every notice in needed { replay.causes.has(notice) })
-    and replay.causes == notices.filter(it => shares_blame(line, needed, request, replay.trip, it))
+    and replay.causes == notices.filter(
+      it => shares_blame(line, needed, request, replay.trip, it)
+        or (replay.trip != replay.usual and is_decisive(line, notices, request, replay.trip, it))
+    )
+}
+
+// The notices that would each change the trip if they alone were withdrawn.
+fn decisive(line: Line, notices: [Notice], request: Request, trip: Trip?) -> List<Notice> {
+  proved require is_best(line, notices, request, trip)
+  claim every notice: Notice {
+    result.has(notice) == is_decisive(line, notices, request, trip, notice)
+  }
+
+  var found = List<Notice>()
+  for index, notice in notices {
+    invariant every other: Notice {
+      found.has(other) == any i in 0..index {
+        notices[i] == other and not is_best(line, without(notices, i), request, trip)
+      }
+    }
+
+    if planner.depends_on(line, notices, index, request, trip) { found.push(notice) }
+  }
+
+  found
 }
 
 // Drops notices for as long as the trip stays the same. It isn't enough to ask of each notice

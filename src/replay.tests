@@ -30,9 +30,9 @@ test "a notice whose effect is lost in a larger one isn't blamed" {
   expect blamed([closed(nana), canceled(2)]) == [1]
 }
 
-test "two notices that undo each other aren't blamed" {
+test "a notice that another undoes isn't blamed, and nor is that one if the trip is as usual" {
   expect blamed([canceled(1), delayed(1, 8)]) == []
-  expect blamed([canceled(1), delayed(1, 8), delayed(2, 2)]) == [3]
+  expect blamed([canceled(1), delayed(1, 8), delayed(2, 2)]) == [1, 3]
 }
 
 test "a closed pier on the way is only blamed if the rider would have walked to it" {

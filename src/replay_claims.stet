@@ -35,3 +35,26 @@ proof fn passed_pier_is_blameless(
     }
   }
 }
+
+proof fn passed_pier_decides_nothing(
+  line: Line,
+  notices: [Notice],
+  request: Request,
+  trip: Trip?,
+  notice: Notice,
+) {
+  require is_best(line, notices, request, trip)
+    and is_decisive(line, notices, request, trip, notice)
+  claim if notice.effect is :closure(closure) {
+    rulebook.is_of_use(line, notices, request, closure.pier)
+  }
+
+  if notice.effect is :closure(closure)
+      and not rulebook.is_of_use(line, notices, request, closure.pier) {
+    prove every i in 0..notices.size {
+      if notices[i] == notice { is_best(line, without(notices, i), request, trip) }
+    } by {
+      planner.unused_pier_changes_nothing(line, notices, i, request, trip)
+    }
+  }
+}
