@@ -1,7 +1,7 @@
 // These read back what a rider is shown. fixtures.tests has the timetable.
 import calls { Seen }
 import test_tabs { BrowserTab, css }
-import server/scenarios { becomes_true, wait }
+import server/scenarios { TestClient, becomes_true, wait }
 import ../share/clock { at, march }
 import ../share/notice { canceled, closed, delayed, on }
 import ./account { joined }
@@ -150,5 +150,38 @@ test "a canceled night boat stays canceled once midnight has passed" with scenar
     tab = tuesday_for([Journey { ..to_work(), reaches: at("00:02") }])
     expect tab.texts(css(".figure")) == ["Boat 1", "07:04", "07:19"]
       and causes(tab) == ["Boat 5 canceled"]
+  })
+}
+
+// It's 00:01 on Tuesday. Boat 5 set out at 23:55, and Monday's notice 1 delays it from Nana onward.
+fn waiting_for_night_boat() -> (TestClient, BrowserTab) {
+  dispatcher = set_up_line()
+  _ = dispatcher.send(Server.boats.add(Series { first: BoatDetails { departs: at("23:55") } }))
+  posted(dispatcher, delayed(5, 30, from_pier: nana), on(1))
+  wait(8h + 1m)
+  tab = tuesday_for([Journey { ..to_work(), from: asok, reaches: at("00:04") }])
+  expect tab.texts(css(".figure")) == ["Boat 5", "00:35", "00:44"]
+  (dispatcher, tab)
+}
+
+test "a night boat's delay can be withdrawn once midnight has passed" with scenarios, test_tabs {
+  play(() => {
+    (dispatcher, tab) = waiting_for_night_boat()
+    desk = dispatcher.open_tab("/notices")
+    desk.click("Ended or withdrawn")
+    desk.click("Withdraw notice 1")
+    desk.click(css("dialog button", text: "Withdraw"))
+    expect becomes_true(5s, () => figures(tab) == "As usual | Boat 5 | 00:05 | 00:14")
+  })
+}
+
+test "a night boat doesn't lose its delay to a pier's removal" with scenarios, test_tabs {
+  play(() => {
+    (dispatcher, _) = waiting_for_night_boat()
+    removing = Server.piers.remove(nana, Seen.of(PierDetails { name: "Nana", mark: 4 }))
+    expect dispatcher.send(removing) fails e
+      and e.message == "Notice 1 names this pier. Withdraw it first."
+    dispatcher.send(Server.notices.withdraw(1))
+    dispatcher.send(removing)
   })
 }
