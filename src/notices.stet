@@ -6,6 +6,7 @@ import ../share/clock
 import ../share/line { Boat }
 import ../share/notice { Dates, Effect, Notice, Reason }
 import ./access
+import ./rulebook
 import ./state { State }
 
 // `past` has only the newest of those that have ended or been withdrawn.
@@ -62,6 +63,9 @@ export mutation withdraw(_: Staff, edit db: State, edit tx: Tx, number: Int) {
   }
 
   claim db.differs_only_in_notice(old db, number)
+
+  // Riders are never stuck with a notice.
+  claim if fails and was is some(it) { rulebook.is_spent(it, clock.today(tx.now)) }
 
   saved = db.notices.get(number) else fail calls.not_found("There's no such notice.")
   match saved.status(clock.today(tx.now)) {

@@ -6,6 +6,7 @@ import ../share/clock
 import ../share/line { Line, Mark, Pier, PierId, PierName }
 import ../share/notice { Notice }
 import ./access
+import ./rulebook
 import ./state { FootpathTable, State }
 
 pub data PierDetails { name: PierName, mark: Mark }
@@ -29,6 +30,13 @@ export mutation update(
 }
 
 export mutation remove(_: Staff, edit db: State, now: Now, id: PierId, seen: Seen<PierDetails>) {
+  // A notice that can still affect a rider never loses its pier.
+  claim every number: Int {
+    if succeeds and db.notices.row(number) is some(notice) and rulebook.names_pier(notice, id) {
+      rulebook.is_spent(notice, clock.today(now))
+    }
+  }
+
   seen.check_unchanged(details_of(access.pier(db, id)))
   check_unnamed(access.standing_notices(db, clock.today(now).day_number()), id)
   remove_footpaths(edit db.footpaths, id)

@@ -3,7 +3,7 @@
 import time { Date, TimeOfDay }
 import ../share/clock { Minute, Weekday }
 import ../share/line { Direction, Footpath, Line, Pier, PierId }
-import ../share/notice { Boats, Dates, Hours, Notice }
+import ../share/notice { Boats, Dates, Delay, Hours, Notice }
 import ../share/trip { Sailing, Stop, Trip }
 import ./planner { Request }
 
@@ -93,6 +93,26 @@ pub spec fn delay_by(line: Line, notice: Notice, sailing: Sailing, pier: Pier) -
   }
 
   if has_begun and names(delay.boats, notice.dates, sailing) { delay.minutes } else { 0 }
+}
+
+// It can no longer affect anyone: it's withdrawn, or it names no boat that may still be running and
+// closes no pier from today on.
+pub spec fn is_spent(notice: Notice, today: Date) -> Bool {
+  notice.withdrawn_at is not none or match notice.effect {
+    :closure(closure) => every at: Minute {
+      if at >= today.day_number() * 1440 { not closes(notice, closure.pier, at) }
+    }
+    :cancellation(boats) | :delay(Delay { boats, .. }) => every sailing: Sailing {
+      if sailing.departs >= earliest_in_play(today) * 1440 {
+        not names(boats, notice.dates, sailing)
+      }
+    }
+  }
+}
+
+pub spec fn names_pier(notice: Notice, pier: PierId) -> Bool {
+  (notice.effect is :closure(closure) and closure.pier == pier)
+    or (notice.effect is :delay(delay) and delay.from_pier == pier)
 }
 
 // ## What they say together
