@@ -38,11 +38,11 @@ What's saved:
 - If two trips arrive together, the one with less walking wins, then the boat that's less late, then the one that sets out first, and then the piers that were entered first.
 - A delay can make a rider early, by letting them catch the boat before their usual one.
 - A closure goes by when the boat really reaches the pier. A cancellation or a delay goes by when the boat is timetabled to set out.
-- A notice's hours apply on each of its days, and can't run past midnight. One that has ended can't be withdrawn.
+- A notice's hours apply on each of its days, and can't run past midnight. A closure can be withdrawn until its last day is over. A notice about boats can be for one more day, since they may run past midnight.
 - A notice is refused if a standing one says exactly the same for any of its days, or if it names a boat that runs on none of them.
-- The board lists every standing notice, and the 20 newest that have ended or been withdrawn.
+- The board lists every notice that can still be withdrawn, and the 20 newest of the rest.
 - Journeys and timetables are shown from today on. A link to an earlier day shows today.
-- A pier can't be removed while a standing notice names it. Yesterday's notices don't stop that, so a boat that's still running after midnight loses a delay that began at that pier. Riders' journeys never stop it either, since it would give them away, so those riders are asked to choose another pier.
+- A pier can't be removed while it's named by a notice that can still be withdrawn. Riders' journeys never stop that, since it would give them away, so those riders are asked to choose another pier.
 - Boats are numbered as they're added, and a number is never used again. No two set out the same way at the same time.
 - A rider can save ten journeys.
 - The sample line can only be loaded if no pier has ever been entered.

@@ -22,7 +22,8 @@ Anyone can join as a rider, with a code that's mailed to them, and `stet run` pr
 
 And these of the server:
 - Each journey in a rider's outlook is replayed that way, for the day that they asked for, on the saved line and under just the notices that haven't been withdrawn, each once. Those that ended before yesterday are left out, and can't touch a boat that the rider could take.
-- A withdrawal succeeds for any notice that hasn't ended or been withdrawn, and changes that notice and nothing else. Every rider's outlook is then exactly what it would be without that notice. Posting one and withdrawing it brings back the outlook that they had.
+- A withdrawal succeeds for any notice that could still affect a rider, and changes that notice and nothing else. Every rider's outlook is then exactly what it would be without that notice. Posting one and withdrawing it brings back the outlook that they had.
+- A pier isn't removed while such a notice names it.
 - A notice is saved as it was posted. It's never reworded, erased or brought back, and never begins before that day in Bangkok.
 - The timetable has the day's boats, and gives their times, cancellations and closed piers by the same rules.
 - No reply or refusal depends on another rider's journeys, and saving, changing or removing a journey changes none of the app's data but that rider's journeys. No mutation changes someone else's journey, and only one function can look inside one, for its owner alone.

@@ -50,6 +50,14 @@ pub fn Notice.status(self, today: Date) -> Status {
   if @dates.last is some(last) and last < today { :ended } else { :current }
 }
 
+// A notice about boats outlasts its last day by one, since they may run past midnight.
+pub fn Notice.is_in_play(self, today: Date) -> Bool {
+  if @withdrawn_at is not none { return false }
+  last = @dates.last else return true
+  extra_days = if @effect is :closure(_) { 0 } else { 1 }
+  today.day_number() <= last.day_number() + extra_days
+}
+
 // The pier that it names, if there is one.
 pub fn Effect.pier(self) -> PierId? {
   match self {

@@ -33,7 +33,7 @@ const slips = [
   ["every closure is blamed", "prove run",
     "src/replay.stet", "it => blamed.has", "it => it.effect is :closure(_) or blamed.has"],
   ["a withdrawal does nothing to an upcoming notice", "prove withdraw",
-    "src/notices.stet", ":current | :upcoming =>", ":upcoming => {}\n    :current =>"],
+    "src/notices.stet", "  db.notices.put(", "  if saved.dates.first > clock.today(tx.now) { return }\n  db.notices.put("],
   ["the outlook uses withdrawn notices", "prove mine",
     "src/outlook.stet", "access.standing_notices(db, clock.today(now).day_number() - 1)", "access.newest_notices(db, 99)"],
   ["the outlook counts withdrawn notices", "prove is_as_if_never_posted",

@@ -1,6 +1,7 @@
 // Who may see what. Queries get their rows from these functions. A mutation that's for dispatchers
 // takes `Staff`, and `State.rules` stops one that forgets to.
 import calls
+import time { Date }
 import server/backend { User }
 import server/private_rows { Private }
 import ../share/journey { Journey }
@@ -76,6 +77,11 @@ pub fn standing_notices(db: State, day_number: Int) -> List<Notice> {
 
   numbers = in_order(standing_numbers(db, day_number))
   numbers.map(number => db.notices.get(number) else panic("an indexed notice is missing"))
+}
+
+// Those that may still affect a rider, oldest first.
+pub fn notices_in_play(db: State, today: Date) -> List<Notice> {
+  standing_notices(db, today.day_number() - 1).filter(it => it.is_in_play(today))
 }
 
 fn standing_numbers(db: State, day_number: Int) -> List<Int> {

@@ -9,7 +9,7 @@ import ./access
 import ./rulebook
 import ./state { State }
 
-// `past` has only the newest of those that have ended or been withdrawn.
+// `past` has those that have ended but are still in play, and then the newest of the rest.
 pub data Board { today: Date, current: List<Notice>, upcoming: List<Notice>, past: List<Notice> }
 
 pub data NewNotice { effect: Effect, dates: Dates, reason: Reason = "" }
@@ -18,15 +18,15 @@ const past_shown = 20
 
 export query board(_: User, db: State, now: Now) -> Board {
   today = clock.today(now)
-  standing = access.standing_notices(db, today.day_number())
+  standing = access.notices_in_play(db, today)
   newest = access.newest_notices(db, standing.size + past_shown)
-  var past = newest.filter(it => it.status(today) is :ended | :withdrawn)
-  past.truncate(past_shown)
+  var spent = newest.filter(it => not it.is_in_play(today))
+  spent.truncate(past_shown)
   Board {
     today,
     current: standing.filter(it => it.status(today) is :current).reversed(),
     upcoming: standing.filter(it => it.status(today) is :upcoming).sorted_by(it => it.dates.first),
-    past,
+    past: standing.filter(it => it.status(today) is :ended).reversed() + spent,
   }
 }
 
@@ -54,10 +54,16 @@ export mutation post(_: Staff, edit db: State, edit tx: Tx, new: NewNotice) -> I
 // A notice is never reworded, so its number alone says what the dispatcher saw.
 export mutation withdraw(_: Staff, edit db: State, edit tx: Tx, number: Int) {
   spec was = (old db).notices.row(number)
+  spec today = clock.today((old tx).now)
   claim succeeds
     == (was is some(it)
       and it.withdrawn_at is none
-      and (if it.dates.last is some(last) { clock.today(tx.now) <= last }))
+      and (if it.dates.last is some(last) {
+        today <= last
+          or (it.effect is not :closure(_)
+            and last.day_number() == rulebook.earliest_in_play(today))
+      }))
+
   claim if succeeds and was is some(it) {
     db.notices.row(number) == Notice { ..it, withdrawn_at: tx.now }
   }
@@ -65,14 +71,18 @@ export mutation withdraw(_: Staff, edit db: State, edit tx: Tx, number: Int) {
   claim db.differs_only_in_notice(old db, number)
 
   // Riders are never stuck with a notice.
-  claim if fails and was is some(it) { rulebook.is_spent(it, clock.today(tx.now)) }
+  claim if fails and was is some(it) { rulebook.is_spent(it, today) }
 
   saved = db.notices.get(number) else fail calls.not_found("There's no such notice.")
-  match saved.status(clock.today(tx.now)) {
-    :withdrawn => fail calls.invalid("That notice has already been withdrawn.")
-    :ended => fail calls.invalid("That notice has already ended.")
-    :current | :upcoming => db.notices.put(number, Notice { ..saved, withdrawn_at: tx.now })
+  if saved.withdrawn_at is not none {
+    fail calls.invalid("That notice has already been withdrawn.")
   }
+
+  if not saved.is_in_play(clock.today(tx.now)) {
+    fail calls.invalid("That notice has already ended.")
+  }
+
+  db.notices.put(number, Notice { ..saved, withdrawn_at: tx.now })
 }
 
 fn check_sensible(db: State, new: NewNotice, today: Date) {

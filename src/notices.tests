@@ -159,6 +159,25 @@ test "the board keeps every standing notice, but only the newest past ones" with
   })
 }
 
+test "a notice about boats stays on the board for a day after its last, however old it is"
+    with scenarios {
+  play(() => {
+    dispatcher = set_up_line()
+    posted(dispatcher, canceled(1), on(1))
+    for _ in 0..20 {
+      dispatcher.send(Server.notices.withdraw(posted(dispatcher, canceled(2))))
+    }
+
+    newer = "21 20 19 18 17 16 15 14 13 12 11 10 9 8 7 6 5 4 3 2"
+    wait(8h)
+    expect numbers_on_board(dispatcher) == " /  / 1 {newer}"
+    wait(24h)
+    expect numbers_on_board(dispatcher) == " /  / {newer}"
+    expect dispatcher.send(Server.notices.withdraw(1)) fails e
+      and e.message == "That notice has already ended."
+  })
+}
+
 // ## Through the page
 
 test "a rider's board follows what's posted and withdrawn" with scenarios, test_tabs {

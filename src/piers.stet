@@ -38,7 +38,7 @@ export mutation remove(_: Staff, edit db: State, now: Now, id: PierId, seen: See
   }
 
   seen.check_unchanged(details_of(access.pier(db, id)))
-  check_unnamed(access.standing_notices(db, clock.today(now).day_number()), id)
+  check_unnamed(access.notices_in_play(db, clock.today(now)), id)
   remove_footpaths(edit db.footpaths, id)
   db.piers.remove(id)
 }

@@ -51,6 +51,9 @@ view BoardScreen() at "/notices" in Shell {
                 <span class="badge">
                   if notice.withdrawn_at is none { "Ended" } else { "Withdrawn" }
                 </span>
+                if @is_dispatcher and notice.is_in_play(@board.today) {
+                  <WithdrawButton line={@line} notice={notice}/>
+                }
               </NoticeCard>
             }
           </ul>
@@ -64,7 +67,17 @@ view BoardScreen() at "/notices" in Shell {
 }
 
 view StandingNotices(line: Line, standing: [Notice], may_withdraw: Bool) {
-  action withdraw(notice: Notice) {
+  <ul class="list">
+    for notice in standing {
+      <NoticeCard line={line} notice={notice}>
+        if may_withdraw { <WithdrawButton line={line} notice={notice}/> }
+      </NoticeCard>
+    }
+  </ul>
+}
+
+view WithdrawButton(line: Line, notice: Notice) {
+  action withdraw() {
     skip if running
 
     detail = "{wording.headline(line, notice.effect)}. Every journey will be replayed without it."
@@ -73,21 +86,7 @@ view StandingNotices(line: Line, standing: [Notice], may_withdraw: Bool) {
     }
   }
 
-  <ul class="list">
-    for notice in standing {
-      <NoticeCard line={line} notice={notice}>
-        if may_withdraw {
-          <button
-            class="small"
-            aria-label="Withdraw notice {notice.number}"
-            on.click={withdraw(notice)}
-          >
-            "Withdraw"
-          </button>
-        }
-      </NoticeCard>
-    }
-  </ul>
+  <button class="small" aria-label="Withdraw notice {notice.number}" on.click={withdraw()}>"Withdraw"</button>
 }
 
 view PiersToday(line: Line, current: [Notice]) {
