@@ -286,3 +286,16 @@ test "a mistake in a notice is explained, and a lost reply doesn't post it twice
     expect numbers_on_board(dispatcher) == "1 /  / " and tab.count(css("dialog")) == 0
   })
 }
+
+test "correcting a notice's first day doesn't make it last for weeks" with scenarios, test_tabs {
+  play(() => {
+    tab = set_up_line().open_tab("/notices")
+    tab.click("Post a notice")
+    tab.click("Closed pier")
+    tab.type("Pier", "Asok")
+    tab.type("First day", "2027-03-20")
+    tab.type("First day", "2027-03-02")
+    tab.click("Post")
+    expect tab.texts(css(".notice small")) == ["Notice 1 · Tue, Mar 2"]
+  })
+}
