@@ -299,3 +299,17 @@ test "correcting a notice's first day doesn't make it last for weeks" with scena
     expect tab.texts(css(".notice small")) == ["Notice 1 · Tue, Mar 2"]
   })
 }
+
+test "the last day is the one that was entered, or else the first day" with scenarios, test_tabs {
+  play(() => {
+    tab = set_up_line().open_tab("/notices")
+    tab.click("Post a notice")
+    var entered: Text? = none
+    for day in ["2027-03-09", "2027-03-20", "2027-03-02"] {
+      field = each("First day", "Last day")
+      tab.type(field, day)
+      if field == "Last day" { entered = day }
+      expect tab.value("Last day") == (entered else day)
+    }
+  })
+}
