@@ -280,6 +280,12 @@ test "a mistake in a notice is explained, and a lost reply doesn't post it twice
     expect tab.has_text(css("dialog"), "The hours can't end before they begin.")
 
     tab.type("Until", "10:00")
+    tab.type("Last day", "2027-03-02")
+    tab.type("First day", "2027-03-03")
+    tab.click("Post")
+    expect tab.has_text(css("dialog"), "The last day can't come before the first.")
+
+    tab.type("First day", "2027-03-01")
     tab.set_network(:lost_reply(1))
     tab.click("Post")
     wait(45s)

@@ -141,17 +141,17 @@ view HoursFields(label: Str, edit hours: Draft<Hours?>) {
 }
 
 view DatesFields(edit dates: Draft<Dates>) {
-  // Most notices are for one day, so the last day follows the first.
-  fn catch_up() {
-    if @dates.first.value() is some(first) and @dates.last.value() is some(last) and last < first {
-      @dates.last.set(first)
-    }
+  var has_own_last = false
+
+  // Most notices are for one day, so the last day follows the first until it's entered.
+  fn follow_first() {
+    if not @has_own_last and @dates.first.value() is some(first) { @dates.last.set(first) }
   }
 
   <div class="pair">
-    <Field label="First day" type="date" value={edit @dates.first} required on.change={catch_up()}/>
+    <Field label="First day" type="date" value={edit @dates.first} required on.change={follow_first()}/>
     <div>
-      <Field label="Last day" type="date" value={edit @dates.last}/>
+      <Field label="Last day" type="date" value={edit @dates.last} on.input={@has_own_last = true}/>
       <small class="muted">"Clear it for “until further notice”."</small>
     </div>
   </div>
