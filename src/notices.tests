@@ -319,3 +319,12 @@ test "the last day is the one that was entered, or else the first day" with scen
     }
   })
 }
+
+test "a notice that lasts a year doesn't read as if it ended tomorrow" with scenarios, test_tabs {
+  play(() => {
+    dispatcher = set_up_line()
+    posted(dispatcher, closed(asok), Dates { first: march(1), last: Date.of(2028, 3, 2) })
+    expect dispatcher.open_tab("/notices").texts(css(".notice small"))
+      == ["Notice 1 · Mon, Mar 1, 2027 to Thu, Mar 2, 2028"]
+  })
+}
