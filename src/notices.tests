@@ -196,9 +196,9 @@ test "a rider's board follows what's posted and withdrawn" with scenarios, test_
       == ["Boat 1 delayed 5 min from Nana onward", "Asok closed 07:00–09:30"]
     expect ann.texts(css("#upcoming strong")) == ["Nana closed all day"]
     expect ann.texts(css(".notice small")) == [
-      "Notice 3 · Mon, Mar 1",
-      "Notice 1 · Mon, Mar 1 to Wed, Mar 3",
-      "Notice 2 · From Tue, Mar 2 until further notice",
+      "Notice 3 · Mon, Mar 1, 2027",
+      "Notice 1 · Mon, Mar 1, 2027 to Wed, Mar 3, 2027",
+      "Notice 2 · From Tue, Mar 2, 2027 until further notice",
     ]
     expect ann.texts(css(".piers .closed span")) == ["Asok", "Closed 07:00–09:30"]
     expect not ann.is_visible("Withdraw notice 1") and not ann.is_visible("Post a notice")
@@ -250,12 +250,12 @@ test "a dispatcher posts each kind of notice" with scenarios, test_tabs {
 
     expect tab.texts(css(".notice strong, .notice p, .notice small")) == [
       "Boats to Thong Lo setting out 07:00–07:20 delayed 12 min from Nana onward",
-      "Notice 3 · Mon, Mar 1",
+      "Notice 3 · Mon, Mar 1, 2027",
       "Asok closed all day",
       "Pontoon repairs",
-      "Notice 1 · From Mon, Mar 1 until further notice",
+      "Notice 1 · From Mon, Mar 1, 2027 until further notice",
       "Boats 2 and 4 canceled",
-      "Notice 2 · Wed, Mar 3",
+      "Notice 2 · Wed, Mar 3, 2027",
     ]
   })
 }
@@ -302,7 +302,7 @@ test "correcting a notice's first day doesn't make it last for weeks" with scena
     tab.type("First day", "2027-03-20")
     tab.type("First day", "2027-03-02")
     tab.click("Post")
-    expect tab.texts(css(".notice small")) == ["Notice 1 · Tue, Mar 2"]
+    expect tab.texts(css(".notice small")) == ["Notice 1 · Tue, Mar 2, 2027"]
   })
 }
 

@@ -102,7 +102,8 @@ test "a link to a day that has passed shows today, and says when the boat has le
     ann.send(Server.journeys.add(to_work()))
     wait(15h + 18m)  // It's now 07:18 on Tuesday in Bangkok.
     tab = ann.open_tab("/?day=2027-03-01")
-    expect tab.is_visible("Tue, Mar 2, Bangkok time") and not tab.is_visible("This boat has left")
+    expect tab.is_visible("Tue, Mar 2, 2027, Bangkok time")
+      and not tab.is_visible("This boat has left")
     wait(1m)  // The boat is at the pier. An open page can lag, so this asks the server.
     expect not ann.send(Server.outlook.mine(none)).journeys[0].has_left
     wait(90s)

@@ -40,5 +40,5 @@ pub fn dates_text(dates: Dates) -> Text {
 }
 
 pub fn day_text(day: Date) -> Text {
-  "{clock.weekday(day).label}, {locale.date(day, :month_and_day)}"
+  "{clock.weekday(day).label}, {locale.date(day)}"
 }
