@@ -3,7 +3,7 @@ import tasks
 import test_tabs { css }
 import server/scenarios { TestClient, becomes_true, kill, start, wait }
 import ../share/clock { at, march }
-import ../share/notice { between, canceled, closed, delayed, on }
+import ../share/notice { BoatNumbers, Delay, between, canceled, closed, delayed, on }
 import ./account { joined }
 import ./boats { BoatDetails, Series }
 import ./fixtures { asok, nana, posted, set_up_line }
@@ -72,6 +72,18 @@ test "a notice is refused as a repeat just if it shares a day with a standing on
 
     expect posted(dispatcher, delay, on(2)) == 2
     expect posted(dispatcher, delay, Dates { first: march(5), last: none }) == 3
+  })
+}
+
+fn five_late(numbers: BoatNumbers) -> Effect {
+  :delay(Delay { boats: :numbered(numbers), minutes: 5 })
+}
+
+test "a repeat isn't let through with its boats in another order" with scenarios {
+  play(() => {
+    dispatcher = set_up_line()
+    posted(dispatcher, five_late([1, 2]))
+    expect posted(dispatcher, five_late([2, 1])) fails e and e.kind is :invalid
   })
 }
 
