@@ -10,6 +10,7 @@ import ./fixtures { asok, nana, posted, set_up_line }
 import ./main { play }
 import ./people { invited }
 import ./piers { PierDetails }
+import ./timetable
 
 // The numbers of the current, the upcoming and the past notices.
 fn numbers_on_board(reader: TestClient) -> Text {
@@ -84,6 +85,31 @@ test "a repeat isn't let through with its boats in another order" with scenarios
     dispatcher = set_up_line()
     posted(dispatcher, five_late([1, 2]))
     expect posted(dispatcher, five_late([2, 1])) fails e and e.kind is :invalid
+  })
+}
+
+type MorningBoat = Int where 1 <= it <= 3
+type MorningBoats = List<MorningBoat> where 1 <= it.size <= 4
+
+test "a delay to the same boats counts once, however they're listed" (listed: MorningBoats)
+    with scenarios {
+  play(() => {
+    dispatcher = set_up_line()
+    reports = [
+      five_late(listed.map(it => Int(it))),
+      five_late([1, 2, 3].filter(boat => listed.any(it => it == boat))),
+    ]
+    first = each(0, 1)
+    for index in [first, 1 - first] {
+      _ = dispatcher.post_call(Server.notices.post(NewNotice {
+        effect: reports[index],
+        dates: on(2),
+      }))
+    }
+
+    for times in dispatcher.send(Server.timetable.for_day(march(2), :outbound)).boats {
+      expect times.calls[0].minutes_late == if listed.any(it => it == times.boat) { 5 } else { 0 }
+    }
   })
 }
 
