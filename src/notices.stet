@@ -91,7 +91,14 @@ fn check_sensible(db: State, new: NewNotice, today: Date) {
   }
 
   if new.effect.pier() is some(id) { _ = access.pier(db, id) }
-  for number in new.effect.boat_numbers() {
+
+  // With one way to list them, a repeat of a notice is equal to it.
+  numbers = new.effect.boat_numbers()
+  if not numbers.is_sorted() or Set.of(numbers).size < numbers.size {
+    fail calls.invalid("List each boat once, in the order of their numbers.")
+  }
+
+  for number in numbers {
     if not runs_during(access.boat(db, number), new.dates) {
       fail calls.invalid("Boat {number} doesn't run on any of those days.")
     }
