@@ -86,7 +86,9 @@ view WithdrawButton(line: Line, notice: Notice) {
     }
   }
 
-  <button class="small" aria-label="Withdraw notice {notice.number}" on.click={withdraw()}>"Withdraw"</button>
+  <button class="small" aria-label="Withdraw notice {notice.number}" on.click={withdraw()}>
+    "Withdraw"
+  </button>
 }
 
 view PiersToday(line: Line, current: [Notice]) {

@@ -149,7 +149,13 @@ view DatesFields(edit dates: Draft<Dates>) {
   }
 
   <div class="pair">
-    <Field label="First day" type="date" value={edit @dates.first} required on.change={follow_first()}/>
+    <Field
+      label="First day"
+      type="date"
+      value={edit @dates.first}
+      required
+      on.change={follow_first()}
+    />
     <div>
       <Field label="Last day" type="date" value={edit @dates.last} on.input={@has_own_last = true}/>
       <small class="muted">"Clear it for “until further notice”."</small>

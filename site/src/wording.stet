@@ -39,6 +39,4 @@ pub fn dates_text(dates: Dates) -> Text {
   if last == dates.first { day_text(last) } else { "{day_text(dates.first)} to {day_text(last)}" }
 }
 
-pub fn day_text(day: Date) -> Text {
-  "{clock.weekday(day).label}, {locale.date(day)}"
-}
+pub fn day_text(day: Date) -> Text { "{clock.weekday(day).label}, {locale.date(day)}" }
