@@ -26,12 +26,12 @@ And these of the server:
 - A pier isn't removed while such a notice names it.
 - A notice is saved as it was posted. It's never reworded, erased or brought back, and never begins before that day in Bangkok.
 - The timetable has the day's boats, and gives their times, cancellations and closed piers by the same rules.
-- No reply or refusal depends on another rider's journeys, and saving, changing or removing a journey changes none of the app's data but that rider's journeys. No mutation changes someone else's journey, and only one function can look inside one, for its owner alone.
+- No reply or refusal depends on another rider's journeys, and saving, changing or removing a journey changes none of the app's data but that rider's journeys. An edit or a removal changes just the journey that it names. No mutation changes someone else's journey, and only one function can look inside one, for its owner alone.
 - Only a dispatcher or an admin changes the line, or posts or withdraws a notice. A removed pier's id or boat's number is never used again.
 
 Where the proofs stop:
 - They cover calls that return, and trust Stet's libraries, including its store and that sign-in finds the right user. They end at an export's result, so none covers the page.
-- The proof of privacy covers the exports that are listed in src/privacy.stet, which leaves out those for accounts, apart from `my_name`. It says nothing of how long a reply takes. The table of journeys is private to its module, so an export that isn't listed can only read its caller's.
+- The proof of privacy covers the exports that are listed in src/privacy.stet, which leaves out those for accounts, apart from `my_name`. It says nothing of how long a reply takes. The compiler stops an export that isn't listed from reading any journey, unless it's let in by src/main.stet.
 - The proofs that a withdrawal restores the outlook, and that no notice counts twice, rest on each being saved under its number, which is checked at run time.
 - If several sets of notices would explain a trip, they don't say which is chosen.
 

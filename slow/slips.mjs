@@ -47,8 +47,16 @@ const slips = [
     "src/boats.stet", "last_number += 1", "last_number = (boats.all().keys().max() else 0) + 1"],
   ["a removed pier's id is used again", "prove",
     "src/piers.stet", "db.last_pier_id += 1", "db.last_pier_id = (db.piers.all().keys().max() else 0) + 1"],
+  ["an edit overwrites another journey", "prove update",
+    "src/journeys.stet", "{ number, journey })\n  journey", "{ number: 1, journey })\n  journey"],
+  ["the wrong journey is removed", "prove remove",
+    "src/journeys.stet", "remove_journey(tx.user_id, number)", "remove_journey(tx.user_id, 1)"],
+  ["a day with a removed pier is marked as usual", "prove forecast_one",
+    "src/outlook.stet", "day) else return :no_boat", "day) else return :as_usual"],
 
   // These rules are only tested.
+  ["a new journey overwrites another", "test src/journeys.tests",
+    "src/journeys.stet", "(own.last()?.number else 0) + 1", "own.size + 1"],
   ["a footpath outlives its later pier", "test src/piers.tests",
     "src/piers.stet", " or ends.1 == id", ""],
   ["a footpath outlives its earlier pier", "test src/piers.tests",

@@ -34,6 +34,25 @@ pub fn State.remove_journey(edit self, rider: Str, number: Int) {
   @journeys.remove((rider, number))
 }
 
+// ## For journeys.stet
+
+// That one journey now reads so, or is gone, and all the others are as they were.
+pub spec fn State.changes_only_journey(
+  self,
+  before: State,
+  rider: Text,
+  number: Int,
+  journey: Journey?,
+) -> Bool {
+  @journeys.differs_only_at(before.journeys, (rider, number)) and match journey {
+    some(saved) => identical(
+      @journeys.row((rider, number)),
+      some(Private(rider, SavedJourney { number, journey: saved })),
+    )
+    none => @journeys.row((rider, number)) is none
+  }
+}
+
 // ## For privacy.stet
 
 // They may differ in any number of journeys, but in none of this user's, and in nothing else.

@@ -29,6 +29,7 @@ export mutation update(
   change: Edit<Journey>,
 ) -> Journey {
   claim is_hidden_from_others(old db, db, tx.user_id)
+  claim if succeeds { db.changes_only_journey(old db, tx.user_id, number, result) }
 
   journey = change.over(access.own_journey(db, user, number))
   save(edit db, tx.user_id, SavedJourney { number, journey })
@@ -37,6 +38,7 @@ export mutation update(
 
 export mutation remove(user: User, edit db: State, edit tx: Tx, number: Int, seen: Seen<Journey>) {
   claim is_hidden_from_others(old db, db, tx.user_id)
+  claim if succeeds { db.changes_only_journey(old db, tx.user_id, number, none) }
 
   seen.check_unchanged(access.own_journey(db, user, number))
   db.remove_journey(tx.user_id, number)

@@ -13,6 +13,8 @@ fn names(rider: TestClient) -> List<Text> {
   rider.send(Server.outlook.mine(none)).journeys.map(it => "{it.journey.name}")
 }
 
+fn named(name: Str) -> Journey { Journey { ..to_work(), name } }
+
 fn tuesdays_arrival(rider: TestClient) -> Text {
   :replayed(result) =
     copy rider.send(Server.outlook.mine(march(2))).journeys[0].prospect else panic("not replayed")
@@ -60,6 +62,17 @@ test "nobody else can see, change or remove a rider's journey" with scenarios {
       _ = other.send(Server.journeys.update(1, renaming))
       expect names(other) == ["Mine now"] and names(ann) == ["To work"]
     }
+  })
+}
+
+test "adding, editing or removing a journey leaves the rider's others alone" with scenarios {
+  play(() => {
+    (_, ann) = (set_up_line(), joined("ann"))
+    for name in ["A", "B", "C"] { ann.send(Server.journeys.add(named(name))) }
+    ann.send(Server.journeys.remove(2, Seen.of(named("B"))))
+    ann.send(Server.journeys.add(named("D")))
+    _ = ann.send(Server.journeys.update(3, Edit.of(named("C"), named("E"))))
+    expect names(ann) == ["A", "E", "D"]
   })
 }
 

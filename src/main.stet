@@ -13,6 +13,8 @@ import server/http
 import server/private_rows
 import server/saved_state
 import ./access
+import ./journeys
+import ./outlook
 import ./people
 import ./privacy
 import ./routes
@@ -21,6 +23,10 @@ import ./withdrawal
 
 // Only access.own can look inside a saved journey, and it only does so for its rider.
 claim never uses private_rows.read_as except [access.own]
+
+// Only these exports can find a journey at all, so one that privacy.stet leaves out can't leak any.
+claim never uses state.State.journey_rows except [journeys.add, outlook.mine]
+claim never uses state.State.journey_row except [journeys.update, journeys.remove]
 
 fn main() {
   system.private_file_modes()  // so that this machine's other users can't read what it saves

@@ -134,6 +134,8 @@ fn forecast_one(line: Line, notices: [Notice], journey: Journey, day: Date) -> F
     if is_replayed(line, notices, journey, day, :replayed(shown)) { result == summary(shown) }
   }
 
+  claim if is_replayed(line, notices, journey, day, :pier_removed) { result is :no_boat }
+
   request = request_for(line, journey, day) else return :no_boat
   trip = best_trip(line, notices, request) else return :no_boat
   if best_trip(line, [], request) == trip { :as_usual } else { :changed }
