@@ -366,3 +366,20 @@ test "a notice that lasts a year doesn't read as if it ended tomorrow" with scen
       == ["Notice 1 · Mon, Mar 1, 2027 to Thu, Mar 2, 2028"]
   })
 }
+
+test "none of a notice is cut off on a phone" with scenarios, test_tabs {
+  play(() => {
+    dispatcher = set_up_line()
+    _ = dispatcher.send(Server.notices.post(NewNotice {
+      effect: delayed(1, 180, from_pier: asok),
+      dates: Dates { first: march(1), last: none },
+      reason: "W".repeat(200),
+    }))
+
+    tab = dispatcher.open_tab("/notices")
+    tab.resize(360, 800)
+    for part in ["strong", "p", "small"] {
+      expect not tab.overflows_horizontally(css(".notice {part}"))
+    }
+  })
+}
