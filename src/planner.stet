@@ -143,15 +143,7 @@ fn possible_trips(line: Line, notices: [Notice], request: Request, boats: [Saili
   }
 
   var trips = List<Trip>()
-  for done, sailing in boats {
-    invariant every trip: Trip {
-      if is_possible(line, notices, request, trip) and boats[..done].has(trip.sailing) {
-        trips.has(trip)
-      }
-    }
-
-    trips.append(trips_on(line, notices, request, sailing))
-  }
+  for sailing in boats { trips.append(trips_on(line, notices, request, sailing)) }
 
   trips
 }

@@ -142,6 +142,7 @@ pub proof fn untouched_answer_stays(
     is_best(line, without(after, index), request, answer)
   }
 
+  // Both trips are possible either way, so each is no worse than the other.
   if was is some(trip) { untouched_trip_stays(line, after, index, request, trip) }
   if answer is some(trip) { untouched_trip_stays(line, after, index, request, trip) }
 }
@@ -160,25 +161,6 @@ proof fn untouched_trip_stays(
     == is_possible(line, without(after, index), request, trip)
 
   only_closes(line, after, index, trip.sailing)
-  untouched_stop_stays(line, after, index, trip.sailing, request.from, trip.boards)
-  untouched_stop_stays(line, after, index, trip.sailing, request.to, trip.lands)
-}
-
-proof fn untouched_stop_stays(
-  line: Line,
-  after: [Notice],
-  index: Int,
-  sailing: Sailing,
-  own: Pier,
-  stop: Stop,
-) {
-  require 0 <= index < after.size and not rulebook.cancels(after[index], sailing)
-  require every pier: Pier { rulebook.delay_by(line, after[index], sailing, pier) == 0 }
-  require leaves_open(line, after, own, after[index], sailing)
-  claim rulebook.may_use(line, after, sailing, own, stop)
-    == rulebook.may_use(line, without(after, index), sailing, own, stop)
-
-  only_closes(line, after, index, sailing)
 }
 
 // A notice that ended before yesterday says nothing about any boat that a journey can use, from

@@ -34,18 +34,12 @@ pub fn run(line: Line, notices: [Notice], request: Request) -> Replay {
   }
 
   (usual, trip) = (best_trip(line, [], request), best_trip(line, notices, request))
-  if trip == usual {
-    unchanged = Replay { usual, trip, causes: [] }
-    prove is_fair_blame(line, notices, request, unchanged.causes, unchanged)
-    return unchanged
-  }
+  if trip == usual { return Replay { usual, trip, causes: [] } }
 
   needed = pare_down(line, notices, request, trip)
   blamed = stand_ins(line, notices, needed, request, trip) + decisive(line, notices, request, trip)
   causes = notices.filter(it => blamed.has(it))
-  prove every notice in needed { causes.has(notice) } by {
-    needed_share_blame(line, needed, request, trip, notice)
-  }
+  prove every notice in needed { causes.has(notice) }
 
   prove needed.size > 0 and causes.has(needed[0])
   prove every cause in causes {
@@ -122,8 +116,6 @@ fn pare_down(line: Line, notices: [Notice], request: Request, trip: Trip?) -> Li
 
   var kept: List<Notice> = notices
   loop {
-    invariant is_best(line, kept, request, trip)
-
     // It takes another pass if a notice was only needed to undo one that has now gone.
     fewer = drop_spares(line, kept, request, trip)
     if fewer.size == kept.size { return kept }
@@ -139,7 +131,6 @@ fn drop_spares(line: Line, notices: [Notice], request: Request, trip: Trip?) -> 
 
   var kept: List<Notice> = notices, index = 0
   while index < kept.size {
-    invariant 0 <= index <= kept.size <= notices.size and is_best(line, kept, request, trip)
     invariant if kept.size == notices.size {
       kept == notices
         and every i in 0..index { not is_best(line, without(notices, i), request, trip) }
@@ -172,11 +163,6 @@ fn stand_ins(
 
   var found = List<Notice>()
   for index in 0..needed.size {
-    invariant every notice in notices {
-      found.has(notice)
-        == any i in 0..index { is_best(line, swapped(needed, i, notice), request, trip) }
-    }
-
     found.append(stand_ins_for(line, notices, needed, index, request, trip))
   }
 

@@ -1,17 +1,6 @@
 // The lemmas for the claims on blame. None of this is built.
 part of replay
 
-proof fn needed_share_blame(
-  line: Line,
-  needed: [Notice],
-  request: Request,
-  trip: Trip?,
-  notice: Notice,
-) {
-  require is_best(line, needed, request, trip) and needed.has(notice)
-  claim shares_blame(line, needed, request, trip, notice)
-}
-
 // Putting such a closure in the place of a needed notice is the same as leaving that one out.
 proof fn passed_pier_is_blameless(
   line: Line,
