@@ -85,6 +85,7 @@ fn is_best_on(
   first_in_rank(possible_trips(line, notices, request, boats)) == answer
 }
 
+// Whether there's a boat to take, and the notice concerns it.
 pub fn touches(
   line: Line,
   notices: [Notice],

@@ -40,7 +40,6 @@ pub fn run(line: Line, notices: [Notice], request: Request) -> Replay {
   blamed = stand_ins(line, notices, needed, request, trip) + decisive(line, notices, request, trip)
   causes = notices.filter(it => blamed.has(it))
   prove every notice in needed { causes.has(notice) }
-
   prove needed.size > 0 and causes.has(needed[0])
   prove every cause in causes {
     if cause.effect is :closure(closure) {
@@ -146,9 +145,8 @@ fn drop_spares(line: Line, notices: [Notice], request: Request, trip: Trip?) -> 
   kept
 }
 
-// The notices that would lead to the same trip in the place of a needed one, which include those
-// themselves. A rider whose two piers are both closed should hear of both, though either is enough
-// to strand them.
+// The needed notices, and any that would lead to the same trip in the place of one. A rider whose
+// two piers are both closed should hear of both, though either is enough to strand them.
 fn stand_ins(
   line: Line,
   notices: [Notice],
@@ -161,9 +159,17 @@ fn stand_ins(
     result.has(notice) == shares_blame(line, needed, request, trip, notice)
   }
 
-  var found = List<Notice>()
+  spares = notices.filter(it => not needed.has(it))
+  var found: List<Notice> = needed
+  prove every notice in needed { shares_blame(line, needed, request, trip, notice) }
   for index in 0..needed.size {
-    found.append(stand_ins_for(line, notices, needed, index, request, trip))
+    invariant every notice in needed { found.has(notice) }
+    invariant every notice in spares {
+      found.has(notice)
+        == any i in 0..index { is_best(line, swapped(needed, i, notice), request, trip) }
+    }
+
+    found.append(stand_ins_for(line, spares, needed, index, request, trip))
   }
 
   found

@@ -109,6 +109,11 @@ async function noticesPileUp(offset) {
   }
 }
 
+async function manyDelaysAddUp(day) {
+  const blamed = await post(day, range(2, 30).map((pier) => delay({ matching: {} }, 0, pier)));
+  await expectJourneys("many delays add up", day, { boat: 41, minutesLater: 29, blamed });
+}
+
 const env = { ...process.env, ADMIN_EMAIL: admin.email, ADMIN_PASSWORD: admin.password };
 const server = spawn(process.env.PROGRAM, { env, stdio: "ignore", timeout: 120_000 });
 const stopped = once(server, "exit");
@@ -120,6 +125,7 @@ try {
   await mostNoticesMissTheRider(dayAt(0));
   await noticesPileUp(1);
   await boatsAreCanceledOneByOne(dayAt(2));
+  await manyDelaysAddUp(dayAt(3));
 } finally {
   server.kill();
   await stopped;
