@@ -44,6 +44,7 @@ A change is refused if it would save a notice under another's number, give two p
 - That journeys, piers, footpaths and boats are saved as they were entered, that a rider gets all of their journeys back, and when one of those or a new notice is refused.
 - The board's lists, the order of journeys, the count of notices, which day the timetable shows, "This boat has left", and marking each day of the week by its worst journey.
 - That the exports for accounts give no journey away. A scene is played with one and without, and all that an admin, another rider and a visitor are sent is compared.
+- That ten journeys are replayed in good time on a large line with hundreds of notices.
 - Everything on the page, as well as stale screens, lost replies, two dispatchers or devices at once, crashes and restarts.
 
 slow/slips.mjs makes deliberate mistakes in a clone, and fails unless a proof or a test notices each one. It takes some minutes.
