@@ -31,7 +31,7 @@ And these of the server:
 
 Where the proofs stop:
 - They cover calls that return, and trust Stet's libraries, including its store and that sign-in finds the right user. They end at an export's result, so none covers the page.
-- The proof of privacy covers the exports that are listed in src/privacy.stet, which leaves out those for accounts, apart from `my_name`. It says nothing of how long a reply takes. The compiler stops an export that isn't listed from reading any journey, unless it's let in by src/main.stet.
+- The proof of privacy covers the exports that are listed in src/privacy.stet, which leaves out those for accounts, apart from `my_name`. It says nothing of how long a reply takes. An export that isn't listed can only read its caller's journeys, and only by calling one that is.
 - The proofs that a withdrawal restores the outlook, and that no notice counts twice, rest on each being saved under its number, which is checked at run time.
 - If several sets of notices would explain a trip, they don't say which is chosen.
 

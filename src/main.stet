@@ -24,7 +24,7 @@ import ./withdrawal
 // Only access.own can look inside a saved journey, and it only does so for its rider.
 claim never uses private_rows.read_as except [access.own]
 
-// Only these exports can find a journey at all, so one that privacy.stet leaves out can't leak any.
+// Every way to a journey goes through one of these exports, which privacy.stet covers.
 claim never uses state.State.journey_rows except [journeys.add, outlook.mine]
 claim never uses state.State.journey_row except [journeys.update, journeys.remove]
 
