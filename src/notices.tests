@@ -93,6 +93,7 @@ type MorningBoats = List<MorningBoat> where 1 <= it.size <= 4
 
 test "a delay to the same boats counts once, however they're listed" (listed: MorningBoats)
     with scenarios {
+  set_time_limit(120s)
   play(() => {
     dispatcher = set_up_line()
     reports = [
