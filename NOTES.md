@@ -1,15 +1,7 @@
 # Notes
 
 ## Open questions
-The brief leaves these open. Each says what the app does today.
-
-- **What should a rider do when their own pier is closed?** They wait for it to open, or walk to another pier by a footpath that the dispatcher has entered, whichever arrives first. If neither works, they're told that there's no boat.
-- **Which notices are "responsible" when several overlap?** A set that explains the whole change with none to spare, any other notice that could stand in for one of those, and any whose withdrawal would change the trip. So two notices that cancel the same boat are both shown, but a delay to a canceled boat isn't, unless it's long enough to have the same result. If a closure and several cancellations would each strand a rider, the cancellations are only shown if they were posted later. Showing every such set would make the list longer.
-- **Is a pier that's closed "07:00–09:00" open at 09:00?** No. Both ends count, which is the safer reading.
-- **Do two delays to one boat add up?** Yes. To correct a delay, withdraw it and post another.
-- **Will boats run around midnight?** A journey can use that day's boats, and the previous day's that are still running, but not the next day's. So a rider at 23:55 isn't offered the 00:05 boat, and at midnight their page moves on to the next day's journey, even if they're still waiting. The alternative is a service day that ends at an hour such as 03:00.
-- **Should changing an end pier move every boat?** A boat sets out from whichever pier is at the end, so adding, moving or removing that pier shifts its times at all the others, and the dispatcher is warned. The alternative is to keep those times, and change when each boat sets out.
-- **Should a rider be told to walk the whole way?** A trip always has a boat, so one whose pier is closed may be sent the long way round, or told that there's no boat, though a footpath joins their two piers. Nor are they sent after a boat that has passed their closed pier, even if they could outwalk it.
+None.
 
 ## Rules that always hold
 Who may do what:
@@ -36,9 +28,16 @@ What's saved:
 - Every date and time is Bangkok's, wherever the reader is.
 - Every boat runs the whole line and calls at every open pier. A trip uses one boat.
 - A boat takes as long in either direction.
+- A boat sets out from whichever pier is at the end. So adding, moving or removing that pier shifts its times at all the others, and the dispatcher is warned.
+- A journey can use that day's boats, and the previous day's that are still running, but not the next day's. At midnight a rider's page moves on to the next day's journey, even if they're still waiting.
+- A rider whose own pier is closed waits for it to open, or walks to another pier by a footpath that the dispatcher has entered, whichever arrives first. If neither works, they're told that there's no boat.
+- Nobody is told to walk the whole way, or sent after a boat that has passed their closed pier, even if they could outwalk it.
 - A rider who reaches the pier in the same minute as the boat catches it.
 - If two trips arrive together, the one with less walking wins, then the boat that's less late, then the one that sets out first, and then the piers that were entered first.
 - A delay can make a rider early, by letting them catch the boat before their usual one.
+- Two delays to one boat add up. To correct a delay, withdraw it and post another.
+- When notices overlap, the rider is shown a set that explains the whole change with none to spare, any other notice that could stand in for one of those, and any whose withdrawal would change the trip. So two notices that cancel the same boat are both shown, but a delay to a canceled boat isn't, unless it's long enough to have the same result. If a closure and several cancellations would each strand a rider, the cancellations are only shown if they were posted later.
+- Both ends of a notice's hours count, so a pier that's closed "07:00–09:00" is still closed at 09:00.
 - A closure goes by when the boat really reaches the pier. A cancellation or a delay goes by when the boat is timetabled to set out.
 - A notice's hours apply on each of its days, and can't run past midnight. A closure can be withdrawn until its last day is over. A notice about boats can be for one more day, since they may run past midnight.
 - A notice is refused if a standing one says exactly the same for any of its days, or if it names a boat that runs on none of them.

@@ -2,6 +2,10 @@
 
 A disruption board for one canal boat line in Bangkok. A dispatcher enters the piers and the timetable, and posts or withdraws notices of closed piers, canceled boats and delays. Riders save their usual journeys. For each day, the app replays those under all the notices, and shows the boat to take, the new arrival time and the notices responsible. If a rider's pier is closed, it can send them on foot to an open one.
 
+It has two limits:
+- **Every trip has a boat.** A rider whose pier is closed may be sent the long way round, or told that there's no boat, though a footpath joins their two piers.
+- **The next day's boats aren't offered.** A rider who reaches the pier at 23:55 isn't told of the 00:05 boat.
+
 ## Starting it
 
     ADMIN_EMAIL=you@example.com ADMIN_PASSWORD=choose-a-password stet run --watch
