@@ -11,17 +11,21 @@ Who may do what:
 - An admin is a dispatcher who also gives out roles.
 
 What a rider can count on:
-- Nobody else sees or changes my journeys, or can tell that I have any. That includes dispatchers and admins.
+- Nobody else sees or changes my journeys, or can tell that I have any. Nor do they learn when I must arrive, how much earlier I can come, or what I'm offered. That includes dispatchers and admins.
 - I'm never told to board or land at a pier while it's closed.
 - A closed pier that my boat merely passes changes nothing.
 - I'm never told to take a canceled boat, or one that leaves before I can reach it.
 - I'm shown the trip that arrives first, and I'm only sent on foot if my own pier is closed when that boat comes.
-- When a notice is withdrawn, my arrival time is what it would be had that notice never been posted, to the minute.
+- When a notice is withdrawn, my arrival time and my offer are what they would be had that notice never been posted, to the minute.
 - If my trip has changed, I'm shown the notices that changed it, including any whose withdrawal would change it again. If it hasn't, I'm shown none.
+- I'm never told to come earlier than I need to, and never told that it won't help when an allowed start would.
+- An earlier start's trip is the very one that I'd be shown had I saved that minute, so it keeps every promise of a suggested trip.
+- An offer never changes my saved journey, my suggested trip or the notices that are blamed for it.
 
 What's saved:
 - A notice is never reworded or erased. It can only be withdrawn, and that's final.
 - Nobody posts a notice for a day that has passed.
+- A journey's time to arrive by, if it has one, is on the same day and later than when its rider reaches the pier. They can come 0 to 180 whole minutes earlier.
 - No two piers share a name or a place on the line.
 
 ## Other rules
@@ -47,4 +51,14 @@ What's saved:
 - A pier can't be removed while it's named by a notice that can still be withdrawn. Riders' journeys never stop that, since it would give them away, so those riders are asked to choose another pier.
 - Boats are numbered as they're added, and a number is never used again. No two set out the same way at the same time.
 - A rider can save ten journeys.
+- Until its rider says otherwise, a journey has no time to arrive by, and they can come 60 minutes earlier. That goes for journeys that were saved before there were such settings.
 - The sample line can only be loaded if no pier has ever been entered.
+
+Being on time:
+- A journey's target for a day is its time to arrive by, or else that day's usual arrival, with no notices. A trip is on time if it arrives at or before the target, any walk included. With no target, any trip is on time.
+- A rider who gave a time to arrive by is told their minutes to spare, or how many minutes late they are.
+- If the suggested trip isn't on time, or there's no boat, the rider is offered one earlier start: a minute to be at their own pier, even if they're to walk on from there. A day off, or a journey whose pier was removed, gets none.
+- A start is allowed if it's before the usual time, by no more than the rider can come earlier, and neither before 00:00 on that day nor before the current minute.
+- The offer is the latest allowed start whose trip is on time. Failing that, it's the latest of those whose trips arrive soonest, if that's sooner than any suggested trip, and the rider is told how late it still is. Failing that too, they're told that coming earlier won't help.
+- A rider who is offered a start isn't told to plan another way. No notice is blamed for what it does to an offer.
+- A day of the week is marked by its worst journey: "As usual", "Changed", "Late" or "No boat". "Late" is for a suggested trip that misses a time to arrive by which the rider gave, whether or not notices caused that or an earlier start helps.
