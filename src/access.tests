@@ -119,7 +119,13 @@ fn set_up_users(name: Str) -> Customer {
 
 // Sends one of each call that works, and leaves the rider with one journey.
 fn save_journeys(rider: TestClient, name: Str) {
-  journey = Journey { ..to_work(), name: "{name} to work" }
+  journey = Journey {
+    ..to_work(),
+    name: "{name} to work",
+    arrive_by: at("07:33"),
+    can_come_earlier: 137,
+  }
+
   for _ in 0..2 { rider.send(Server.journeys.add(journey)) }
   _ = rider.send(Server.journeys.update(1, Edit.of(journey, Journey { ..journey, to: asok })))
   rider.send(Server.journeys.remove(2, Seen.of(journey)))

@@ -1,7 +1,7 @@
 import tasks
-import test_tabs { css }
+import test_tabs { BrowserTab, css }
 import server/scenarios { TestClient, kill, start, wait }
-import ../share/clock { at, march }
+import ../share/clock { ClockTime, at, march }
 import ../share/notice { between, canceled, closed, delayed }
 import ./account { joined }
 import ./fixtures { asok, posted, set_up_line, thong_lo, to_work }
@@ -112,13 +112,96 @@ test "two devices that save at once can't go past ten journeys, or lose one" wit
   })
 }
 
+// Its time to arrive by, and how much earlier its rider can come.
+fn first_settings(rider: TestClient) -> (ClockTime?, Int) {
+  journey = copy rider.send(Server.outlook.mine(none)).journeys[0].journey
+  (journey.arrive_by, journey.can_come_earlier)
+}
+
+test "the server refuses bad settings that didn't come from the form" with scenarios {
+  play(() => {
+    (_, ann) = (set_up_line(), joined("ann"))
+    for (extra, status) in [
+      (`,"arrive_by":"07:45"`, 400),
+      (`,"arrive_by":"07:44"`, 400),
+      (`,"arrive_by":"07:45:30"`, 400),
+      (`,"can_come_earlier":181`, 400),
+      (`,"can_come_earlier":-1`, 400),
+      (`,"can_come_earlier":1.5`, 400),
+      ("", 200),
+    ] {
+      body = `{"journey":{"name":"To work","from":2,"to":4,"reaches":"07:45"` + extra + "}}"
+      expect ann.post("/_calls/journeys/add", body).status() == status
+    }
+
+    expect names(ann).size == 1 and first_settings(ann) == (none, 60)
+  })
+}
+
 // ## Through the page
+
+// A field's name ends with its hint.
+const arrive_by_field = "Must arrive by Optional"
+const earlier_field = "Can come earlier by Minutes"
+
+// Returns the messages that are then shown beside that field.
+fn save_setting(tab: BrowserTab, label: Str, typed: Str) -> List<Text> {
+  if not tab.is_visible("Save") { tab.click("Edit To work") }
+  tab.type(label, typed)
+  tab.click("Save")
+  column = if label == arrive_by_field { 1 } else { 2 }
+  tab.texts(css(".pair > :nth-child({column}) .field-error"))
+}
+
+test "a time to arrive by has to follow reaching the pier, and can be cleared"
+    with scenarios, test_tabs {
+  play(() => {
+    (_, ann) = (set_up_line(), joined("ann"))
+    ann.send(Server.journeys.add(Journey { ..to_work(), reaches: at("07:45") }))
+    (tab, too_soon) = (ann.open_tab("/"), "Enter a time later than when you reach the pier.")
+    for typed in ["07:45", "07:44"] {
+      expect save_setting(tab, arrive_by_field, typed) == [too_soon]
+      expect first_settings(ann) == (none, 60)
+    }
+
+    expect save_setting(tab, arrive_by_field, "07:46") == []
+    expect first_settings(ann) == (some(at("07:46")), 60)
+
+    tab.click("Edit To work")
+    tab.type("I reach the pier at", "07:46")
+    tab.click("Save")
+    expect tab.texts(css(".pair .field-error")) == [too_soon]
+
+    expect save_setting(tab, arrive_by_field, "") == [] and first_settings(ann) == (none, 60)
+  })
+}
+
+test "a rider can come 0 to 180 whole minutes earlier" with scenarios, test_tabs {
+  play(() => {
+    (_, ann) = (set_up_line(), joined("ann"))
+    ann.send(Server.journeys.add(to_work()))
+    tab = ann.open_tab("/")
+    for typed in ["181", "-1"] {
+      expect save_setting(tab, earlier_field, typed) == ["Enter whole minutes, from 0 to 180."]
+    }
+
+    // The browser has its own words for these.
+    for typed in ["1.5", ""] { expect save_setting(tab, earlier_field, typed).size == 1 }
+
+    expect first_settings(ann) == (none, 60)
+    for minutes in [180, 0] {
+      expect save_setting(tab, earlier_field, "{minutes}") == []
+      expect first_settings(ann) == (none, minutes)
+    }
+  })
+}
 
 test "a rider adds a journey once on a bad network, edits it and removes it"
     with scenarios, test_tabs {
   play(() => {
     (_, tab) = (set_up_line(), joined("ann").open_tab("/"))
     tab.click("Add a journey")
+    expect tab.value(arrive_by_field) == "" and tab.value(earlier_field) == "60"
     tab.type("Name", "To work")
     tab.type("From", "Nana")
     tab.type("To", "Nana")

@@ -57,5 +57,15 @@ view JourneyFields(line: Line, edit journey: Draft<Journey>) {
     </div>
   </div>
   <Field label="I reach the pier at" type="time" value={edit @journey.reaches} required/>
+  <div class="pair">
+    <Field label="Must arrive by" hint="Optional" type="time" value={edit @journey.arrive_by}/>
+    <Field
+      label="Can come earlier by"
+      hint="Minutes"
+      type="number"
+      value={edit @journey.can_come_earlier}
+      required
+    />
+  </div>
   <WeekdayPicker legend="I travel on" days={edit @journey.days}/>
 }
