@@ -5,6 +5,7 @@ import ../share/journey { Journey }
 import ../share/notice { Dates, Effect, on }
 import ./account { signed_in }
 import ./boats { BoatDetails, Repeat, Series }
+import ./footpaths
 import ./notices { NewNotice }
 import ./piers { PierDetails }
 
@@ -49,4 +50,42 @@ pub fn posted(dispatcher: TestClient, effect: Effect, dates: Dates = on(2)) -> i
 // This is usually on Boat 2, and arrives at 07:34.
 pub fn to_work() -> Journey {
   Journey { name: "To work", from: nana, to: thong_lo, reaches: at("07:10") }
+}
+
+// ## The line for being on time
+
+pub const pier_a = 1
+pub const pier_b = 2
+pub const pier_c = 3
+pub const pier_d = 4
+
+// Enters these boats, which run every day, and a footpath of 12 minutes between A and B.
+//
+//             A       B       C       D
+//     Boat 1  07:00   07:10   07:20   07:30
+//     Boat 2  07:20   07:30   07:40   07:50
+//     Boat 3  07:40   07:50   08:00   08:10
+//     Boat 4  08:00   08:10   08:20   08:30
+pub fn set_up_lettered_line() -> TestClient {
+  dispatcher = signed_in("admin")
+  for (name, mark) in [("A", 0), ("B", 10), ("C", 20), ("D", 30)] {
+    dispatcher.send(Server.piers.add(PierDetails { name, mark }))
+  }
+
+  dispatcher.send(Server.footpaths.set(pier_a, pier_b, 12))
+  (first, repeat) =
+    (BoatDetails { departs: at("07:00") }, Repeat { interval: 20, until: at("08:00") })
+  _ = dispatcher.send(Server.boats.add(Series { first, repeat }))
+  dispatcher
+}
+
+// This is usually on Boat 3, with 5 minutes to spare.
+pub fn to_school() -> Journey {
+  Journey {
+    name: "To school",
+    from: pier_b,
+    to: pier_d,
+    reaches: at("07:45"),
+    arrive_by: at("08:15"),
+  }
 }

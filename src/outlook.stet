@@ -6,6 +6,7 @@ import ../share/clock
 import ../share/journey { Journey }
 import ../share/line { Line }
 import ../share/notice { Notice }
+import ../share/trip { Trip }
 import ./access
 import ./planner { Request, best_trip }
 import ./replay { Replay }
@@ -13,13 +14,21 @@ import ./rulebook
 import ./state { SavedJourney, State }
 
 // The worst that happens to any of a day's journeys. These go from best to worst.
-pub type Forecast = no_journeys | as_usual | changed | no_boat
+pub type Forecast = no_journeys | as_usual | changed | late | no_boat
 
 pub data DayForecast { key day: Date, forecast: Forecast }
 
 pub type Prospect = day_off | pier_removed | replayed(Replay)
 
-pub data JourneyOutlook { key number: Int, journey: Journey, prospect: Prospect, has_left: Bool }
+pub data JourneyOutlook {
+  key number: Int,
+  journey: Journey,
+  prospect: Prospect,
+  has_left: Bool = false,
+
+  // This is negative if the trip is late, and none unless there's a trip and a time to arrive by.
+  minutes_to_spare: Int? = none,
+}
 
 // `journeys` and `notice_count` are for `day`.
 pub data Outlook {
@@ -109,16 +118,25 @@ fn look_ahead(
   claim is_replayed(line, notices, result.journey, day, result.prospect)
 
   SavedJourney { number, journey } = saved
-  prospect: Prospect = match request_for(line, journey, day) {
-    none => :pier_removed
-    some(_) if not journey.days.has(clock.weekday(day)) => :day_off
-    some(request) => :replayed(replay.run(line, notices, request))
+  request = request_for(line, journey, day)
+    else return JourneyOutlook { number, journey, prospect: :pier_removed }
+
+  if not journey.days.has(clock.weekday(day)) {
+    return JourneyOutlook { number, journey, prospect: :day_off }
   }
 
-  has_left = prospect is :replayed(result)
-    and result.trip is some(trip)
-    and trip.boards.at < clock.minute_of(now)
-  JourneyOutlook { number, journey, prospect, has_left }
+  shown = replay.run(line, notices, request)
+  JourneyOutlook {
+    number,
+    journey,
+    prospect: :replayed(shown),
+    has_left: shown.trip is some(trip) and trip.boards.at < clock.minute_of(now),
+    minutes_to_spare: minutes_to_spare(journey, day, shown.trip),
+  }
+}
+
+fn minutes_to_spare(journey: Journey, day: Date, trip: Trip?) -> Int? {
+  clock.minute(day, try journey.arrive_by) - (try trip).arrives()
 }
 
 fn forecast(line: Line, notices: [Notice], saved: [SavedJourney], day: Date) -> Forecast {
@@ -131,18 +149,26 @@ fn forecast(line: Line, notices: [Notice], saved: [SavedJourney], day: Date) -> 
 fn forecast_one(line: Line, notices: [Notice], journey: Journey, day: Date) -> Forecast {
   // The week's marks never disagree with what the rider finds on opening that day.
   claim every shown: Replay {
-    if is_replayed(line, notices, journey, day, :replayed(shown)) { result == summary(shown) }
+    if is_replayed(line, notices, journey, day, :replayed(shown)) {
+      result == summary(journey, day, shown)
+    }
   }
 
   claim if is_replayed(line, notices, journey, day, :pier_removed) { result is :no_boat }
 
   request = request_for(line, journey, day) else return :no_boat
   trip = best_trip(line, notices, request) else return :no_boat
+  if minutes_to_spare(journey, day, trip) is some(spare) and spare < 0 { return :late }
   if best_trip(line, [], request) == trip { :as_usual } else { :changed }
 }
 
-spec fn summary(shown: Replay) -> Forecast {
-  if shown.trip is none { return :no_boat }
+spec fn summary(journey: Journey, day: Date, shown: Replay) -> Forecast {
+  trip = shown.trip else return :no_boat
+  if journey.arrive_by is some(latest)
+      and rulebook.arrival(trip) > rulebook.minute_on(day, latest) {
+    return :late
+  }
+
   if shown.trip == shown.usual { :as_usual } else { :changed }
 }
 

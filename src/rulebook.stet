@@ -217,7 +217,7 @@ pub spec fn is_no_worse(a: Trip, b: Trip) -> Bool {
   a.boards.walk <= b.boards.walk
 }
 
-spec fn arrival(trip: Trip) -> Minute { trip.lands.at + trip.lands.walk }
+pub spec fn arrival(trip: Trip) -> Minute { trip.lands.at + trip.lands.walk }
 
 spec fn walking(trip: Trip) -> Int { trip.boards.walk + trip.lands.walk }
 

@@ -63,6 +63,7 @@ view ForecastMark(forecast: Forecast) {
     :changed => <span class="forecast warning">
       <Icon name={icons.triangle_alert}/><span>"Changed"</span>
     </span>
+    :late => <span class="forecast danger"><Icon name={icons.hourglass}/><span>"Late"</span></span>
     :no_boat => <span class="forecast danger"><Icon name={icons.ban}/><span>"No boat"</span></span>
   }
 }

@@ -40,3 +40,11 @@ pub fn dates_text(dates: Dates) -> Text {
 }
 
 pub fn day_text(day: Date) -> Text { "{clock.weekday(day).label}, {locale.date(day)}" }
+
+pub fn minutes_text(minutes: Int) -> Text { minutes.with_noun("minute", "minutes") }
+
+// `spare` is negative if the rider is late.
+pub fn punctuality(spare: Int) -> Text {
+  if spare < 0 { return "{minutes_text(-spare)} late" }
+  "On time, with {if spare == 0 { "no minutes" } else { minutes_text(spare) }} to spare"
+}
