@@ -30,7 +30,18 @@ pub fn best_trip(line: Line, notices: [Notice], request: Request) -> Trip? {
     if is_best(line, notices, request, other) { other == result }
   }
 
-  first_in_rank(possible_trips(line, notices, request, sailings_for(line, request)))
+  first_in_rank(all_trips(line, notices, request))
+}
+
+pub fn all_trips(line: Line, notices: [Notice], request: Request) -> List<Trip> {
+  possible_trips(line, notices, request, sailings_for(line, request))
+}
+
+// The last minute at which a rider can be at their own pier, and still make this trip. They have to
+// finish any walk in time, and aren't sent after a boat that has passed them.
+pub fn last_start(line: Line, notices: [Notice], own_pier: Pier, trip: Trip) -> Minute {
+  passes = stop_at(line, notices, trip.sailing, own_pier, walk: 0).at
+  min(passes, trip.boards.at - trip.boards.walk)
 }
 
 // Whether the best trip would be another without one of the notices. This is asked of each in turn,

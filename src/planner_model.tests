@@ -4,10 +4,11 @@ import random
 import ../share/clock { march }
 import ../share/line { Boat, Direction, Footpath, Line, Pier }
 import ../share/notice { BoatFilter, Boats, Closure, Dates, Delay, Effect, Hours, Notice, closed }
+import ./earlier { Advice, Leeway }
 import ./planner { Request, best_trip }
 import ./replay
 
-data World { line: Line, notices: List<Notice>, request: Request }
+data World { line: Line, notices: List<Notice>, request: Request, leeway: Leeway }
 
 const worlds_per_seed = 10
 
@@ -19,7 +20,7 @@ test "the planner's arrival is the model's" (seed: u64) {
 
 test "closing a pier that a trip doesn't use leaves it as it was" (seed: u64) {
   for world in random_worlds(seed) {
-    World { line, notices, request } = world
+    World { line, notices, request, .. } = world
     trip = best_trip(line, notices, request) else continue
     used = [request.from.id, request.to.id, trip.boards.pier, trip.lands.pier]
     for pier in line.piers.filter(it => not used.has(it.id)) {
@@ -36,7 +37,79 @@ test "a trip is blamed on some notices just when it has changed" (seed: u64) {
   }
 }
 
+test "the advice is what trying every minute would give" (seed: u64) {
+  for world in random_worlds(seed) {
+    found: ModelAdvice = match advice_in(world) {
+      :not_needed => :not_needed
+      :wont_help => :wont_help
+      :come_earlier(offer) => {
+        saved = Request { ..world.request, reaches: offer.start }
+        expect best_trip(world.line, world.notices, saved) == offer.trip
+        :come_earlier(Start {
+          minutes_earlier: offer.minutes_earlier,
+          arrives: offer.trip.arrives(),
+        })
+      }
+    }
+
+    expect found == model_advice(world)
+  }
+}
+
+test "closing a pier that neither trip uses leaves an offer as it was" (seed: u64) {
+  for world in random_worlds(seed) {
+    World { line, notices, request, .. } = world
+    :come_earlier(offer) = advice_in(world) else continue
+    suggested = best_trip(line, notices, request) else offer.trip
+    used = [
+      request.from.id, offer.trip.boards.pier, suggested.boards.pier,
+      request.to.id, offer.trip.lands.pier, suggested.lands.pier,
+    ]
+    for pier in line.piers.filter(it => not used.has(it.id)) {
+      closure = numbered(99, closed(pier.id), Dates { first: march(1), last: none })
+      expect advice_in(World { ..world, notices: notices + [closure] }) == :come_earlier(offer)
+    }
+  }
+}
+
+fn advice_in(world: World) -> Advice {
+  World { line, notices, request, leeway } = world
+  earlier.advise(line, notices, request, leeway, replay.run(line, notices, request))
+}
+
 // ## The model
+
+data Start { minutes_earlier: Int, arrives: Int }
+
+type ModelAdvice = not_needed | wont_help | come_earlier(Start)
+
+fn model_advice(world: World) -> ModelAdvice {
+  midnight = world.request.day.day_number() * 1440
+  target = world.leeway.arrive_by.map(it => midnight + it.hour * 60 + it.minute)
+    else earliest_arrival(World { ..world, notices: [] })
+    else Int.max_value()
+  suggested = earliest_arrival(world)
+  if suggested is some(arrives) and arrives <= target { return :not_needed }
+
+  starts = allowed_starts(world)
+  if starts.first_where(it => it.arrives <= target) is some(start) { return :come_earlier(start) }
+  best = starts.min_by(it => (it.arrives, it.minutes_earlier)) else return :wont_help
+  if best.arrives < (suggested else Int.max_value()) { :come_earlier(best) } else { :wont_help }
+}
+
+// Those that have a trip, latest first.
+fn allowed_starts(world: World) -> List<Start> {
+  World { request, leeway, .. } = world
+  var starts = List<Start>()
+  for minutes_earlier in 1..=leeway.can_come_earlier {
+    of_day = request.reaches.hour * 60 + request.reaches.minute - minutes_earlier
+    if of_day < 0 or request.day.day_number() * 1440 + of_day < leeway.now { break }
+    moved = World { ..world, request: Request { ..request, reaches: clock.time_at(of_day) } }
+    if earliest_arrival(moved) is some(arrives) { starts.push(Start { minutes_earlier, arrives }) }
+  }
+
+  starts
+}
 
 data Call { pier: Int, at: Int, is_open: Bool }
 
@@ -167,6 +240,16 @@ fn random_world(edit rng: random.Rng) -> World {
     line,
     request,
     notices: List.filled_by(rng.below(9), number => random_notice(edit rng, number)),
+    leeway: random_leeway(edit rng, request),
+  }
+}
+
+fn random_leeway(edit rng: random.Rng, request: Request) -> Leeway {
+  arrive_by = clock.time_at(request.ready() + 5 + rng.below(6) * 5)
+  Leeway {
+    arrive_by: if rng.below(2) == 0 and request.reaches < arrive_by { arrive_by } else { none },
+    can_come_earlier: rng.below(13) * 5,
+    now: request.ready() + 10 - rng.below(30) * 5,
   }
 }
 
