@@ -8,6 +8,7 @@ import ../share/line { Line }
 import ../share/notice { Notice }
 import ../share/trip { Trip }
 import ./access
+import ./earlier { Advice, Leeway }
 import ./planner { Request, best_trip }
 import ./replay { Replay }
 import ./rulebook
@@ -28,6 +29,7 @@ pub data JourneyOutlook {
 
   // This is negative if the trip is late, and none unless there's a trip and a time to arrive by.
   minutes_to_spare: Int? = none,
+  advice: Advice = :not_needed,
 }
 
 // `journeys` and `notice_count` are for `day`.
@@ -126,12 +128,15 @@ fn look_ahead(
   }
 
   shown = replay.run(line, notices, request)
+  Journey { arrive_by, can_come_earlier, .. } = journey
+  leeway = Leeway { arrive_by, can_come_earlier, now: clock.minute_of(now) }
   JourneyOutlook {
     number,
     journey,
     prospect: :replayed(shown),
     has_left: shown.trip is some(trip) and trip.boards.at < clock.minute_of(now),
     minutes_to_spare: minutes_to_spare(journey, day, shown.trip),
+    advice: earlier.advise(line, notices, request, leeway, shown),
   }
 }
 

@@ -57,8 +57,9 @@ test "a rider whose piers are closed is shown each step of the way round"
     expect figures(tab)
       == "26 min later | Boat 3 | usually Boat 2 | 07:30 | usually 07:19 | 08:00 | usually 07:34"
     expect tab.texts(css(".figures dt")) == ["Take", "Board at Pratunam", "Arrive"]
-    expect tab.texts(css(".steps b")) == ["07:10", "07:30", "07:40", "08:00"]
-    expect tab.texts(css(".steps span")) == [
+    expect tab.texts(css(".offer .steps b")) == ["06:51", "07:00", "07:10", "07:30"]
+    expect tab.texts(css(".columns .steps b")) == ["07:10", "07:30", "07:40", "08:00"]
+    expect tab.texts(css(".columns .steps span")) == [
       "Walk 9 min from Nana to Pratunam",
       "Board Boat 3 at Pratunam",
       "Get off at Asok",

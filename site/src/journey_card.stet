@@ -48,7 +48,13 @@ pub view JourneyCard(line: Line, item: JourneyOutlook, notice_count: Int) {
       </p>
     </header>
     if item.prospect is :replayed(replay) {
-      <ReplayView line={line} journey={@journey} replay={replay} notice_count={notice_count}/>
+      <ReplayView
+        line={line}
+        journey={@journey}
+        replay={replay}
+        advice={item.advice}
+        notice_count={notice_count}
+      />
     } else if item.prospect is :pier_removed {
       <p class="alert danger">
         "One of these piers is no longer on the line. Edit the journey to choose another."

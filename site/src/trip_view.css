@@ -17,6 +17,17 @@ h3 { margin-bottom: .25rem; font-size: .875rem; color: var(--muted-foreground) }
 .steps b { font-variant-numeric: tabular-nums }
 .checked { display: flex; align-items: center; gap: .5rem }
 
+/* An offer is framed and has no figures, so that it can't be taken for the usual trip. */
+.offer { --inset: clamp(.75rem, 2vw, 1.25rem); border: 2px solid var(--primary); border-radius: var(--radius); overflow: hidden; overflow-wrap: anywhere }
+.offer > h3 {
+  display: flex; align-items: center; gap: .5rem; margin: 0; padding: .5rem var(--inset);
+  font-size: 1rem; background: var(--primary); color: var(--primary-foreground);
+}
+.offer > :is(p, ol) { margin: .625rem var(--inset) }
+.offer > .start { font-size: clamp(1.25rem, 5vw, 1.75rem); font-weight: 700; line-height: 1.25 }
+.outcome, .no-help { font-weight: 600 }
+.usual-time { margin-block: .5rem -.5rem; font-size: 1rem; color: inherit }
+
 /* A walk is dotted, so the solid line only runs from boarding to landing. */
 .steps > .closed::before { background: repeating-linear-gradient(var(--input) 0 3px, transparent 0 7px) }
 .steps > .closed:first-child::before { bottom: -50% }
