@@ -45,7 +45,7 @@ test "a trip is on time up to the very minute" with scenarios, test_tabs {
   play(() => {
     (dispatcher, tab) = tomorrow_for([to_school()], [])
     before = tab.screen()
-    expect tab.texts(css(".route")) == ["B → D · at the pier 07:45 · arrive by 08:15 · Mon–Fri"]
+    expect tab.is_visible("Must arrive by 08:15")
     expect verdict(tab) == "As usual | On time, with 5 minutes to spare"
     expect suggested(tab) == "Boat 3 | 07:50 | 08:10" and advice(tab) == ""
 
@@ -108,6 +108,14 @@ test "a late day is worse than a changed one, and better than one with no boat"
     expect tab.texts(css(".forecast"))
       == ["As usual", "Changed", "Late", "No boat", "As usual", "Day off", "Day off"]
     expect verdict(tab) == "Changed | On time, with 5 minutes to spare"
+  })
+}
+
+test "many minutes to spare still fit on a phone" with scenarios, test_tabs {
+  play(() => {
+    (_, tab) = tomorrow_for([Journey { ..to_school(), arrive_by: at("23:00") }], [])
+    tab.resize(360, 800)
+    expect not tab.overflows_horizontally(css(".journey > header"))
   })
 }
 

@@ -32,20 +32,23 @@ pub view JourneyCard(line: Line, item: JourneyOutlook, notice_count: Int) {
           :pier_removed => <span class="badge verdict danger">"Needs a new pier"</span>
           :replayed(replay) => <Verdict replay={replay}/>
         }
-        if item.minutes_to_spare is some(spare) {
-          <span class="badge punctuality" class.success={spare >= 0} class.danger={spare < 0}>
-            {wording.punctuality(spare)}
-          </span>
-        }
         if item.has_left { <span class="badge">"This boat has left"</span> }
       </div>
       <EditButton what={@journey.name} on.click={@is_editing = true}/>
       <RemoveButton what={@journey.name} on.click={remove()}/>
       <p class="muted route">
-        "{line.name_of(@journey.from)} → {line.name_of(@journey.to)} · at the pier {clock.time_text(@journey.reaches)}"
-        if @journey.arrive_by is some(latest) { " · arrive by {clock.time_text(latest)}" }
-        " · {clock.days_text(@journey.days)}"
+        "{line.name_of(@journey.from)} → {line.name_of(@journey.to)} · at the pier {clock.time_text(@journey.reaches)} · {clock.days_text(@journey.days)}"
       </p>
+      if @journey.arrive_by is some(latest) {
+        <p class="row arrive-by">
+          <span class="muted">"Must arrive by {clock.time_text(latest)}"</span>
+          if item.minutes_to_spare is some(spare) {
+            <span class="badge punctuality" class.success={spare >= 0} class.danger={spare < 0}>
+              {wording.punctuality(spare)}
+            </span>
+          }
+        </p>
+      }
     </header>
     if item.prospect is :replayed(replay) {
       <ReplayView
