@@ -35,7 +35,7 @@ test "each route keeps users apart" with scenarios {
   ])
 }
 
-// The test above lets a `:shared` route send anything. The next two play a scene twice, changing
+// The test above lets a `:shared` route send anything. The next three play a scene twice, changing
 // only a secret, and fail if any route then sends an outsider something different.
 test "nobody can tell that a rider has a journey, not even an admin" with scenarios {
   set_time_limit(5m)
@@ -53,6 +53,25 @@ test "nobody can tell that a rider has a journey, not even an admin" with scenar
 
     // A refusal here would tell the admin that somebody uses this pier.
     admin.send(Server.piers.remove(nana, Seen.of(PierDetails { name: "Nana", mark: 4 })))
+  })
+}
+
+test "nobody can tell what a rider's settings are, or what they're offered" with scenarios {
+  set_time_limit(5m)
+  two_worlds.run(play, worlds => {
+    (admin, ann, bo) = (set_up_line(), joined("ann"), joined("bo"))
+    outsiders = [copy admin, bo, anonymous()]
+    hurried = Journey { ..to_work(), arrive_by: at("07:20"), can_come_earlier: 180 }
+    _ = worlds.secretly_either(
+      owner: ann,
+      outsiders: outsiders,
+      () => ann.post_call(Server.journeys.add(to_work())),
+      () => ann.post_call(Server.journeys.add(hurried)),
+    )
+    _ = ann.post_call(Server.outlook.mine(march(2)))
+    _ = invited("cy")
+    posted(admin, canceled(3))
+    for outsider in outsiders { try_remaining_calls(outsider) }
   })
 }
 
