@@ -1,5 +1,6 @@
 #!/usr/bin/env node
-// Runs very bad days through the built server, with 40 piers, 602 boats and 10 journeys.
+// Runs very bad days through the built server, with 40 piers, 602 boats and 10 journeys
+// whose rider can come 180 minutes earlier.
 // `stet test --scripts` starts it in an empty folder, and sets PROGRAM, PORT and URL.
 import assert from "node:assert/strict";
 import { spawn } from "node:child_process";
@@ -44,7 +45,8 @@ async function enterLine() {
 
 async function saveJourneys() {
   for (const to of range(31, 40)) {
-    await call("journeys/add", { journey: { name: `To ${to}`, from: 1, to, reaches: "07:00", days } });
+    const journey = { name: `To ${to}`, from: 1, to, reaches: "07:00", days, can_come_earlier: 180 };
+    await call("journeys/add", { journey });
   }
 }
 
@@ -59,18 +61,22 @@ async function post(day, effects) {
 
 const cancelEach = (first, last) => range(first, last).map((boat) => ({ cancellation: { numbered: [boat] } }));
 
-async function expectJourneys(title, day, { boat, minutesLater, blamed }) {
+const boatBefore = { boat: 40, minutesEarlier: 3 };
+
+async function expectJourneys(title, day, { boat, minutesLater, blamed, offer = boatBefore }) {
   const start = performance.now();
   const { journeys } = await call("outlook/mine", { wanted: day });
   const ms = Math.round(performance.now() - start);
   console.log(`${title}: ${ms} ms`);
   assert.ok(ms <= longestReplayMs, `${title}: the journeys took too long.`);
   assert.equal(journeys.length, 10);
-  for (const { prospect } of journeys) {
+  for (const { prospect, advice } of journeys) {
     const { usual, trip, causes } = prospect.replayed;
     assert.equal(trip.sailing.boat, boat);
     assert.equal(trip.lands.at - usual.lands.at, minutesLater);
     assert.deepEqual(causes.map((notice) => notice.number), blamed);
+    const shown = advice.come_earlier;
+    assert.deepEqual(shown ? { boat: shown.trip.sailing.boat, minutesEarlier: shown.minutes_earlier } : advice, offer);
   }
 }
 
@@ -78,7 +84,11 @@ async function mostNoticesMissTheRider(day) {
   const blamed = await post(day, cancelEach(41, 45));
   await post(day, cancelEach(13, 40));
   await post(day, range(2, 30).map((pier) => ({ closure: { pier } })));
-  await expectJourneys("most notices miss the rider", day, { boat: 46, minutesLater: 15, blamed });
+  const offer = { boat: 12, minutesEarlier: 87 };
+  await expectJourneys("most notices miss the rider", day, { boat: 46, minutesLater: 15, blamed, offer });
+
+  await post(day, cancelEach(1, 12));
+  await expectJourneys("no earlier start helps", day, { boat: 46, minutesLater: 15, blamed, offer: "wont_help" });
 }
 
 async function boatsAreCanceledOneByOne(day) {
@@ -111,7 +121,8 @@ async function noticesPileUp(offset) {
 
 async function manyDelaysAddUp(day) {
   const blamed = await post(day, range(2, 30).map((pier) => delay({ matching: {} }, 0, pier)));
-  await expectJourneys("many delays add up", day, { boat: 41, minutesLater: 29, blamed });
+  const offer = { boat: 31, minutesEarlier: 30 };
+  await expectJourneys("many delays add up", day, { boat: 41, minutesLater: 29, blamed, offer });
 }
 
 const env = { ...process.env, ADMIN_EMAIL: admin.email, ADMIN_PASSWORD: admin.password };
