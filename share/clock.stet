@@ -59,7 +59,11 @@ pub fn minute(day: Date, at: TimeOfDay) -> Minute {
   day.day_number() * minutes_per_day + since_midnight(at)
 }
 
-pub fn minute_of(now: Moment) -> Minute { minute(today(now), time.time_of_day(now + utc_offset)) }
+pub fn minute_of(now: Moment) -> Minute {
+  claim if 0 <= now.ms() < 250_000_000_000_000 { result == now.ms() / 60_000 + 7 * 60 }
+
+  minute(today(now), time.time_of_day(now + utc_offset))
+}
 
 // What a clock shows at that minute.
 pub fn time_at(at: Minute) -> ClockTime {

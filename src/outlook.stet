@@ -49,6 +49,7 @@ export query mine(user: User, db: State, now: Now, wanted: Date?) -> Outlook {
   claim succeeds and lists_each(own, result.journeys)
   claim succeeds and every item in result.journeys {
     is_replayed(access.whole_line(db), standing, item.journey, result.day, item.prospect)
+      and is_advised(access.whole_line(db), standing, item, result.day, now)
   }
 
   // Yesterday's notices still apply to any of its boats that run past midnight.
@@ -81,6 +82,27 @@ spec fn is_replayed(
   prospect is :replayed(shown) and replay.is_right(line, notices, request, shown)
 }
 
+// Whether it says the right things about being on time, given its prospect.
+spec fn is_advised(
+  line: Line,
+  notices: [Notice],
+  item: JourneyOutlook,
+  day: Date,
+  now: Moment,
+) -> Bool {
+  :replayed(shown) =
+    item.prospect else return item.advice is :not_needed and item.minutes_to_spare is none
+  Journey { reaches, arrive_by, can_come_earlier, .. } = item.journey
+  from = rulebook.pier_with(line, item.journey.from) else return false
+  to = rulebook.pier_with(line, item.journey.to) else return false
+  request = Request { from, to, day, reaches }
+  leeway = Leeway { arrive_by, can_come_earlier, now: clock.minute_of(now) }
+  target = rulebook.target_for(day, arrive_by, shown.usual)
+  rulebook.is_good_advice(line, notices, request, leeway, target, shown.trip, item.advice)
+    and item.minutes_to_spare
+      == if arrive_by is none { none } else { rulebook.time_to_spare(shown.trip, target) }
+}
+
 fn outlook_for(
   line: Line,
   notices: [Notice],
@@ -92,6 +114,7 @@ fn outlook_for(
   claim lists_each(saved, result.journeys)
   claim every item in result.journeys {
     is_replayed(line, notices, item.journey, result.day, item.prospect)
+      and is_advised(line, notices, item, result.day, now)
   }
 
   today = clock.today(now)
@@ -118,6 +141,7 @@ fn look_ahead(
 ) -> JourneyOutlook {
   claim result.number == saved.number and result.journey == saved.journey
   claim is_replayed(line, notices, result.journey, day, result.prospect)
+  claim is_advised(line, notices, result, day, now)
 
   SavedJourney { number, journey } = saved
   request = request_for(line, journey, day)

@@ -34,12 +34,18 @@ pub fn best_trip(line: Line, notices: [Notice], request: Request) -> Trip? {
 }
 
 pub fn all_trips(line: Line, notices: [Notice], request: Request) -> List<Trip> {
+  claim every trip: Trip {
+    result.has(trip) == is_possible(line, notices, request, trip)
+  }
+
   possible_trips(line, notices, request, sailings_for(line, request))
 }
 
 // The last minute at which a rider can be at their own pier, and still make this trip. They have to
 // finish any walk in time, and aren't sent after a boat that has passed them.
 pub fn last_start(line: Line, notices: [Notice], own_pier: Pier, trip: Trip) -> Minute {
+  claim result == latest_for(line, notices, own_pier, trip)
+
   passes = stop_at(line, notices, trip.sailing, own_pier, walk: 0).at
   min(passes, trip.boards.at - trip.boards.walk)
 }

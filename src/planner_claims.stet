@@ -1,4 +1,4 @@
-// Which notices make no difference to the planner. None of this is built.
+// Which notices and starts make no difference to the planner. None of this is built.
 part of planner
 
 // A closure that a rider merely passes leaves their trip exactly as it was, wherever it comes among
@@ -182,4 +182,25 @@ pub proof fn ended_notice_says_nothing(
   claim every at: Minute {
     if at >= rulebook.due_at(line, sailing, pier) { not closes(notice, pier.id, at) }
   }
+}
+
+// Coming later adds no trip, and only loses those whose last start has passed.
+pub proof fn coming_later(line: Line, notices: [Notice], request: Request) {
+  claim every later: Request {
+    every trip: Trip {
+      if identical(later, Request { ..request, reaches: later.reaches })
+          and request.reaches <= later.reaches {
+        is_possible(line, notices, later, trip)
+          == (is_possible(line, notices, request, trip)
+            and rulebook.minute_on(later.day, later.reaches)
+              <= latest_for(line, notices, request.from, trip))
+      }
+    }
+  }
+}
+
+pub spec fn latest_for(line: Line, notices: [Notice], own_pier: Pier, trip: Trip) -> Minute {
+  opaque
+
+  min(comes_at(line, notices, trip.sailing, own_pier), trip.boards.at - trip.boards.walk)
 }

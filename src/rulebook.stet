@@ -1,10 +1,11 @@
 // What the timetable and the notices mean, written from NOTES.md for the claims to use. None of
 // this is built. It calls none of the app's code, so a slip there can't change a rule as well.
 import time { Date, TimeOfDay }
-import ../share/clock { Minute, Weekday }
+import ../share/clock { ClockTime, Minute, Weekday }
 import ../share/line { Direction, Footpath, Line, Pier, PierId }
 import ../share/notice { Boats, Dates, Delay, Hours, Notice }
 import ../share/trip { Sailing, Stop, Trip }
+import ./earlier { Advice, Leeway, Offer }
 import ./planner { Request }
 
 // ## The timetable
@@ -312,4 +313,75 @@ pub spec fn can_replace(line: Line, notices: [Notice], own: PierId, pier: PierId
   pier == own
     or ((any path in line.footpaths { joins(path, own, pier) })
       and any notice in notices { notice.effect is :closure(closure) and closure.pier == own })
+}
+
+// ## Earlier starts
+
+pub spec fn target_for(day: Date, arrive_by: ClockTime?, usual: Trip?) -> Minute? {
+  if arrive_by is some(latest) { return minute_on(day, latest) }
+  arrival(try usual)
+}
+
+pub spec fn is_on_time(trip: Trip, target: Minute?) -> Bool {
+  if target is some(latest) { arrival(trip) <= latest }
+}
+
+// Any trip is sooner than no boat.
+pub spec fn is_sooner(trip: Trip, suggested: Trip?) -> Bool {
+  if suggested is some(other) { arrival(trip) < arrival(other) }
+}
+
+pub spec fn minutes_early(request: Request, start: ClockTime) -> Int {
+  minute_on(request.day, request.reaches) - minute_on(request.day, start)
+}
+
+// A start is a time on the journey's own day, so none is before 00:00.
+pub spec fn is_allowed(request: Request, leeway: Leeway, start: ClockTime) -> Bool {
+  0 < minutes_early(request, start) <= leeway.can_come_earlier
+    and leeway.now <= minute_on(request.day, start)
+}
+
+// Whether a rider should be told this, given the trip that's suggested for their usual time.
+pub spec fn is_good_advice(
+  line: Line,
+  notices: [Notice],
+  request: Request,
+  leeway: Leeway,
+  target: Minute?,
+  suggested: Trip?,
+  advice: Advice,
+) -> Bool {
+  opaque
+
+  if suggested is some(trip) and is_on_time(trip, target) { return advice is :not_needed }
+  advice is not :not_needed
+    and (if advice is :come_earlier(offer) {
+      is_allowed(request, leeway, offer.start)
+        and is_best(line, notices, Request { ..request, reaches: offer.start }, offer.trip)
+        and is_sooner(offer.trip, suggested)
+        and offer.minutes_earlier == minutes_early(request, offer.start)
+        and offer.minutes_to_spare == time_to_spare(offer.trip, target)
+    })
+    and every start: ClockTime {
+      every trip: Trip {
+        if is_allowed(request, leeway, start)
+            and is_best(line, notices, Request { ..request, reaches: start }, trip)
+            and is_sooner(trip, suggested) {
+          advice is :come_earlier(offer) and is_preferred(offer, start, trip, target)
+        }
+      }
+    }
+}
+
+pub spec fn time_to_spare(trip: Trip?, target: Minute?) -> Int? { (try target) - arrival(try trip) }
+
+// Of two starts that are on time, or that arrive together, the later wins. Otherwise the one that
+// arrives sooner does.
+spec fn is_preferred(offer: Offer, start: ClockTime, trip: Trip, target: Minute?) -> Bool {
+  if (is_on_time(offer.trip, target) and is_on_time(trip, target))
+      or arrival(offer.trip) == arrival(trip) {
+    start <= offer.start
+  } else {
+    arrival(offer.trip) < arrival(trip)
+  }
 }
