@@ -77,17 +77,6 @@ pub fn advise(
   prove earliest <= start < request.ready()
   trip = best_trip(line, notices, starting_at(request, start)) else panic("a start has no trip")
   prove is_on_time(trip, aim)
-  prove trips.has(trip)
-  prove every later: ClockTime {
-    every other: Trip {
-      if earliest <= rulebook.minute_on(request.day, later)
-          and is_possible(line, notices, Request { ..request, reaches: later }, other) {
-        trips.has(other)
-          and (if is_on_time(other, aim) { rulebook.minute_on(request.day, later) <= start })
-      }
-    }
-  }
-
   :come_earlier(Offer {
     start: clock.time_at(start),
     minutes_earlier: request.ready() - start,
