@@ -54,6 +54,20 @@ const slips = [
   ["a day with a removed pier is marked as usual", "prove forecast_one",
     "src/outlook.stet", "day) else return :no_boat", "day) else return :as_usual"],
 
+  // The claims on being on time rule these out.
+  ["an offer is for the first boat and not the last", "prove advise",
+    "src/earlier.stet", "max(it, soonest)", "min(max(it, soonest), soonest)"],
+  ["a start in the current minute isn't offered", "prove advise",
+    "src/earlier.stet", "max(midnight, leeway.now)", "max(midnight, leeway.now + 1)"],
+  ["a start that arrives no sooner is offered", "prove advise",
+    "src/earlier.stet", "suggested.arrives() <= soonest", "suggested.arrives() < soonest"],
+  ["a start leaves no time for the walk", "prove last_start",
+    "src/planner.stet", "trip.boards.at - trip.boards.walk", "trip.boards.at"],
+  ["an offer only heeds the blamed notices", "prove look_ahead",
+    "src/outlook.stet", "advise(line, notices,", "advise(line, shown.causes,"],
+  ["a day with no minutes to spare is late", "prove forecast_one",
+    "src/outlook.stet", "spare < 0", "spare <= 0"],
+
   // These rules are only tested.
   ["a new journey overwrites another", "test src/journeys.tests",
     "src/journeys.stet", "(own.last()?.number else 0) + 1", "own.size + 1"],
@@ -73,6 +87,8 @@ const slips = [
     "src/outlook.stet", "at < clock.minute_of", "at <= clock.minute_of"],
   ["the page's arrival leaves out the walk", "test src/outlook.tests",
     "site/src/trip_view.stet", "shown={at(trip.arrives())}", "shown={at(trip.lands.at)}"],
+  ["an offer's walk begins at the usual time", "test src/on_time.tests",
+    "site/src/trip_view.stet", "start={offer.start}", "start={journey.reaches}"],
 ];
 
 const clone = mkdtempSync(join(tmpdir(), "slips-"));
