@@ -2,6 +2,8 @@
 
 A disruption board for one canal boat line in Bangkok. A dispatcher enters the piers and the timetable, and posts or withdraws notices of closed piers, canceled boats and delays. Riders save their usual journeys. For each day, the app replays those under all the notices, and shows the boat to take, the new arrival time and the notices responsible. If a rider's pier is closed, it can send them on foot to an open one.
 
+A rider can also say when they must arrive, and how much earlier they can come. If they'd be late or have no boat, they're offered the latest start that gets them there on time, or else the one that comes closest.
+
 It has two limits:
 - **Every trip has a boat.** A rider whose pier is closed may be sent the long way round, or told that there's no boat, though a footpath joins their two piers.
 - **The next day's boats aren't offered.** A rider who reaches the pier at 23:55 isn't told of the 00:05 boat.
@@ -24,13 +26,20 @@ Anyone can join as a rider, with a code that's mailed to them, and `stet run` pr
 - A changed trip is blamed on a set of notices that explains it with none to spare, on any other that could stand in for one of them, on any whose withdrawal would change it, and on no others. An unchanged trip is blamed on none.
 - A closure is only blamed if it's at the rider's own pier, or a footpath from an own pier that a notice closes. Then that notice is blamed too, or else withdrawing the closure would change the trip.
 
+These of an earlier start:
+- It's offered just when NOTES.md says, and is the allowed start that its rules choose, with the right minutes earlier and minutes late.
+- Its trip is the one that would be suggested for that minute, under all the notices. So all that's proved of a suggested trip holds of it, though no notices are blamed for it.
+- Nobody is told to come earlier than they need to. From any later minute, every trip is late, and arrives after the one that's offered.
+- Nobody is told that coming earlier won't help if any allowed start has a trip that arrives sooner.
+
 And these of the server:
 - Each journey in a rider's outlook is replayed that way, for the day that they asked for, on the saved line and under just the notices that haven't been withdrawn, each once. Those that ended before yesterday are left out, and can't touch a boat that the rider could take.
-- A withdrawal succeeds for any notice that could still affect a rider, and changes that notice and nothing else. Every rider's outlook is then exactly what it would be without that notice. Posting one and withdrawing it brings back the outlook that they had.
+- Its offer and its minutes to spare follow from those same notices, the rider's saved settings and the current minute in Bangkok. A day off, or a journey whose pier was removed, gets neither.
+- A withdrawal succeeds for any notice that could still affect a rider, and changes that notice and nothing else. Every rider's outlook, offers included, is then exactly what it would be without that notice. Posting one and withdrawing it brings back the outlook that they had.
 - A pier isn't removed while such a notice names it.
 - A notice is saved as it was posted. It's never reworded, erased or brought back, and never begins before that day in Bangkok.
 - The timetable has the day's boats, and gives their times, cancellations and closed piers by the same rules.
-- No reply or refusal depends on another rider's journeys, and saving, changing or removing a journey changes none of the app's data but that rider's journeys. An edit or a removal changes just the journey that it names. No mutation changes someone else's journey, and only one function can look inside one, for its owner alone.
+- No reply or refusal depends on another rider's journeys or their settings, and saving, changing or removing a journey changes none of the app's data but that rider's journeys. An edit or a removal changes just the journey that it names. No mutation changes someone else's journey, and only one function can look inside one, for its owner alone.
 - Only a dispatcher or an admin changes the line, or posts or withdraws a notice. A removed pier's id or boat's number is never used again.
 
 Where the proofs stop:
@@ -40,21 +49,23 @@ Where the proofs stop:
 - If several sets of notices would explain a trip, they don't say which is chosen.
 
 ## What's checked at run time
-A change is refused if it would save a notice under another's number, give two piers one name or place, or let a rider set someone else's name.
+A change is refused if it would save a notice under another's number, give two piers one name or place, or let a rider set someone else's name. So is a journey whose time to arrive by isn't after its rider reaches the pier, or whose minutes earlier aren't 0 to 180.
 
 ## What's only tested
 `stet test --thorough --scripts` covers the rest:
-- That the rulebook says what was meant. Trips are compared with answers worked out by hand, and with a separate model on random lines.
+- That the rulebook says what was meant. Trips and offers are compared with answers worked out by hand, and with a separate model on random lines.
+- That closing a pier which is merely passed doesn't change which start is offered.
 - That journeys, piers, footpaths and boats are saved as they were entered, that a rider gets all of their journeys back, and when one of those or a new notice is refused.
+- That a journey which is sent without the two settings gets their defaults. For journeys that were saved without them, `stet check` compares the types with saved/, and no test opens an old store.
 - The board's lists, the order of journeys, the count of notices, which day the timetable shows, "This boat has left", and marking each day of the week by its worst journey.
-- That the exports for accounts give no journey away. A scene is played with one and without, and all that an admin, another rider and a visitor are sent is compared.
-- That ten journeys are replayed in good time on a large line with hundreds of notices.
+- That the exports for accounts give no journey away. A scene is played with one and without, and with different settings, and all that an admin, another rider and a visitor are sent is compared.
+- That ten journeys are replayed in good time, each allowing 180 minutes, on a large line with hundreds of notices.
 - Everything on the page, as well as stale screens, lost replies, two dispatchers or devices at once, crashes and restarts.
 
 slow/slips.mjs makes deliberate mistakes in a clone, and fails unless a proof or a test notices each one. It takes some minutes.
 
 ## Reading the code
-NOTES.md has the rules and the open questions. share/ has the types that the server and the page both use. In src/, start with rulebook.stet, then sailings, planner and replay.stet, which are pure functions, and then state and access.stet. withdrawal and privacy.stet hold proofs that compare two runs. The screens are in site/src/.
+NOTES.md has the rules. share/ has the types that the server and the page both use. In src/, start with rulebook.stet, then sailings, planner, replay and earlier.stet, which are pure functions, and then state and access.stet. withdrawal and privacy.stet hold proofs that compare two runs. The screens are in site/src/.
 
 The page uses Stet's look, data table, dialogs, toasts, tabs, MultiSelect and icons. These parts were left out:
 - extra/sortable, since a pier's minutes already fix its place, and a drag couldn't say what they become.
