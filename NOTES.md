@@ -60,5 +60,7 @@ Being on time:
 - If the suggested trip isn't on time, or there's no boat, the rider is offered one earlier start: a minute to be at their own pier, even if they're to walk on from there. A day off, or a journey whose pier was removed, gets none.
 - A start is allowed if it's before the usual time, by no more than the rider can come earlier, and neither before 00:00 on that day nor before the current minute.
 - The offer is the latest allowed start whose trip is on time. Failing that, it's the latest of those whose trips arrive soonest, if that's sooner than any suggested trip, and the rider is told how late it still is. Failing that too, they're told that coming earlier won't help.
+- With no time to arrive by, an offer that's still late says "later than usual". With no target at all, it just gives its arrival.
+- A journey's own badge compares its trip with the usual one, so it can read "As usual" above "5 minutes late".
 - A rider who is offered a start isn't told to plan another way. No notice is blamed for what it does to an offer.
 - A day of the week is marked by its worst journey: "As usual", "Changed", "Late" or "No boat". "Late" is for a suggested trip that misses a time to arrive by which the rider gave, whether or not notices caused that or an earlier start helps.
