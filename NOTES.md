@@ -1,13 +1,15 @@
 # Notes
 
 ## Open questions
-None.
+- Should a delay keep its notice's number when its minutes are changed? For now it gets a new one, since a notice is never reworded.
+- Should a new figure reach a boat that set out yesterday and is still running? For now that boat keeps the old one, since the new one goes from today and a delay goes by when a boat sets out.
+- Should a change be refused if another standing delay already says exactly the same? For now it's accepted and the two add up, though a new notice like that is refused.
 
 ## Rules that always hold
 Who may do what:
 - A visitor can only join, sign in or reset a password. Whoever joins is a rider.
 - A rider reads the notices and the timetable, and saves, changes and deletes their own journeys.
-- Only a dispatcher changes the piers, the footpaths or the boats, or posts or withdraws a notice. Dispatchers can also invite and disable riders.
+- Only a dispatcher changes the piers, the footpaths or the boats, posts or withdraws a notice, or changes a delay's minutes. Dispatchers can also invite and disable riders.
 - An admin is a dispatcher who also gives out roles.
 
 What a rider can count on:
@@ -17,6 +19,8 @@ What a rider can count on:
 - I'm never told to take a canceled boat, or one that leaves before I can reach it.
 - I'm shown the trip that arrives first, and I'm only sent on foot if my own pier is closed when that boat comes.
 - When a notice is withdrawn, my arrival time and my offer are what they would be had that notice never been posted, to the minute.
+- When a delay's minutes are changed, my trip counts either the old figure or the new one, never both and never neither. A change that's refused changes nothing.
+- However often a delay's minutes were changed, one withdrawal leaves my trip as if there had been no such delay.
 - If my trip has changed, I'm shown the notices that changed it, including any whose withdrawal would change it again. If it hasn't, I'm shown none.
 - I'm never told to come earlier than I need to, and never told that it won't help when an allowed start would.
 - An earlier start's trip is the very one that I'd be shown had I saved that minute, so it keeps every promise of a suggested trip.
@@ -39,12 +43,12 @@ What's saved:
 - A rider who reaches the pier in the same minute as the boat catches it.
 - If two trips arrive together, the one with less walking wins, then the boat that's less late, then the one that sets out first, and then the piers that were entered first.
 - A delay can make a rider early, by letting them catch the boat before their usual one.
-- Two delays to one boat add up. To correct a delay, withdraw it and post another.
+- Two delays to one boat add up.
 - When notices overlap, the rider is shown a set that explains the whole change with none to spare, any other notice that could stand in for one of those, and any whose withdrawal would change the trip. So two notices that cancel the same boat are both shown, but a delay to a canceled boat isn't, unless it's long enough to have the same result. If a closure and several cancellations would each strand a rider, the cancellations are only shown if they were posted later.
 - Both ends of a notice's hours count, so a pier that's closed "07:00–09:00" is still closed at 09:00.
 - A closure goes by when the boat really reaches the pier. A cancellation or a delay goes by when the boat is timetabled to set out.
 - A notice's hours apply on each of its days, and can't run past midnight. A closure can be withdrawn until its last day is over. A notice about boats can be for one more day, since they may run past midnight.
-- A notice is refused if a standing one says exactly the same for any of its days, or if it names a boat that runs on none of them.
+- Posting a notice is refused if a standing one says exactly the same for any of its days, or if it names a boat that runs on none of them.
 - In the form, a notice's last day follows its first until the dispatcher enters one.
 - The board lists every notice that can still be withdrawn, and the 20 newest of the rest.
 - Journeys and timetables are shown from today on. A link to an earlier day shows today.
@@ -54,6 +58,12 @@ What's saved:
 - Until its rider says otherwise, a journey has no time to arrive by, and they can come 60 minutes earlier. That goes for journeys that were saved before there were such settings.
 - The sample line can only be loaded if no pier has ever been entered.
 
+Changing a delay's minutes:
+- A delay under "Today" or "Coming up" can be given any other figure from 1 to 180 whole minutes, even if its boats have since left the timetable. That figure is the whole of the delay.
+- A change withdraws the delay's notice and posts another in its place, in one step. The new one has the same boats, pier, last day and reason, and begins today, or on the old one's first day if that's still ahead. The board lists the old one as "Replaced".
+- Boats that set out before the day of a change keep the figure that they had, until the delay is withdrawn. The new notice gives that figure too.
+- A dispatcher is refused, and told why, if the delay has been changed, withdrawn or has ended since they opened the form. That holds even if it was changed back. A withdrawal of a replaced notice is refused too.
+
 Being on time:
 - A journey's target for a day is its time to arrive by, or else that day's usual arrival, with no notices. A trip is on time if it arrives at or before the target, any walk included. With no target, any trip is on time.
 - A rider who gave a time to arrive by is told their minutes to spare, or how many minutes late they are.
@@ -61,6 +71,6 @@ Being on time:
 - A start is allowed if it's before the usual time, by no more than the rider can come earlier, and neither before 00:00 on that day nor before the current minute.
 - The offer is the latest allowed start whose trip is on time. Failing that, it's the latest of those whose trips arrive soonest, if that's sooner than any suggested trip, and the rider is told how late it still is. Failing that too, they're told that coming earlier won't help.
 - With no time to arrive by, an offer that's still late says "later than usual". With no target at all, it just gives its arrival.
-- A journey's own badge compares its trip with the usual one, so it can read "As usual" above "5 minutes late".
+- A journey's own badge compares its trip with the usual one, as in "10 min later than usual" or "10 min earlier than usual". So it can read "As usual" above "5 minutes late".
 - A rider who is offered a start isn't told to plan another way. No notice is blamed for what it does to an offer.
 - A day of the week is marked by its worst journey: "As usual", "Changed", "Late" or "No boat". "Late" is for a suggested trip that misses a time to arrive by which the rider gave, whether or not notices caused that or an earlier start helps.
