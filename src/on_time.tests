@@ -119,6 +119,18 @@ test "many minutes to spare still fit on a phone" with scenarios, test_tabs {
   })
 }
 
+test "a journey's badge says that it compares with the usual trip, and fits on a phone"
+    with scenarios, test_tabs {
+  play(() => {
+    (_, tab) = tomorrow_for([to_school()], [delayed(3, 180), canceled(4)])
+    tab.resize(320, 800)
+    expect tab.texts(css(".journey .badge")) == ["180 min later than usual", "175 minutes late"]
+    for part in [".journey > header", ".verdict"] {
+      expect not tab.overflows_horizontally(css(part))
+    }
+  })
+}
+
 // ## Earlier starts
 
 test "a stranded rider is only told to plan another way if no start is offered"

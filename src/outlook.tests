@@ -38,7 +38,8 @@ test "an open page shows only the notices that change the trip, until they're wi
     numbers = [posted(dispatcher, canceled(2)), posted(dispatcher, delayed(3, 4, from_pier: asok))]
     wait(5s)
     expect figures(tab)
-      == "19 min later | Boat 3 | usually Boat 2 | 07:34 | usually 07:19 | 07:53 | usually 07:34"
+      == "19 min later than usual | "
+        + "Boat 3 | usually Boat 2 | 07:34 | usually 07:19 | 07:53 | usually 07:34"
     expect causes(tab) == ["Boat 2 canceled", "Boat 3 delayed 4 min from Asok onward"]
 
     for number in numbers { dispatcher.send(Server.notices.withdraw(number)) }
@@ -55,7 +56,8 @@ test "a rider whose piers are closed is shown each step of the way round"
     for pier in [nana, thong_lo] { posted(dispatcher, closed(pier)) }
     tab = tuesday_for([to_work()])
     expect figures(tab)
-      == "26 min later | Boat 3 | usually Boat 2 | 07:30 | usually 07:19 | 08:00 | usually 07:34"
+      == "26 min later than usual | "
+        + "Boat 3 | usually Boat 2 | 07:30 | usually 07:19 | 08:00 | usually 07:34"
     expect tab.texts(css(".figures dt")) == ["Take", "Board at Pratunam", "Arrive"]
     expect tab.texts(css(".offer .steps b")) == ["06:51", "07:00", "07:10", "07:30"]
     expect tab.texts(css(".columns .steps b")) == ["07:10", "07:30", "07:40", "08:00"]
@@ -82,7 +84,7 @@ test "each day of the week is marked by the worst of its journeys" with scenario
     expect tab.texts(css(".journey h2")) == ["To work", "Home"]
 
     tab.click(css(".day strong", text: "3"))
-    expect tab.texts(css(".verdict")) == ["7 min earlier", "As usual"]
+    expect tab.texts(css(".verdict")) == ["7 min earlier than usual", "As usual"]
     tab.click(css(".day strong", text: "4"))
     expect tab.texts(css(".verdict")) == ["As usual", "No boat"]
       and causes(tab) == ["Boat 4 canceled"]

@@ -26,7 +26,7 @@ pub view Verdict(replay: Replay) {
 fn difference(usual: Trip, trip: Trip) -> Text {
   minutes = trip.arrives() - usual.arrives()
   if minutes == 0 { return "Changed, same arrival" }
-  if minutes > 0 { "{minutes} min later" } else { "{-minutes} min earlier" }
+  if minutes > 0 { "{minutes} min later than usual" } else { "{-minutes} min earlier than usual" }
 }
 
 // `notice_count` is how many notices the whole line has that day.
