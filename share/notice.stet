@@ -31,6 +31,10 @@ pub type Effect = closure(Closure) | cancellation(Boats) | delay(Delay)
 
 pub type Reason = Text where it.char_count() <= 200, "Keep the reason to 200 characters."
 
+// The notice that a delay had before its minutes were changed. Boats that set out on the eve of the
+// new notice's first day may still be running, so if they were delayed, it keeps their figure.
+pub data Replaced { number: Int, eve_minutes: DelayMinutes? }
+
 pub data Notice {
   key number: Int,
   effect: Effect,
@@ -38,6 +42,7 @@ pub data Notice {
   reason: Reason,
   posted_at: Moment,
   withdrawn_at: Moment? = none,
+  replaces: Replaced? = none,
 }
 
 pub Notice is Json

@@ -5,7 +5,7 @@ part planner_claims
 import time { Date }
 import ../share/clock { ClockTime, Minute }
 import ../share/line { Direction, Line, Pier, PierId }
-import ../share/notice { Delay, Notice }
+import ../share/notice { Notice }
 import ../share/trip { Sailing, Stop, Trip }
 import ./rulebook {
   blocks, closes, comes_at, is_best, is_no_worse, is_of_use, is_possible, without,
@@ -129,8 +129,8 @@ fn concerns(
       or shuts(line, notices, notice, sailing, request.to)
       or (a_walk_away(line, request, closure.pier) is some(pier)
         and shuts(line, notices, notice, sailing, pier))
-    :cancellation(boats) | :delay(Delay { boats, .. }) =>
-      sailings.is_among(sailing, boats, notice.dates)
+    :cancellation(boats) => sailings.is_among(sailing, boats, notice.dates)
+    :delay(delay) => sailings.figure_for(sailing, notice, delay) is not none
   }
 }
 

@@ -1,7 +1,9 @@
 // Trips that were worked out by hand, on the line that fixtures.tests draws.
 import ../share/clock { at, march, work_week }
 import ../share/line { Boat, Footpath, PierId }
-import ../share/notice { BoatFilter, Dates, Delay, Effect, between, canceled, closed, delayed, on }
+import ../share/notice {
+  BoatFilter, Dates, Delay, Effect, Replaced, between, canceled, closed, delayed, on,
+}
 import ./fixtures { asok, nana, pratunam, thong_lo }
 
 pub fn small_line() -> Line {
@@ -172,4 +174,12 @@ test "a boat that runs past midnight meets the next day's closures and riders" {
   expect advice(late, [closed(thong_lo)], line, dates: on(3)) == "no boat"
   expect advice(going(asok, thong_lo, "00:01", day: 6), [], line)
     == "Boat 5, Asok 00:05, Thong Lo 00:14"
+}
+
+test "a changed delay has its old figure on the eve of its first day, and on no other day" {
+  (day, arrives) = each((1, "07:34"), (2, "07:37"), (3, "07:36"), (4, "07:36"), (5, "07:34"))
+  var notices = notices_of([delayed(2, 2)], Dates { first: march(3), last: march(4) })
+  notices[0].replaces = Replaced { number: 0, eve_minutes: 3 }
+  trip = best_trip(small_line(), notices, going(nana, thong_lo, "07:10", day))
+  expect trip?.arrives() == clock.minute(march(day), at(arrives))
 }

@@ -3,7 +3,9 @@
 import random
 import ../share/clock { march }
 import ../share/line { Boat, Direction, Footpath, Line, Pier }
-import ../share/notice { BoatFilter, Boats, Closure, Dates, Delay, Effect, Hours, Notice, closed }
+import ../share/notice {
+  BoatFilter, Boats, Closure, Dates, Delay, DelayMinutes, Effect, Hours, Notice, Replaced, closed,
+}
 import ./earlier { Advice, Leeway }
 import ./planner { Request, best_trip }
 import ./replay
@@ -167,8 +169,13 @@ fn follow(world: World, boat: Boat, day_of_month: Int) -> List<Call> {
     for notice in world.notices {
       match notice.effect {
         :cancellation(boats) if names(boats, notice.dates, boat, start) => return []
-        :delay(delay) if names(delay.boats, notice.dates, boat, start) => {
-          if (delay.from_pier else piers[0].id) == pier.id { now += delay.minutes }
+        :delay(delay) if (delay.from_pier else piers[0].id) == pier.id => {
+          if names(delay.boats, notice.dates, boat, start) { now += delay.minutes }
+          if notice.replaces?.eve_minutes is some(minutes)
+              and notice.dates.first == march(day_of_month + 1)
+              and names(delay.boats, Dates { first: day, last: day }, boat, start) {
+            now += minutes
+          }
         }
         else => {}
       }
@@ -279,7 +286,12 @@ fn random_notice(edit rng: random.Rng, number: Int) -> Notice {
 
   first = 1 + rng.below(3)
   last = if rng.below(3) == 0 { none } else { some(march(first + rng.below(2))) }
-  numbered(number, effect, Dates { first: march(first), last })
+  var notice = numbered(number, effect, Dates { first: march(first), last })
+  if effect is :delay(_) and rng.below(2) == 0 {
+    notice.replaces = Replaced { number: -1, eve_minutes: DelayMinutes.of(rng.below(6) * 5) }
+  }
+
+  notice
 }
 
 fn random_boats(edit rng: random.Rng) -> Boats {

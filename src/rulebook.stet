@@ -93,7 +93,14 @@ pub spec fn delay_by(line: Line, notice: Notice, sailing: Sailing, pier: Pier) -
     pier_with(line, id) is some(start) and run_time(sailing.direction, start, pier) >= 0
   }
 
-  if has_begun and names(delay.boats, notice.dates, sailing) { delay.minutes } else { 0 }
+  if not has_begun { return 0 }
+  if names(delay.boats, notice.dates, sailing) { return delay.minutes }
+  eve_minutes = notice.replaces?.eve_minutes else return 0
+  if names_on_eve(delay.boats, notice.dates, sailing) { eve_minutes } else { 0 }
+}
+
+spec fn names_on_eve(boats: Boats, dates: Dates, sailing: Sailing) -> Bool {
+  dates.first.plus_days(-1) is some(eve) and names(boats, Dates { first: eve, last: eve }, sailing)
 }
 
 // It can no longer affect anyone: it's withdrawn, or it names no boat that may still be running and
@@ -105,7 +112,7 @@ pub spec fn is_spent(notice: Notice, today: Date) -> Bool {
     }
     :cancellation(boats) | :delay(Delay { boats, .. }) => every sailing: Sailing {
       if sailing.departs >= earliest_in_play(today) * 1440 {
-        not names(boats, notice.dates, sailing)
+        not names(boats, notice.dates, sailing) and not names_on_eve(boats, notice.dates, sailing)
       }
     }
   }

@@ -2,7 +2,7 @@
 import time { Date }
 import ../share/clock { Minute }
 import ../share/line { Direction, Line, Pier, PierId }
-import ../share/notice { Boats, Dates, Delay, Hours, Notice }
+import ../share/notice { Boats, Dates, Delay, DelayMinutes, Hours, Notice }
 import ../share/trip { Sailing }
 import ./rulebook
 
@@ -44,11 +44,16 @@ fn minutes_lost(sailing: Sailing, line: Line, notice: Notice, pier: Pier) -> Int
   claim result == rulebook.delay_by(line, notice, sailing, pier)
 
   :delay(delay) = notice.effect else return 0
-  if is_among(sailing, delay.boats, notice.dates) and has_met(sailing, line, delay, pier) {
-    delay.minutes
-  } else {
-    0
-  }
+  minutes = figure_for(sailing, notice, delay) else return 0
+  if has_met(sailing, line, delay, pier) { minutes } else { 0 }
+}
+
+// The minutes that a notice's delay gives for this boat, or none if it's about others.
+pub fn figure_for(sailing: Sailing, notice: Notice, delay: Delay) -> DelayMinutes? {
+  if is_among(sailing, delay.boats, notice.dates) { return delay.minutes }
+  eve_minutes = try notice.replaces?.eve_minutes
+  next_day = Sailing { ..sailing, departs: sailing.departs + clock.minutes_per_day }
+  if is_among(next_day, delay.boats, notice.dates) { eve_minutes } else { none }
 }
 
 // A notice about boats goes by when they're timetabled to set out, so one delay can't move a boat
