@@ -108,6 +108,10 @@ fn in_order(take numbers: List<Int>) -> List<Int> {
   numbers
 }
 
+pub fn is_replaced(db: State, number: Int) -> Bool {
+  db.notices.count_by(it => it.replaces, number) > 0
+}
+
 pub fn newest_notices(db: State, count: Size) -> List<Notice> {
   db.notices.all().reversed().limit(count).values()
 }

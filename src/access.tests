@@ -4,7 +4,7 @@ import server/scenarios { TestClient, anonymous }
 import server/two_worlds
 import ../share/clock { at, march }
 import ../share/journey { Journey }
-import ../share/notice { canceled }
+import ../share/notice { canceled, delayed }
 import ./account { joined, signed_in }
 import ./boats { BoatDetails, NumberedBoat, Series }
 import ./fixtures { asok, nana, posted, set_up_line, to_work }
@@ -14,6 +14,7 @@ import ./outlook
 import ./people { invited }
 import ./piers { PierDetails }
 import ./sample
+import ./notices
 
 fn play_with_line(scene: fn()) {
   play(() => {
@@ -48,7 +49,7 @@ test "nobody can tell that a rider has a journey, not even an admin" with scenar
       () => ann.post_call(Server.journeys.add(to_work())),
     )
     _ = invited("cy")  // This sets a password, which takes a mailed code.
-    posted(admin, canceled(2))
+    for effect in [canceled(2), delayed(3, 5)] { posted(admin, effect) }
     for outsider in outsiders { try_remaining_calls(outsider) }
 
     // A refusal here would tell the admin that somebody uses this pier.
@@ -70,7 +71,7 @@ test "nobody can tell what a rider's settings are, or what they're offered" with
     )
     _ = ann.post_call(Server.outlook.mine(march(2)))
     _ = invited("cy")
-    posted(admin, canceled(3))
+    for effect in [canceled(3), delayed(2, 5)] { posted(admin, effect) }
     for outsider in outsiders { try_remaining_calls(outsider) }
   })
 }
@@ -95,6 +96,7 @@ fn try_remaining_calls(client: TestClient) {
   _ = client.post_call(Server.journeys.remove(1, Seen.of(to_work())))
   _ = client.post_call(Server.journeys.add(to_work()))
   _ = client.post_call(Server.sample.load())
+  _ = client.post_call(Server.notices.change_minutes(2, 12))
   _ = client.post_call(Server.outlook.mine(march(2)))
 
   details = BoatDetails { departs: at("12:00") }

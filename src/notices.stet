@@ -1,10 +1,10 @@
-// The board, and how a dispatcher posts and withdraws its notices.
+// The board, and how a dispatcher posts and withdraws its notices, or changes a delay's minutes.
 import calls
 import time { Date }
 import server/backend { Now, Staff, Tx, User }
 import ../share/clock
 import ../share/line { Boat }
-import ../share/notice { Dates, Effect, Notice, Reason }
+import ../share/notice { Dates, Delay, DelayMinutes, Effect, Notice, Reason, Replaced }
 import ./access
 import ./rulebook
 import ./state { State }
@@ -45,7 +45,7 @@ export mutation post(_: Staff, edit db: State, edit tx: Tx, new: NewNotice) -> I
   }
 
   check_sensible(db, new, clock.today(tx.now))
-  number = db.notices.size() + 1  // No notice is ever removed, so this is free.
+  number = next_number(db)
   NewNotice { effect, dates, reason } = new
   db.notices.insert(number, Notice { number, effect, dates, reason, posted_at: tx.now })
   number
@@ -73,16 +73,56 @@ export mutation withdraw(_: Staff, edit db: State, edit tx: Tx, number: Int) {
   // Riders are never stuck with a notice.
   claim if fails and was is some(it) { rulebook.is_spent(it, today) }
 
-  saved = db.notices.get(number) else fail calls.not_found("There's no such notice.")
-  if saved.withdrawn_at is not none {
-    fail calls.invalid("That notice has already been withdrawn.")
-  }
-
+  saved = unwithdrawn(db, number)
   if not saved.is_in_play(clock.today(tx.now)) {
     fail calls.invalid("That notice has already ended.")
   }
 
   db.notices.put(number, Notice { ..saved, withdrawn_at: tx.now })
+}
+
+// A notice is never reworded, so this withdraws it and posts another, whose number it returns. A
+// form that was opened before some other change then names a withdrawn notice, and is refused.
+export mutation change_minutes(
+  _: Staff,
+  edit db: State,
+  edit tx: Tx,
+  number: Int,
+  minutes: DelayMinutes,
+) -> Int {
+  (saved, today) = (unwithdrawn(db, number), clock.today(tx.now))
+  :delay(delay) = saved.effect else fail calls.invalid("Only a delay has minutes to change.")
+  if saved.status(today) is :ended { fail calls.invalid("That notice has already ended.") }
+  if minutes == delay.minutes {
+    fail calls.invalid("This delay is already {minutes} min.", field: "minutes")
+  }
+
+  eve_minutes = if saved.dates.first < today { delay.minutes } else { saved.replaces?.eve_minutes }
+  successor = Notice {
+    number: next_number(db),
+    effect: :delay(Delay { ..delay, minutes }),
+    dates: Dates { ..saved.dates, first: max(saved.dates.first, today) },
+    reason: saved.reason,
+    posted_at: tx.now,
+    replaces: Replaced { number, eve_minutes },
+  }
+
+  db.notices.put(number, Notice { ..saved, withdrawn_at: tx.now })
+  db.notices.insert(successor.number, successor)
+  successor.number
+}
+
+// No notice is ever removed, so this is free.
+fn next_number(db: State) -> Int { db.notices.size() + 1 }
+
+fn unwithdrawn(db: State, number: Int) -> Notice {
+  saved = db.notices.get(number) else fail calls.not_found("There's no such notice.")
+  if saved.withdrawn_at is none { return saved }
+  if access.is_replaced(db, number) {
+    fail calls.invalid("Someone has already changed that delay's minutes. Look at the board again.")
+  }
+
+  fail calls.invalid("That notice has already been withdrawn.")
 }
 
 fn check_sensible(db: State, new: NewNotice, today: Date) {

@@ -4,6 +4,7 @@ import time { Date }
 import server/backend { Now, Staff, Tx, User }
 import ../share/journey { Journey }
 import ../share/line { BoatNumber, Direction, PierId, WalkMinutes }
+import ../share/notice { DelayMinutes }
 import ./access
 import ./account
 import ./boats { BoatDetails, NumberedBoat, Series }
@@ -78,6 +79,7 @@ pub type Mutation =
   | remove_footpath(PierId, PierId)
   | post(NewNotice)
   | withdraw(Int)
+  | change_minutes(Int, DelayMinutes)
   | load_sample
 
 pub data World { db: State, tx: Tx }
@@ -126,6 +128,9 @@ pub fn mutation_reveals_nothing(
     :post(new) => worlds.agree(user, it => notices.post(staff, edit it.db, edit it.tx, new))
     :withdraw(number) => {
       worlds.agree(user, it => notices.withdraw(staff, edit it.db, edit it.tx, number))
+    }
+    :change_minutes(number, minutes) => {
+      worlds.agree(user, it => notices.change_minutes(staff, edit it.db, edit it.tx, number, minutes))
     }
     :load_sample => worlds.agree(user, it => sample.load(staff, edit it.db, edit it.tx))
   }

@@ -27,14 +27,17 @@ pub PierIndexes is store.Indexes<PierId, Pier> {
   }
 }
 
-// This has the notices that haven't been withdrawn, by the number of their last day.
-pub data NoticeIndexes { last_day: store.Index<Int> }
+// `last_day` has the notices that haven't been withdrawn, by the number of their last day.
+// `replaces` has those that took another's place, by that one's number.
+pub data NoticeIndexes { last_day: store.Index<Int>, replaces: store.Index<Int> }
 
 pub NoticeIndexes is store.Indexes<Int, Notice> {
   fn add_keys(edit self, _number: Int, posted: Notice) {
     if posted.withdrawn_at is none {
       @last_day.add(posted.dates.last?.day_number() else Int.max_value())
     }
+
+    if posted.replaces is some(replaced) { @replaces.add(replaced.number) }
   }
 }
 
@@ -128,6 +131,17 @@ pub State is saved_state.Stored {
 
     kept_wording = tx.keeps_rule("a notice can only be withdrawn, and that's final", only_withdrawn)
     proved require kept_wording
+
+    is_handed_over = notices.all_changes(before.notices, (_, old_notice, new_notice) => {
+      if old_notice is not none { return true }
+      replaced = new_notice?.replaces else return true
+      before.notices.get(replaced.number) is some(was)
+        and was.withdrawn_at is none
+        and notices.get(replaced.number)?.withdrawn_at is not none
+    })
+
+    kept_handover = tx.keeps_rule("a notice is withdrawn just as it's replaced", is_handed_over)
+    proved require kept_handover
 
     not_backdated = notices.all_new_values(
       before.notices,

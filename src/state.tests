@@ -1,7 +1,7 @@
 // These tests break each rule in `State.rules` on purpose. The mutations never do, so nothing else
 // would notice if a rule were weakened or removed.
 import ../share/clock { at, march, work_week }
-import ../share/notice { closed, on }
+import ../share/notice { Replaced, closed, on }
 import ./fixtures { to_work }
 
 const dispatcher = Role.dispatcher.rank()
@@ -90,6 +90,18 @@ test "a notice can only be withdrawn, and that's final" {
   expect not is_allowed("dao", dispatcher, db => db.notices.remove(1))
   expect not is_allowed("dao", dispatcher, db => db.notices.put(1, notice_for(3)))
   expect not is_allowed("dao", dispatcher, db => db.notices.put(2, notice_for(2, number: 2)))
+}
+
+// Notice 1 is standing, notice 2 was withdrawn earlier, and there's no notice 9.
+test "a notice is withdrawn just as it's replaced" {
+  (number, withdraws_first) = (each(1, 2, 9), each(true, false))
+  replaces = Replaced { number, eve_minutes: none }
+  expect (number == 1 and withdraws_first) == is_allowed("dao", dispatcher, db => {
+    db.notices.put(3, Notice { ..notice_for(2, number: 3), replaces })
+    if withdraws_first {
+      db.notices.put(1, Notice { ..notice_for(2), withdrawn_at: now() })
+    }
+  })
 }
 
 test "nobody posts a notice for a day that has passed" {
