@@ -1,6 +1,7 @@
 // Changing a delay's minutes. fixtures.tests has the lettered line.
 import calls { Seen }
 import tasks
+import test_tabs { BrowserTab, css }
 import server/scenarios { TestClient, kill, start, wait }
 import ../share/clock { at, every_day, march }
 import ../share/journey { Journey }
@@ -12,7 +13,7 @@ import ./boats { BoatDetails, NumberedBoat, Series }
 import ./fixtures { pier_c, posted, set_up_lettered_line, to_school }
 import ./journeys
 import ./main { play }
-import ./notices
+import ./notices { NewNotice }
 import ./outlook
 import ./people { invited }
 
@@ -144,15 +145,21 @@ test "a stale change or withdrawal is refused, even if the figure was changed ba
 
 // ## Past midnight
 
+// It's 00:01 on March 2. Each day's journey is on the Boat 5 that set out at 23:55 the night
+// before, which notice 1 has delayed by 30 minutes since March 1.
+fn waiting_for_night_boat() -> (TestClient, TestClient) {
+  (dispatcher, ann) = set_up(Journey { ..to_school(), reaches: at("00:04") })
+  _ = dispatcher.send(Server.boats.add(Series { first: BoatDetails { departs: at("23:55") } }))
+  posted(dispatcher, delayed(5, 30), Dates { first: march(1), last: none })
+  wait(8h + 1m)
+  (dispatcher, ann)
+}
+
 test "a night boat keeps the figure of the day that it set out, until the one withdrawal"
     with scenarios {
   play(() => {
-    // Each day's journey is on the Boat 5 that set out the night before.
-    (dispatcher, ann) = set_up(Journey { ..to_school(), reaches: at("00:04") })
-    _ = dispatcher.send(Server.boats.add(Series { first: BoatDetails { departs: at("23:55") } }))
-    var number = posted(dispatcher, delayed(5, 30), Dates { first: march(1), last: none })
-    wait(8h + 1m)  // It's now 00:01 on March 2.
-    number = changed(dispatcher, number, 12)
+    (dispatcher, ann) = waiting_for_night_boat()
+    var number = changed(dispatcher, 1, 12)
     expect times(ann, day: 2) == "00:35 00:55" and times(ann, day: 3) == "00:17 00:37"
     number = changed(dispatcher, number, 3)
     expect times(ann, day: 2) == "00:35 00:55" and times(ann, day: 3) == "00:08 00:28"
@@ -201,5 +208,183 @@ test "a change is made once and whole, even if the server crashes or its disk fa
     start([])
     expect times(ann) == "08:02 08:22"
     expect changed(dispatcher, 1, 8) fails e and e.message == already_changed
+  })
+}
+
+// ## Through the page
+
+// A field's name ends with its hint.
+const minutes_field = "Minutes late The whole delay, in place of the old figure"
+
+fn open_form(dispatcher: TestClient) -> BrowserTab {
+  desk = dispatcher.open_tab("/notices")
+  desk.click("Change minutes of notice 1")
+  desk
+}
+
+// Returns the messages that the form then shows.
+fn save(desk: BrowserTab, typed: Str) -> List<Text> {
+  desk.type(minutes_field, typed)
+  desk.click("Save")
+  desk.texts(css(".field-error, .form-error"))
+}
+
+fn trip_shown(tab: BrowserTab) -> Text {
+  tab.texts(css(".day[aria-pressed=true] .forecast, .verdict, .punctuality, .figure")).join(" | ")
+}
+
+fn notices_in(tab: BrowserTab, part: Str) -> Text {
+  tab.texts(css("{part} .notice strong, {part} .notice p, {part} .notice small")).join(" | ")
+}
+
+test "a rider's page, the board and the timetable follow a change" with scenarios, test_tabs {
+  play(() => {
+    (dispatcher, ann) = set_up()
+    new = NewNotice { effect: delayed(3, 5), dates: on(2), reason: "Engine trouble" }
+    _ = dispatcher.send(Server.notices.post(new))
+    (tab, desk) = (ann.open_tab("/?day=2027-03-02"), open_form(dispatcher))
+    expect tab.texts(css(".figure")) == ["Boat 3", "07:55", "08:15"]
+    expect notices_in(desk, "dialog")
+      == "Boat 3 delayed 5 min | Engine trouble | Notice 1 · Tue, Mar 2, 2027"
+    expect desk.value(minutes_field) == "5" and desk.count(css("dialog input")) == 1
+
+    expect save(desk, "12") == []
+    wait(5s)
+    expect trip_shown(tab)
+      == "Late | 12 min later than usual | 7 minutes late | Boat 3 | 08:02 | 08:22"
+    expect tab.is_visible("Be at B at 07:30") and tab.is_visible("Board Boat 2 at B")
+    notice = "Boat 3 delayed 12 min | Engine trouble | Notice 2 · Tue, Mar 2, 2027"
+    expect notices_in(tab, ".journey") == notice and notices_in(desk, "#upcoming") == notice
+
+    desk.click("Ended or withdrawn")
+    expect desk.texts(css("#past strong, #past .badge, #past button"))
+      == ["Boat 3 delayed 5 min", "Replaced"]
+    desk.click("Change minutes of notice 2")
+    expect desk.value(minutes_field) == "12"
+
+    tab.visit("/timetable?day=2027-03-02")
+    expect tab.texts(css("td.call"))[8..12] == ["07:52 +12", "08:02 +12", "08:12 +12", "08:22 +12"]
+  })
+}
+
+test "a longer delay can make a rider early, though its reply is lost" with scenarios, test_tabs {
+  play(() => {
+    (dispatcher, ann) = set_up()
+    posted(dispatcher, delayed(2, 10))
+    (tab, desk) = (ann.open_tab("/?day=2027-03-02"), open_form(dispatcher))
+    expect tab.texts(css(".verdict")) == ["As usual"]
+    desk.set_network(:lost_reply(1))
+    expect save(desk, "15") == []
+    wait(45s)
+    expect desk.count(css("dialog")) == 0
+    expect trip_shown(tab)
+      == "Changed | 5 min earlier than usual | "
+        + "On time, with 10 minutes to spare | Boat 2 | 07:45 | 08:05"
+  })
+}
+
+test "the form explains a figure that's refused, and forgets it" with scenarios, test_tabs {
+  play(() => {
+    (dispatcher, ann) = set_up()
+    posted(dispatcher, delayed(3, 5))
+    desk = open_form(dispatcher)
+    expect save(desk, "5") == ["This delay is already 5 min."]
+
+    // The browser has its own words for these.
+    for typed in ["1.5", ""] { expect save(desk, typed).size == 1 }
+    for typed in ["0", "181"] {
+      expect save(desk, typed) == ["Enter a number of minutes from 1 to 180."]
+    }
+
+    desk.click("Cancel")
+    desk.click("Change minutes of notice 1")
+    expect times(ann) == "07:55 08:15" and desk.value(minutes_field) == "5"
+  })
+}
+
+test "a figure that was typed for one delay doesn't turn up in another's form"
+    with scenarios, test_tabs {
+  play(() => {
+    (dispatcher, _) = set_up()
+    for effect in [delayed(3, 5), delayed(4, 5)] { posted(dispatcher, effect) }
+    desk = open_form(dispatcher)
+    desk.type(minutes_field, "99")
+    desk.reload()
+    desk.click("Change minutes of notice 2")
+    expect desk.value(minutes_field) == "5"
+  })
+}
+
+test "an open form is refused once someone else has changed or withdrawn its delay"
+    with scenarios, test_tabs {
+  (withdraws, pause) = (each(false, true), each(0s, 5s))
+  play(() => {
+    (dispatcher, ann) = set_up()
+    posted(dispatcher, delayed(3, 5))
+    (first, second) = (open_form(dispatcher), open_form(invited("dao", :dispatcher).0))
+    if withdraws { dispatcher.send(Server.notices.withdraw(1)) } else { _ = save(first, "12") }
+    wait(pause)
+    for _ in 0..2 {
+      expect save(second, "8") == [if withdraws { already_withdrawn } else { already_changed }]
+    }
+
+    expect times(ann) == if withdraws { "07:50 08:10" } else { "08:02 08:22" }
+  })
+}
+
+test "a dispatcher is told if a delay is changed while they confirm its withdrawal"
+    with scenarios, test_tabs {
+  play(() => {
+    (dispatcher, ann) = set_up()
+    posted(dispatcher, delayed(3, 5))
+    desk = invited("dao", :dispatcher).0.open_tab("/notices")
+    desk.click("Withdraw notice 1")
+    changed(dispatcher, 1, 12)
+    wait(5s)
+    expect desk.is_visible("This page changed before you could answer “Withdraw notice 1?”")
+    expect desk.count(css("dialog")) == 0 and times(ann) == "08:02 08:22"
+  })
+}
+
+test "only a dispatcher has the button, and only for a delay today or to come"
+    with scenarios, test_tabs {
+  play(() => {
+    (dispatcher, ann) = set_up()
+    for day in 1..=4 { posted(dispatcher, delayed(3, 5), on(day)) }
+    for effect in [closed(pier_c), canceled(1)] { posted(dispatcher, effect) }
+    dispatcher.send(Server.notices.withdraw(4))
+    wait(8h)  // Notice 1 has ended, though it can still be withdrawn.
+    desk = invited("dao", :dispatcher).0.open_tab("/notices")
+    desk.click("Ended or withdrawn")
+    expect [1, 2, 3, 4, 5, 6].filter(it => desk.is_visible("Change minutes of notice {it}"))
+      == [2, 3]
+    expect ann.open_tab("/notices").count(css(".notice button")) == 0
+  })
+}
+
+test "a night boat's rider is shown the figure that it keeps" with scenarios, test_tabs {
+  play(() => {
+    (dispatcher, ann) = waiting_for_night_boat()
+    changed(dispatcher, 1, 12)
+    tab = ann.open_tab("/")
+    expect tab.texts(css(".verdict")) == ["30 min later than usual"]
+    expect notices_in(tab, ".journey")
+      == "Boat 5 delayed 12 min | Notice 2 · From Tue, Mar 2, 2027 until further notice | "
+        + "It was 30 min for boats that set out on Mon, Mar 1, 2027."
+  })
+}
+
+test "the buttons are side by side on a phone, and the form fits" with scenarios, test_tabs {
+  play(() => {
+    (dispatcher, _) = set_up()
+    new = NewNotice { effect: all_delayed(180, pier_c), dates: on(1), reason: "W".repeat(200) }
+    _ = dispatcher.send(Server.notices.post(new))
+    desk = dispatcher.open_tab("/notices")
+    desk.resize(320, 800)
+    (change, withdraw) =
+      (desk.bounding_box("Change minutes of notice 1"), desk.bounding_box("Withdraw notice 1"))
+    expect change.y == withdraw.y and change.x >= 0 and withdraw.x + withdraw.width <= 320
+    desk.click("Change minutes of notice 1")
+    for part in ["dialog", "dialog .notice"] { expect not desk.overflows_horizontally(css(part)) }
   })
 }

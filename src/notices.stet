@@ -10,7 +10,14 @@ import ./rulebook
 import ./state { State }
 
 // `past` has those that have ended but are still in play, and then the newest of the rest.
-pub data Board { today: Date, current: List<Notice>, upcoming: List<Notice>, past: List<Notice> }
+// `replaced` has the numbers of those in it that gave way to a new figure.
+pub data Board {
+  today: Date,
+  current: List<Notice>,
+  upcoming: List<Notice>,
+  past: List<Notice>,
+  replaced: List<Int>,
+}
 
 pub data NewNotice { effect: Effect, dates: Dates, reason: Reason = "" }
 
@@ -27,6 +34,7 @@ export query board(_: User, db: State, now: Now) -> Board {
     current: standing.filter(it => it.status(today) is :current).reversed(),
     upcoming: standing.filter(it => it.status(today) is :upcoming).sorted_by(it => it.dates.first),
     past: standing.filter(it => it.status(today) is :ended).reversed() + spent,
+    replaced: spent.map(it => it.number).filter(number => access.is_replaced(db, number)),
   }
 }
 

@@ -130,7 +130,10 @@ pub fn mutation_reveals_nothing(
       worlds.agree(user, it => notices.withdraw(staff, edit it.db, edit it.tx, number))
     }
     :change_minutes(number, minutes) => {
-      worlds.agree(user, it => notices.change_minutes(staff, edit it.db, edit it.tx, number, minutes))
+      worlds.agree(
+        user,
+        it => notices.change_minutes(staff, edit it.db, edit it.tx, number, minutes),
+      )
     }
     :load_sample => worlds.agree(user, it => sample.load(staff, edit it.db, edit it.tx))
   }

@@ -1,4 +1,4 @@
-// Every notice on the line. Dispatchers post and withdraw them here.
+// Every notice on the line. Dispatchers post and withdraw them here, and change a delay's minutes.
 import icons { Icon }
 import widgets/dialog
 import ../../share/line { Line }
@@ -7,6 +7,7 @@ import ../../src/account
 import ../../src/notices
 import ../../src/piers
 import ./layout { Shell }
+import ./minutes_form { MinutesForm }
 import ./notice_card { NoticeCard }
 import ./notice_form { NoticeForm }
 import ./wording
@@ -16,6 +17,9 @@ view BoardScreen() at "/notices" in Shell {
   live board = await Server.notices.board()
   live is_dispatcher = await Server.account.is_dispatcher()
   var is_posting = false
+
+  // This is a copy, so that its form stays open if someone else changes or withdraws the delay.
+  var changing: Notice? = none
 
   <title>"Notices"</title>
   <header>
@@ -29,17 +33,30 @@ view BoardScreen() at "/notices" in Shell {
   if @is_posting {
     <NoticeForm line={@line} today={@board.today} on.close={@is_posting = false}/>
   }
+  if @changing is some(notice) {
+    <MinutesForm line={@line} notice={notice} on.close={@changing = none}/>
+  }
   <div class="columns">
     <div class="wide stack sections">
       <section id="current">
         <h2>"Today"</h2>
         if @board.current.is_empty() { <p class="empty">"There are no notices for today."</p> }
-        <StandingNotices line={@line} standing={@board.current} may_withdraw={@is_dispatcher}/>
+        <StandingNotices
+          line={@line}
+          standing={@board.current}
+          is_dispatcher={@is_dispatcher}
+          on.change_minutes={@changing = value}
+        />
       </section>
       if not @board.upcoming.is_empty() {
         <section id="upcoming">
           <h2>"Coming up"</h2>
-          <StandingNotices line={@line} standing={@board.upcoming} may_withdraw={@is_dispatcher}/>
+          <StandingNotices
+            line={@line}
+            standing={@board.upcoming}
+            is_dispatcher={@is_dispatcher}
+            on.change_minutes={@changing = value}
+          />
         </section>
       }
       if not @board.past.is_empty() {
@@ -49,7 +66,13 @@ view BoardScreen() at "/notices" in Shell {
             for notice in @board.past {
               <NoticeCard line={@line} notice={notice}>
                 <span class="badge">
-                  if notice.withdrawn_at is none { "Ended" } else { "Withdrawn" }
+                  if notice.withdrawn_at is none {
+                    "Ended"
+                  } else if @board.replaced.has(notice.number) {
+                    "Replaced"
+                  } else {
+                    "Withdrawn"
+                  }
                 </span>
                 if @is_dispatcher and notice.is_in_play(@board.today) {
                   <WithdrawButton line={@line} notice={notice}/>
@@ -66,11 +89,29 @@ view BoardScreen() at "/notices" in Shell {
   </div>
 }
 
-view StandingNotices(line: Line, standing: [Notice], may_withdraw: Bool) {
+view StandingNotices(
+  line: Line,
+  standing: [Notice],
+  is_dispatcher: Bool,
+  on.change_minutes: Notice,
+) {
   <ul class="list">
     for notice in standing {
       <NoticeCard line={line} notice={notice}>
-        if may_withdraw { <WithdrawButton line={line} notice={notice}/> }
+        if is_dispatcher {
+          <span class="row">
+            if notice.effect is :delay(_) {
+              <button
+                class="small"
+                aria-label="Change minutes of notice {notice.number}"
+                on.click={on.change_minutes(notice)}
+              >
+                "Change minutes"
+              </button>
+            }
+            <WithdrawButton line={line} notice={notice}/>
+          </span>
+        }
       </NoticeCard>
     }
   </ul>

@@ -16,6 +16,12 @@ pub view NoticeCard(line: Line, notice: Notice, children: view()) {
       <strong>{wording.headline(line, notice.effect)}</strong>
       if not notice.reason.is_blank() { <p>{notice.reason}</p> }
       <small class="muted">"Notice {notice.number} · {wording.dates_text(notice.dates)}"</small>
+      if notice.replaces?.eve_minutes is some(minutes)
+          and notice.dates.first.plus_days(-1) is some(eve) {
+        <small class="muted">
+          "It was {minutes} min for boats that set out on {wording.day_text(eve)}."
+        </small>
+      }
     </div>
     children()
   </li>
