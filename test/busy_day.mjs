@@ -125,6 +125,20 @@ async function manyDelaysAddUp(day) {
   await expectJourneys("many delays add up", day, { boat: 41, minutesLater: 29, blamed, offer });
 }
 
+async function delaysAreChangedOften(day) {
+  let numbers = await post(day, range(2, 30).map((pier) => delay({ matching: {} }, 0, pier)));
+  for (const minutes of [...range(161, 180), 2]) {
+    const successors = [];
+    for (const number of numbers) successors.push(await call("notices/change_minutes", { number, minutes }));
+    numbers = successors;
+  }
+  const offer = { boat: 21, minutesEarlier: 60 };
+  await expectJourneys("delays changed often", day, { boat: 41, minutesLater: 58, blamed: numbers, offer });
+
+  for (const number of numbers) await call("notices/withdraw", { number });
+  await expectJourneys("and withdrawn once", day, { boat: 41, minutesLater: 0, blamed: [], offer: "not_needed" });
+}
+
 const env = { ...process.env, ADMIN_EMAIL: admin.email, ADMIN_PASSWORD: admin.password };
 const server = spawn(process.env.PROGRAM, { env, stdio: "ignore", timeout: 120_000 });
 const stopped = once(server, "exit");
@@ -137,6 +151,7 @@ try {
   await noticesPileUp(1);
   await boatsAreCanceledOneByOne(dayAt(2));
   await manyDelaysAddUp(dayAt(3));
+  await delaysAreChangedOften(dayAt(5));
 } finally {
   server.kill();
   await stopped;
