@@ -14,6 +14,7 @@ import server/private_rows
 import server/saved_state
 import ./access
 import ./journeys
+import ./one_figure
 import ./outlook
 import ./people
 import ./privacy

@@ -98,6 +98,19 @@ export mutation change_minutes(
   number: Int,
   minutes: DelayMinutes,
 ) -> Int {
+  spec was = (old db).notices.row(number)
+  spec day = clock.today((old tx).now)
+  claim succeeds == (was is some(it) and rulebook.may_change(it, day, minutes))
+  claim if fails { identical(db, old db) }
+  claim if succeeds and was is some(it) {
+    db.notices.row(number) == Notice { ..it, withdrawn_at: tx.now }
+      and (old db).notices.row(result) is none
+      and db.notices.row(result) is some(new)
+      and new.number == result
+      and rulebook.is_changed_to(it, day, minutes, new)
+      and db.differs_only_in_notices(old db, number, result)
+  }
+
   (saved, today) = (unwithdrawn(db, number), clock.today(tx.now))
   :delay(delay) = saved.effect else fail calls.invalid("Only a delay has minutes to change.")
   if saved.status(today) is :ended { fail calls.invalid("That notice has already ended.") }

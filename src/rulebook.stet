@@ -3,7 +3,7 @@
 import time { Date, TimeOfDay }
 import ../share/clock { ClockTime, Minute, Weekday }
 import ../share/line { Direction, Footpath, Line, Pier, PierId }
-import ../share/notice { Boats, Dates, Delay, Hours, Notice }
+import ../share/notice { Boats, Dates, Delay, DelayMinutes, Hours, Notice }
 import ../share/trip { Sailing, Stop, Trip }
 import ./earlier { Advice, Leeway, Offer }
 import ./planner { Request }
@@ -61,17 +61,30 @@ pub spec fn earliest_in_play(today: Date) -> Int { today.day_number() - 1 }
 pub spec fn falls_in(at: Minute, dates: Dates, hours: Hours?) -> Bool {
   at >= dates.first.day_number() * 1440
     and (if dates.last is some(last) { at < (last.day_number() + 1) * 1440 })
-    and (if hours is some(part) {
-      part.from.hour * 60 + part.from.minute
-        <= at.floor_mod(1440)
-        <= part.until.hour * 60 + part.until.minute
-    })
+    and is_in_hours(at, hours)
+}
+
+spec fn is_in_hours(at: Minute, hours: Hours?) -> Bool {
+  if hours is some(part) {
+    part.from.hour * 60 + part.from.minute
+      <= at.floor_mod(1440)
+      <= part.until.hour * 60 + part.until.minute
+  }
 }
 
 pub spec fn names(boats: Boats, dates: Dates, sailing: Sailing) -> Bool {
+  falls_in(sailing.departs, dates, none) and names_on_any_day(boats, sailing)
+}
+
+spec fn names_on_eve(boats: Boats, dates: Dates, sailing: Sailing) -> Bool {
+  midnight = dates.first.day_number() * 1440
+  midnight - 1440 <= sailing.departs < midnight and names_on_any_day(boats, sailing)
+}
+
+spec fn names_on_any_day(boats: Boats, sailing: Sailing) -> Bool {
   match boats {
-    :numbered(numbers) => falls_in(sailing.departs, dates, none) and numbers.has(sailing.boat)
-    :matching(filter) => falls_in(sailing.departs, dates, filter.hours)
+    :numbered(numbers) => numbers.has(sailing.boat)
+    :matching(filter) => is_in_hours(sailing.departs, filter.hours)
       and (filter.direction is none or filter.direction == sailing.direction)
   }
 }
@@ -99,10 +112,6 @@ pub spec fn delay_by(line: Line, notice: Notice, sailing: Sailing, pier: Pier) -
   if names_on_eve(delay.boats, notice.dates, sailing) { eve_minutes } else { 0 }
 }
 
-spec fn names_on_eve(boats: Boats, dates: Dates, sailing: Sailing) -> Bool {
-  dates.first.plus_days(-1) is some(eve) and names(boats, Dates { first: eve, last: eve }, sailing)
-}
-
 // It can no longer affect anyone: it's withdrawn, or it names no boat that may still be running and
 // closes no pier from today on.
 pub spec fn is_spent(notice: Notice, today: Date) -> Bool {
@@ -121,6 +130,23 @@ pub spec fn is_spent(notice: Notice, today: Date) -> Bool {
 pub spec fn names_pier(notice: Notice, pier: PierId) -> Bool {
   (notice.effect is :closure(closure) and closure.pier == pier)
     or (notice.effect is :delay(delay) and delay.from_pier == pier)
+}
+
+// ## Changing a delay's minutes
+
+pub spec fn may_change(notice: Notice, today: Date, minutes: DelayMinutes) -> Bool {
+  is_standing(notice, today.day_number())
+    and notice.effect is :delay(delay)
+    and delay.minutes != minutes
+}
+
+pub spec fn is_changed_to(was: Notice, today: Date, minutes: DelayMinutes, new: Notice) -> Bool {
+  :delay(delay) = was.effect else return false
+  new.effect == :delay(Delay { ..delay, minutes })
+    and new.dates.first == (if today < was.dates.first { was.dates.first } else { today })
+    and new.dates.last == was.dates.last
+    and new.reason == was.reason
+    and new.withdrawn_at is none
 }
 
 // ## What they say together

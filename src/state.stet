@@ -183,3 +183,9 @@ pub spec fn State.differs_only_in_notice(self, before: State, number: Int) -> Bo
   @notices.differs_only_at(before.notices, number)
     and identical(self, State { ..before, notices: @notices })
 }
+
+pub spec fn State.differs_only_in_notices(self, before: State, one: Int, other: Int) -> Bool {
+  identical(self, State { ..before, notices: @notices }) and every number: Int {
+    number == one or number == other or identical(@notices.row(number), before.notices.row(number))
+  }
+}

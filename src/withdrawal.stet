@@ -2,6 +2,7 @@
 import time { Date }
 import server/backend { Now, Staff, Tx, User }
 import ../share/clock
+import ../share/notice { DelayMinutes }
 import ./access
 import ./notices { NewNotice }
 import ./outlook
@@ -56,6 +57,40 @@ pub fn restores_the_outlook(
   proof same_standing(db, original, clock.today(now).day_number() - 1)
   shown = outlook.mine(rider, db, now, wanted) catch _ { return proof_only(false) }
   expected = outlook.mine(rider, original, now, wanted) catch _ { return proof_only(false) }
+  proof_only(identical(shown, expected))
+}
+
+// Changing a delay and then withdrawing it leaves each rider with the outlook that they'd have if
+// it weren't there at all. Any notice that it replaced before is withdrawn, and so leaves no trace.
+pub fn one_withdrawal_is_enough(
+  edit db: State,
+  edit changing: Tx,
+  edit withdrawing: Tx,
+  dispatcher: Staff,
+  number: Int,
+  minutes: DelayMinutes,
+  rider: User,
+  now: Now,
+  wanted: Date?,
+) -> ProofOnly<Bool> fails nothing {
+  proved require db.is_valid()
+  claim result
+
+  var unposted = copy db
+
+  // allow(lost-edit): this world is only for comparison.
+  unposted.notices.remove(number)
+  latest = notices.change_minutes(dispatcher, edit db, edit changing, number, minutes) catch _ {
+    return proof_only(true)
+  }
+
+  notices.withdraw(dispatcher, edit db, edit withdrawing, latest) catch _ {
+    return proof_only(true)
+  }
+
+  proof same_standing(db, unposted, clock.today(now).day_number() - 1)
+  shown = outlook.mine(rider, db, now, wanted) catch _ { return proof_only(false) }
+  expected = outlook.mine(rider, unposted, now, wanted) catch _ { return proof_only(false) }
   proof_only(identical(shown, expected))
 }
 
