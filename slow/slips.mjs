@@ -33,7 +33,7 @@ const slips = [
   ["every closure is blamed", "prove run",
     "src/replay.stet", "it => blamed.has", "it => it.effect is :closure(_) or blamed.has"],
   ["a withdrawal does nothing to an upcoming notice", "prove withdraw",
-    "src/notices.stet", "  db.notices.put(", "  if saved.dates.first > clock.today(tx.now) { return }\n  db.notices.put("],
+    "src/notices.stet", "  if not saved.is_in_play(", "  if saved.dates.first > clock.today(tx.now) { return }\n  if not saved.is_in_play("],
   ["the outlook uses withdrawn notices", "prove mine",
     "src/outlook.stet", "access.standing_notices(db, clock.today(now).day_number() - 1)", "access.newest_notices(db, 99)"],
   ["the outlook counts withdrawn notices", "prove is_as_if_never_posted",
@@ -67,6 +67,18 @@ const slips = [
     "src/outlook.stet", "advise(line, notices,", "advise(line, shown.causes,"],
   ["a day with no minutes to spare is late", "prove forecast_one",
     "src/outlook.stet", "spare < 0", "spare <= 0"],
+
+  // The claims on changing a delay's minutes rule these out.
+  ["a changed delay keeps both figures", "prove change_minutes",
+    "src/notices.stet", "db.notices.put(number, Notice { ..saved, withdrawn_at: tx.now })\n  db.notices.insert", "db.notices.insert"],
+  ["a changed delay begins too soon", "prove change_minutes",
+    "src/notices.stet", "max(saved.dates.first, today)", "today"],
+  ["a changed delay gives a night boat the new figure", "prove never_both_or_neither",
+    "src/notices.stet", "{ delay.minutes } else", "{ minutes } else"],
+  ["a twice changed delay gives a night boat neither figure", "prove never_both_or_neither",
+    "src/notices.stet", "saved.replaces?.eve_minutes", "none"],
+  ["a changed delay isn't blamed for a night boat", "prove concerns",
+    "src/planner.stet", "figure_for(sailing, notice, delay) is not none", "is_among(sailing, delay.boats, notice.dates)"],
 
   // These rules are only tested.
   ["a new journey overwrites another", "test src/journeys.tests",
