@@ -4,6 +4,8 @@ A disruption board for one canal boat line in Bangkok. A dispatcher enters the p
 
 A rider can also say when they must arrive, and how much earlier they can come. If they'd be late or have no boat, they're offered the latest start that gets them there on time, or else the one that comes closest.
 
+A dispatcher can change a delay's minutes in one step. That replaces its notice with a new one, from today on.
+
 It has two limits:
 - **Every trip has a boat.** A rider whose pier is closed may be sent the long way round, or told that there's no boat, though a footpath joins their two piers.
 - **The next day's boats aren't offered.** A rider who reaches the pier at 23:55 isn't told of the 00:05 boat.
@@ -37,10 +39,13 @@ And these of the server:
 - Its offer and its minutes to spare follow from those same notices, the rider's saved settings and the current minute in Bangkok. A day off, or a journey whose pier was removed, gets neither.
 - A withdrawal succeeds for any notice that could still affect a rider, and changes that notice and nothing else. Every rider's outlook, offers included, is then exactly what it would be without that notice. Posting one and withdrawing it brings back the outlook that they had.
 - A pier isn't removed while such a notice names it.
+- A change of minutes succeeds just for a delay that hasn't ended or been withdrawn, and a figure that it doesn't already have. It withdraws that notice, posts one with the same boats, pier, last day and reason, and changes nothing else. A change that's refused changes nothing.
+- Wherever that delay held up one of yesterday's boats or a later one, it then counts exactly one figure: the new one from today, or from its first day if that's ahead, and the old one for yesterday's boats. It holds up no others.
+- Changing a delay and then withdrawing it leaves every rider's outlook as it would be without that delay, however often it had been changed before.
 - A notice is saved as it was posted. It's never reworded, erased or brought back, and never begins before that day in Bangkok.
 - The timetable has the day's boats, and gives their times, cancellations and closed piers by the same rules.
 - No reply or refusal depends on another rider's journeys or their settings, and saving, changing or removing a journey changes none of the app's data but that rider's journeys. An edit or a removal changes just the journey that it names. No mutation changes someone else's journey, and only one function can look inside one, for its owner alone.
-- Only a dispatcher or an admin changes the line, or posts or withdraws a notice. A removed pier's id or boat's number is never used again.
+- Only a dispatcher or an admin changes the line, or posts, replaces or withdraws a notice. A removed pier's id or boat's number is never used again.
 
 Where the proofs stop:
 - They cover calls that return, and trust Stet's libraries, including its store and that sign-in finds the right user. They end at an export's result, so none covers the page.
@@ -49,7 +54,7 @@ Where the proofs stop:
 - If several sets of notices would explain a trip, they don't say which is chosen.
 
 ## What's checked at run time
-A change is refused if it would save a notice under another's number, give two piers one name or place, or let a rider set someone else's name. So is a journey whose time to arrive by isn't after its rider reaches the pier, or whose minutes earlier aren't 0 to 180.
+A change is refused if it would save a notice under another's number, give two piers one name or place, or let a rider set someone else's name. So is a journey whose time to arrive by isn't after its rider reaches the pier, or whose minutes earlier aren't 0 to 180, and a delay that isn't 1 to 180 whole minutes.
 
 ## What's only tested
 `stet test --thorough --scripts` covers the rest:
@@ -57,7 +62,8 @@ A change is refused if it would save a notice under another's number, give two p
 - That closing a pier which is merely passed doesn't change which start is offered.
 - That journeys, piers, footpaths and boats are saved as they were entered, that a rider gets all of their journeys back, and when one of those or a new notice is refused.
 - That a journey which is sent without the two settings gets their defaults. For journeys that were saved without them, `stet check` compares the types with saved/, and no test opens an old store.
-- The board's lists, the order of journeys, the count of notices, which day the timetable shows, "This boat has left", and marking each day of the week by its worst journey.
+- The reason that a dispatcher is given when a change or a withdrawal is refused.
+- The board's lists and badges, the order of journeys, the count of notices, which day the timetable shows, "This boat has left", and marking each day of the week by its worst journey.
 - That the exports for accounts give no journey away. A scene is played with one and without, and with different settings, and all that an admin, another rider and a visitor are sent is compared.
 - That ten journeys are replayed in good time, each allowing 180 minutes, on a large line with hundreds of notices.
 - Everything on the page, as well as stale screens, lost replies, two dispatchers or devices at once, crashes and restarts.
@@ -65,7 +71,7 @@ A change is refused if it would save a notice under another's number, give two p
 slow/slips.mjs makes deliberate mistakes in a clone, and fails unless a proof or a test notices each one. It takes some minutes.
 
 ## Reading the code
-NOTES.md has the rules. share/ has the types that the server and the page both use. In src/, start with rulebook.stet, then sailings, planner, replay and earlier.stet, which are pure functions, and then state and access.stet. withdrawal and privacy.stet hold proofs that compare two runs. The screens are in site/src/.
+NOTES.md has the rules. share/ has the types that the server and the page both use. In src/, start with rulebook.stet, then sailings, planner, replay and earlier.stet, which are pure functions, and then state and access.stet. withdrawal, one_figure and privacy.stet hold proofs that compare two runs. The screens are in site/src/.
 
 The page uses Stet's look, data table, dialogs, toasts, tabs, MultiSelect and icons. These parts were left out:
 - extra/sortable, since a pier's minutes already fix its place, and a drag couldn't say what they become.
