@@ -19,14 +19,18 @@ Open http://127.0.0.1:8081 and sign in. Enter your own piers and boats, or press
 Anyone can join as a rider, with a code that's mailed to them, and `stet run` prints that mail. An admin appoints dispatchers under Your account, then People. Admins can demote or disable each other.
 
 ## What's proved
-`stet prove --thorough` shows these of the planner, for any line and notices. They're stated by src/rulebook.stet, which calls none of the app's code.
-- A suggested trip never boards or lands at a pier that's closed at that minute.
+`stet prove --thorough` shows these of a suggested trip, for any line and notices. They're stated by src/rulebook.stet, which calls none of the app's code.
+- It never boards or lands at a pier that's closed at that minute.
 - It's on a boat from the timetable that goes the rider's way and isn't canceled, at that boat's times with its delays added, and the rider can reach it in time.
+- Its boat sets out on that day or the day before, and hasn't yet passed the rider's own pier when they get there. So nobody is sent after a boat, even one that they could outwalk.
 - It uses the rider's own pier unless that's closed when the boat comes, and then one that's a footpath away, with that footpath's minutes.
-- No other such trip arrives sooner, and ties go as NOTES.md says. A rider is only told that there's no boat if there's no such trip.
-- A closure changes nothing if it spares the trip's two stops, and the rider's own piers whenever a boat going their way is there. That holds whatever else is closed, and in any order of the notices.
-- A changed trip is blamed on a set of notices that explains it with none to spare, on any other that could stand in for one of them, on any whose withdrawal would change it, and on no others. An unchanged trip is blamed on none.
-- A closure is only blamed if it's at the rider's own pier, or a footpath from an own pier that a notice closes. Then that notice is blamed too, or else withdrawing the closure would change the trip.
+- Of the trips that keep those four rules, none arrives sooner, and ties go as NOTES.md says. A rider is only told that there's no boat if no trip keeps them.
+- Closing a pier doesn't change the trip, unless it's closed just as the rider would board or land there, or it's one of their own and is closed when a boat going their way comes. That holds whatever else is closed, and in any order of the notices.
+
+These of the notices that are blamed:
+- An unchanged trip is blamed on none.
+- A changed trip is blamed on a set that explains it with none to spare. It's also blamed on any notice that could stand in for one of those, or whose withdrawal would change the trip, and on no others.
+- A closure is only blamed if it's of the rider's own pier, or of one that's a footpath from an own pier that another notice closes. In the second case, either that other notice is blamed too, or withdrawing the closure would change the trip.
 
 These of an earlier start:
 - It's offered just when NOTES.md says, and is the allowed start that its rules choose, with the right minutes earlier and minutes late.
@@ -34,24 +38,32 @@ These of an earlier start:
 - Nobody is told to come earlier than they need to. From any later minute, every trip is late, and arrives after the one that's offered.
 - Nobody is told that coming earlier won't help if any allowed start has a trip that arrives sooner.
 
-And these of the server:
-- Each journey in a rider's outlook is replayed that way, for the day that they asked for, on the saved line and under just the notices that haven't been withdrawn, each once. Those that ended before yesterday are left out, and can't touch a boat that the rider could take.
-- Its offer and its minutes to spare follow from those same notices, the rider's saved settings and the current minute in Bangkok. A day off, or a journey whose pier was removed, gets neither.
-- A withdrawal succeeds for any notice that could still affect a rider, and changes that notice and nothing else. Every rider's outlook, offers included, is then exactly what it would be without that notice. Posting one and withdrawing it brings back the outlook that they had.
-- A pier isn't removed while such a notice names it.
-- A change of minutes succeeds just for a delay that hasn't ended or been withdrawn, and a figure that it doesn't already have. It withdraws that notice, posts one with the same boats, pier, last day and reason, and changes nothing else. A change that's refused changes nothing.
-- Wherever that delay held up one of yesterday's boats or a later one, it then counts exactly one figure: the new one from today, or from its first day if that's ahead, and the old one for yesterday's boats. It holds up no others.
-- Changing a delay and then withdrawing it leaves every rider's outlook as it would be without that delay, however often it had been changed before.
-- A notice is saved as it was posted. It's never reworded, erased or brought back, and never begins before that day in Bangkok.
+These of changing a delay's minutes:
+- It succeeds just for a delay that hasn't ended or been withdrawn, and a figure that it doesn't already have. A change that's refused changes nothing.
+- It withdraws that notice, posts one with the same boats, pier, last day and reason, and changes nothing else.
+- Each boat that the delay held up then counts it exactly once, and no other boat counts it. Boats that set out from today on get the new figure. Yesterday's keep the one that they had, even if they're still running.
+- One withdrawal then leaves every rider's outlook as it would be without that delay, however often it had been changed.
+
+And these of the rest of the server. A rider's outlook is all that they're sent about their journeys: the trips, the notices that are blamed, the offers and the week's marks.
+- Each journey in an outlook is replayed by the rules above, on the saved line, for the day that was asked for, or for today if that day has passed.
+- Each notice that hasn't been withdrawn counts once, and no other counts. Those that ended before yesterday are left out, and can't touch a boat that the rider could take.
+- A journey's offer and its minutes to spare follow from those same notices, the rider's saved settings and the current minute in Bangkok. A day off, or a journey whose pier was removed, gets neither.
+- Any notice that could still affect a rider can be withdrawn, and a pier that it names can't be removed.
+- A withdrawal changes that notice and nothing else. Every rider's outlook is then exactly what it would be without that notice. So posting one and withdrawing it brings back the outlook that they had.
+- A notice is saved as it was posted, and can't begin on a day that has passed in Bangkok. It's never reworded, erased or brought back.
 - The timetable has the day's boats, and gives their times, cancellations and closed piers by the same rules.
-- No reply or refusal depends on another rider's journeys or their settings, and saving, changing or removing a journey changes none of the app's data but that rider's journeys. An edit or a removal changes just the journey that it names. No mutation changes someone else's journey, and only one function can look inside one, for its owner alone.
-- Only a dispatcher or an admin changes the line, or posts, replaces or withdraws a notice. A removed pier's id or boat's number is never used again.
+- No reply or refusal depends on another rider's journeys or their settings. Only one function can look inside a journey, and only for its owner.
+- Nobody changes someone else's journey. Saving, editing or removing one changes none of the app's data but that rider's journeys, and an edit or a removal changes just the one that it names.
+- Only a dispatcher or an admin changes the line, or posts, replaces or withdraws a notice. Who can be given those roles, and by whom, is only tested.
+- A removed pier's id or boat's number is never used again.
 
 Where the proofs stop:
-- They cover calls that return, and trust Stet's libraries, including its store and that sign-in finds the right user. They end at an export's result, so none covers the page.
-- The proof of privacy covers the exports that are listed in src/privacy.stet, which leaves out those for accounts, apart from `my_name`. It says nothing of how long a reply takes. An export that isn't listed can only read its caller's journeys, and only by calling one that is.
+- They say what the server replies, if it does, and nothing of how long that takes. What a form sends and what a screen shows are only tested.
+- They trust Stet's libraries, including its store and that sign-in finds the right user.
+- The proof of privacy covers the calls that are listed in src/privacy.stet, which leaves out those for accounts, apart from `my_name`. A call that isn't listed can only read its caller's journeys, and only through one that is.
 - The proofs that a withdrawal restores the outlook, and that no notice counts twice, rest on each being saved under its number, which is checked at run time.
-- If several sets of notices would explain a trip, they don't say which is chosen.
+- Two notices about the same holdup still add up. Nothing proves that a dispatcher can't report it twice.
+- If several sets of notices would explain a trip, the proofs don't say which is chosen.
 
 ## What's checked at run time
 A change is refused if it would save a notice under another's number, give two piers one name or place, or let a rider set someone else's name. So is a journey whose time to arrive by isn't after its rider reaches the pier, or whose minutes earlier aren't 0 to 180, and a delay that isn't 1 to 180 whole minutes.
