@@ -32,3 +32,23 @@ Already settled, but a rider can still be told "No boat" when there's a way:
 5. A rider who reaches A at 23:55 isn't told of a boat at 00:05.
 
 Two small things: a repeated delay is still refused with "To change it, withdraw it first", which is the habit that "Change minutes" was meant to end. And at 320 px, the clock in that form sits on a row by itself, at the right.
+
+## 2027-01-08, a second review, at 3a7e762
+No new bug was found. The code is the same as for the review above, so its bug still stands.
+
+### What was tried
+- Old data: stores written by 192fa44, 878c798 and 9431998 were opened by this build. Journeys, sessions and notices survived, old journeys got their 60 minutes, and an old delay's minutes could be changed. Each old build then refused the upgraded store.
+- Crashes: 25 kills during some 6,900 changes of minutes always left one standing delay, and lost no change that had been confirmed. A second server on the same folder didn't start. With each data file cut in half in turn, the server either refused to start or still had the last change.
+- Accounts: inviting someone twice, inviting a member, joining while invited, a disabled person's invitation, a reset link used twice, and two admins disabling each other at once (one was left).
+- Privacy outside the listed calls: an admin's live connection neither woke nor changed when a rider saved a journey. Back after signing out showed no journey. Nor did a session that ended under an open editor, after Escape, as a visitor, or once another rider signed in.
+- Chromium, with real keys: half-typed and impossible dates and times, the boat picker, stale pier and boat editors, removing boats after a search, and the timetable as it's scrolled or gains a pier.
+- Load: 500 callers asking for an outlook every two seconds, on the line of 602 boats with 20 notices, each got it within 15 ms. Eight pages open on the slow day above, with one journey each, didn't hold up the dispatcher.
+- 60 random days of up to 150 notices, on that line with 77 footpaths. Ten journeys took at most 0.4 s, and all 443 trips and offers agreed with the timetable.
+
+### For the owner to decide
+An owner could have wanted each of these, so they aren't counted as bugs. The boats are on the ticket's line.
+
+1. **A removed admin can get back in by an invitation that they sent earlier.** An admin invites a second address of their own as an admin, and is then disabled or demoted. The link still works. In the trial, the new account then disabled the admin who had demoted them. People does list the invitation, which can be deleted, but doesn't say who sent it. Neither README.md nor NOTES.md mentions this.
+2. **A boat that's still running after midnight can't be canceled.** Boat 5 sets out at 23:55, and a rider reaches B at 00:03. At 00:01, a cancellation for yesterday is refused. "All boats canceled" for today is accepted, but the rider is still told to board at 00:05, with "Your trip isn't affected." This follows from NOTES.md's rules, and is akin to item 1 above.
+3. **Entering a boat again undoes its cancellation, with no warning.** Cancel Boat 3 for tomorrow, remove it, and add a boat at the same 07:40, as when retyping a timetable. That's Boat 5, so the rider is told "As usual" and to take it, while the board still says "Boat 3 canceled". Removing a pier that a notice names is refused, but removing a boat isn't.
+4. **A notice whose hours match no boat is accepted, with no warning.** A dispatcher who means the boat that's at B at 07:50 cancels those that set out 07:45–07:55. It set out at 07:40, so nothing is canceled and its riders are told "As usual". Naming a boat that doesn't run on those days is refused.
