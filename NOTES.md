@@ -11,6 +11,7 @@ Who may do what:
 - A rider reads the notices and the timetable, and saves, changes and deletes their own journeys.
 - Only a dispatcher changes the piers, the footpaths or the boats, posts or withdraws a notice, or changes a delay's minutes. Dispatchers can also invite and disable riders.
 - An admin is a dispatcher who also gives out roles.
+- Once an admin is disabled or demoted, no invitation that was still waiting makes anyone a dispatcher or an admin.
 
 What a rider can count on:
 - Nobody else sees or changes my journeys, or can tell that I have any. Nor do they learn when I must arrive, how much earlier I can come, or what I'm offered. That includes dispatchers and admins.
@@ -57,6 +58,7 @@ What's saved:
 - A rider can save ten journeys.
 - Until its rider says otherwise, a journey has no time to arrive by, and they can come 60 minutes earlier. That goes for journeys that were saved before there were such settings.
 - The sample line can only be loaded if no pier has ever been entered.
+- Disabling or demoting an admin deletes, in the same step, every unaccepted invitation whose role is then dispatcher or admin, whoever sent it. People warns admins of that. It happens even if that admin was already disabled, but not if they haven't accepted their own invitation.
 
 Changing a delay's minutes:
 - A delay under "Today" or "Coming up" can be given any other figure from 1 to 180 whole minutes, even if its boats have since left the timetable. That figure is the whole of the delay.

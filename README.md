@@ -16,7 +16,7 @@ It has two limits:
 
 Open http://127.0.0.1:8081 and sign in. Enter your own piers and boats, or press "Load a sample line" and save a morning journey from Bang Kapi to Asok. This needs Node 22.15 or later.
 
-Anyone can join as a rider, with a code that's mailed to them, and `stet run` prints that mail. An admin appoints dispatchers under Your account, then People. Admins can demote or disable each other.
+Anyone can join as a rider, with a code that's mailed to them, and `stet run` prints that mail. An admin appoints dispatchers under Your account, then People. Admins can demote or disable each other, which also deletes every unaccepted invitation to be a dispatcher or an admin.
 
 ## What's proved
 `stet prove --thorough` shows these of a suggested trip, for any line and notices. They're stated by src/rulebook.stet, which calls none of the app's code.
@@ -74,6 +74,7 @@ A change is refused if it would save a notice under another's number, give two p
 - That closing a pier which is merely passed doesn't change which start is offered.
 - That journeys, piers, footpaths and boats are saved as they were entered, that a rider gets all of their journeys back, and when one of those or a new notice is refused.
 - That a journey which is sent without the two settings gets their defaults. For journeys that were saved without them, `stet check` compares the types with saved/, and no test opens an old store.
+- That disabling or demoting an admin deletes the waiting invitations to be a dispatcher or an admin, and that no other change to an account deletes any.
 - The reason that a dispatcher is given when a change or a withdrawal is refused.
 - The board's lists and badges, the order of journeys, the count of notices, which day the timetable shows, "This boat has left", and marking each day of the week by its worst journey.
 - That the exports for accounts give no journey away. A scene is played with one and without, and with different settings, and all that an admin, another rider and a visitor are sent is compared.

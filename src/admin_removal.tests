@@ -1,5 +1,6 @@
 // What becomes of the waiting invitations when an admin is disabled or demoted.
 import tasks
+import test_tabs { css }
 import server/scenarios { TestClient, anonymous, checkpoint }
 import ./account { mailed_code, signed_in }
 import ./main { play }
@@ -72,6 +73,21 @@ test "changing anyone else deletes no invitation, and those who have accepted st
     expect listed(first)
       == "Admin admin, bo admin, cy rider, dao dispatcher, "
         + "p dispatcher, q dispatcher, r dispatcher, s rider"
+  })
+}
+
+test "People warns an admin, and then drops the deleted invitations" with scenarios, test_tabs {
+  button = each("Disable bo@example.com", "Make bo@example.com rider")
+  play(() => {
+    tab = four_waiting().0.open_tab("/people")
+    expect tab.texts(css(".alert")) == [
+      "Disabling or demoting an admin also deletes every unaccepted invitation to be a dispatcher "
+        + "or an admin, whoever sent it. Riders' invitations stay.",
+    ]
+    tab.click(button)
+    expect ["p", "q", "r", "s"].filter(it => tab.has_text(css(".list"), "({it}@example.com)"))
+      == ["s"]
+    expect invited("dao", :dispatcher).0.open_tab("/people").count(css(".alert")) == 0
   })
 }
 

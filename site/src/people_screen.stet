@@ -10,6 +10,12 @@ view PeopleScreen() at "/people" in DispatchDesk {
 
   <title>"People"</title>
   <h1>"People"</h1>
+  if @is_admin {
+    <p class="alert warning">
+      "Disabling or demoting an admin also deletes every unaccepted invitation to be a dispatcher "
+      "or an admin, whoever sent it. Riders' invitations stay."
+    </p>
+  }
   <ul class="list">
     for person in @everyone { <PersonRow person={person} is_admin={@is_admin}/> }
   </ul>
