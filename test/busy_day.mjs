@@ -63,14 +63,18 @@ const cancelEach = (first, last) => range(first, last).map((boat) => ({ cancella
 
 const boatBefore = { boat: 40, minutesEarlier: 3 };
 
-async function expectJourneys(title, day, { boat, minutesLater, blamed, offer = boatBefore }) {
+async function journeysInGoodTime(title, day) {
   const start = performance.now();
   const { journeys } = await call("outlook/mine", { wanted: day });
   const ms = Math.round(performance.now() - start);
   console.log(`${title}: ${ms} ms`);
   assert.ok(ms <= longestReplayMs, `${title}: the journeys took too long.`);
   assert.equal(journeys.length, 10);
-  for (const { prospect, advice } of journeys) {
+  return journeys;
+}
+
+async function expectJourneys(title, day, { boat, minutesLater, blamed, offer = boatBefore }) {
+  for (const { prospect, advice } of await journeysInGoodTime(title, day)) {
     const { usual, trip, causes } = prospect.replayed;
     assert.equal(trip.sailing.boat, boat);
     assert.equal(trip.lands.at - usual.lands.at, minutesLater);
@@ -139,6 +143,23 @@ async function delaysAreChangedOften(day) {
   await expectJourneys("and withdrawn once", day, { boat: 41, minutesLater: 0, blamed: [], offer: "not_needed" });
 }
 
+async function riderIsStranded(order, day, arrange) {
+  const delays = range(2, 30).map((pier) => delay({ matching: {} }, 0, pier));
+  const effects = arrange(delays, cancelEach(41, 301));
+  const numbers = await post(day, effects);
+  const journeys = await journeysInGoodTime(`stranded, ${order}`, day);
+  for (const { journey, prospect, advice } of journeys) {
+    const { trip, causes } = prospect.replayed;
+    assert.equal(trip ?? null, null);
+    assert.deepEqual(causes.map((notice) => notice.number), numbers.filter((_, i) => effects[i].cancellation));
+    const offer = advice.come_earlier;
+    assert.equal(offer.minutes_earlier, 30);
+    assert.equal(offer.trip.sailing.boat, 31);
+    assert.equal(offer.trip.lands.at % 1440, 8 * 60 + 29 + (journey.to - 31) * 3);
+  }
+  for (const number of numbers) await call("notices/withdraw", { number });
+}
+
 const env = { ...process.env, ADMIN_EMAIL: admin.email, ADMIN_PASSWORD: admin.password };
 const server = spawn(process.env.PROGRAM, { env, stdio: "ignore", timeout: 120_000 });
 const stopped = once(server, "exit");
@@ -152,6 +173,8 @@ try {
   await boatsAreCanceledOneByOne(dayAt(2));
   await manyDelaysAddUp(dayAt(3));
   await delaysAreChangedOften(dayAt(5));
+  await riderIsStranded("delays first", dayAt(5), (delays, canceled) => [...delays, ...canceled]);
+  await riderIsStranded("cancellations first", dayAt(5), (delays, canceled) => [...canceled, ...delays]);
 } finally {
   server.kill();
   await stopped;
