@@ -39,6 +39,12 @@ test "a trip is blamed on some notices just when it has changed" (seed: u64) {
   }
 }
 
+test "the blame is what planning afresh for each set of notices would give" (seed: u64) {
+  for world in random_worlds(seed) {
+    expect replay.run(world.line, world.notices, world.request).causes == plain_blame(world)
+  }
+}
+
 test "the advice is what trying every minute would give" (seed: u64) {
   for world in random_worlds(seed) {
     found: ModelAdvice = match advice_in(world) {
@@ -77,6 +83,33 @@ test "closing a pier that neither trip uses leaves an offer as it was" (seed: u6
 fn advice_in(world: World) -> Advice {
   World { line, notices, request, leeway } = world
   earlier.advise(line, notices, request, leeway, replay.run(line, notices, request))
+}
+
+// This takes the planner's word for each trip, but none of replay.stet's shortcuts.
+fn plain_blame(world: World) -> List<Notice> {
+  if has_same_trip(world, []) { return [] }
+
+  var needed = copy world.notices
+  loop {
+    before = copy needed
+    for notice in before {
+      fewer = needed.filter(it => it != notice)
+      if has_same_trip(world, fewer) { needed = fewer }
+    }
+
+    if needed == before { break }
+  }
+
+  world.notices.filter(
+    notice => needed.has(notice)
+      or needed.any(one => has_same_trip(world, needed.filter(it => it != one) + [copy notice]))
+      or not has_same_trip(world, world.notices.filter(it => it != notice))
+  )
+}
+
+fn has_same_trip(world: World, notices: [Notice]) -> Bool {
+  best_trip(world.line, notices, world.request)
+    == best_trip(world.line, world.notices, world.request)
 }
 
 // ## The model

@@ -160,8 +160,44 @@ async function riderIsStranded(order, day, arrange) {
   for (const number of numbers) await call("notices/withdraw", { number });
 }
 
+// The same numbers are drawn on every run.
+let seed = 1;
+const between = (low, high) => low + ((seed = (seed * 48271) % 2147483647) % (high - low + 1));
+const oneOf = (items) => items[between(0, items.length - 1)];
+const shuffled = (items) => items.map((item) => [between(0, 1e6), item]).sort((a, b) => a[0] - b[0]).map((it) => it[1]);
+
+const setsOut = (boat) => new Date((297 + 3 * boat) * 60_000).toISOString().slice(11, 16);
+const hoursOf = (first, last) => ({ from: setsOut(first), until: setsOut(last) });
+
+const waysToStop = [
+  (boat) => ({ cancellation: { numbered: [boat] } }),
+  (boat) => ({ cancellation: { numbered: [boat, 301 + boat] } }),
+  (boat) => ({ cancellation: { matching: { hours: hoursOf(boat, boat) } } }),
+  (boat) => ({ closure: { pier: 1, hours: hoursOf(boat, boat) } }),
+];
+
+// Each of these touches most of the stopped boats. No two are alike, since `i` differs.
+const wideNotices = [
+  ["short delays", (i) => delay({ matching: { hours: hoursOf(1, 301 + i) } }, between(0, 2), between(2, 30))],
+  ["long delays", (i) => delay({ matching: { hours: hoursOf(1, 280 - i) } }, between(60, 179), between(2, 30))],
+  ["delays from the start", (i) => delay({ matching: { hours: hoursOf(41, 301 + i) } }, 0)],
+  ["cancellations", (i) => ({ cancellation: { numbered: range(42 + i, 290).filter(() => between(0, 3) > 0) } })],
+  ["closures", (i) => ({ closure: { pier: oneOf([1, 1, between(31, 40)]), hours: hoursOf(42 + i, between(200, 290)) } })],
+];
+
+// Hundreds of boats are stopped one by one, and tens of other notices might each be to blame too.
+// Those are posted first, which is the slowest order, since the later ones are then the needed ones.
+async function drawnDays(day) {
+  for (const [title, wide] of wideNotices) {
+    const stopped = range(41, oneOf([290, 301])).map((boat) => oneOf(waysToStop)(boat));
+    const numbers = await post(day, [...range(1, between(20, 30)).map(wide), ...shuffled(stopped)]);
+    await journeysInGoodTime(`stopped boats and ${title}`, day);
+    for (const number of numbers) await call("notices/withdraw", { number });
+  }
+}
+
 const env = { ...process.env, ADMIN_EMAIL: admin.email, ADMIN_PASSWORD: admin.password };
-const server = spawn(process.env.PROGRAM, { env, stdio: "ignore", timeout: 120_000 });
+const server = spawn(process.env.PROGRAM, { env, stdio: "ignore", timeout: 240_000 });
 const stopped = once(server, "exit");
 try {
   await waitForServer();
@@ -173,8 +209,10 @@ try {
   await boatsAreCanceledOneByOne(dayAt(2));
   await manyDelaysAddUp(dayAt(3));
   await delaysAreChangedOften(dayAt(5));
+  await drawnDays(dayAt(5));
   await riderIsStranded("delays first", dayAt(5), (delays, canceled) => [...delays, ...canceled]);
   await riderIsStranded("cancellations first", dayAt(5), (delays, canceled) => [...canceled, ...delays]);
+  await riderIsStranded("in any order", dayAt(5), (delays, canceled) => shuffled([...delays, ...canceled]));
 } finally {
   server.kill();
   await stopped;
