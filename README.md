@@ -78,7 +78,8 @@ A change is refused if it would save a notice under another's number, give two p
 - The reason that a dispatcher is given when a change or a withdrawal is refused.
 - The board's lists and badges, the order of journeys, the count of notices, which day the timetable shows, "This boat has left", and marking each day of the week by its worst journey.
 - That the exports for accounts give no journey away. A scene is played with one and without, and with different settings, and all that an admin, another rider and a visitor are sent is compared.
-- That ten journeys are replayed in good time, each allowing 180 minutes, on a large line with hundreds of notices.
+- That ten journeys are replayed within ten seconds, each allowing 180 minutes, on a large line with about 300 notices. Most such days take under a second, and the worst that are tested take two to four. Hundreds of separate closures of the rider's own pier, with tens of delays, aren't tested, and can take about ten.
+- Which set of notices is blamed, if several would explain a trip.
 - Everything on the page, as well as stale screens, lost replies, two dispatchers or devices at once, crashes and restarts.
 
 slow/slips.mjs makes deliberate mistakes in a clone, and fails unless a proof or a test notices each one. It takes some minutes.

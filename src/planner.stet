@@ -62,7 +62,30 @@ pub fn depends_on(
   proved require 0 <= index < notices.size and is_best(line, notices, request, best)
   claim result != is_best(line, without(notices, index), request, best)
 
-  var boats =
+  boats = boats_concerned(line, notices, index, request)
+  if boats.is_empty() { return false }
+
+  others = notices[..index] + notices[index + 1..]
+  boats.any(it => rules_out(line, others, request, it, best))
+}
+
+// The boats that a notice concerns. The rest have the same trips without it.
+pub fn boats_concerned(
+  line: Line,
+  notices: [Notice],
+  index: Int,
+  request: Request,
+) -> List<Sailing> {
+  proved require 0 <= index < notices.size
+  claim every sailing in result { rulebook.serves(line, request, sailing) }
+  claim every trip: Trip {
+    if not result.has(trip.sailing) {
+      is_possible(line, notices, request, trip)
+        == is_possible(line, without(notices, index), request, trip)
+    }
+  }
+
+  boats =
     sailings_for(line, request).filter(it => concerns(line, notices, request, notices[index], it))
   prove every trip: Trip {
     if not boats.has(trip.sailing) {
@@ -75,47 +98,45 @@ pub fn depends_on(
     }
   }
 
-  if boats.is_empty() { return false }
-
-  if best is some(trip) { boats.push(trip.sailing) }
-  not is_best_on(line, notices[..index] + notices[index + 1..], request, boats, best)
+  boats
 }
 
-// The caller knows that no other boat has a better trip.
-fn is_best_on(
+// Those of the boats that rule the answer out.
+pub fn ruling_out(
   line: Line,
   notices: [Notice],
   request: Request,
   boats: [Sailing],
   answer: Trip?,
-) -> Bool {
-  proved require every sailing in boats { rulebook.serves(line, request, sailing) }
-  proved require if answer is some(trip) { boats.has(trip.sailing) }
-  proved require every other: Trip {
-    if is_possible(line, notices, request, other) and not boats.has(other.sailing) {
-      answer is some(trip) and is_no_worse(trip, other)
-    }
+) -> List<Sailing> {
+  proved require every boat in boats { rulebook.serves(line, request, boat) }
+  claim every boat in result {
+    boats.has(boat) and is_ruled_out(line, notices, request, boat, answer)
   }
 
-  claim result == is_best(line, notices, request, answer)
-
-  first_in_rank(possible_trips(line, notices, request, boats)) == answer
+  boats.filter(it => rules_out(line, notices, request, it, answer))
 }
 
-// Whether there's a boat to take, and the notice concerns it.
-pub fn touches(
+// Whether this one boat shows that the answer isn't the best: it has a better trip, or the answer
+// is on it and can't be made.
+pub fn rules_out(
   line: Line,
   notices: [Notice],
   request: Request,
-  notice: Notice,
+  sailing: Sailing,
   answer: Trip?,
 ) -> Bool {
-  answer is some(trip) and concerns(line, notices, request, notice, trip.sailing)
+  proved require rulebook.serves(line, request, sailing)
+  claim result == is_ruled_out(line, notices, request, sailing, answer)
+
+  trips = trips_on(line, notices, request, sailing)
+  best = answer else return not trips.is_empty()
+  (best.sailing == sailing and not trips.has(best)) or trips.any(it => rank(it) < rank(best))
 }
 
 // If this is false, the notice makes no difference to any trip on that boat. `notices` say how late
 // the boat is.
-fn concerns(
+pub fn concerns(
   line: Line,
   notices: [Notice],
   request: Request,

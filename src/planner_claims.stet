@@ -120,31 +120,47 @@ spec fn leaves_open(
   }
 }
 
-// A notice can't move a rider from one boat to another unless it acts on one of them.
-pub proof fn untouched_answer_stays(
+pub spec fn is_ruled_out(
   line: Line,
+  notices: [Notice],
+  request: Request,
+  sailing: Sailing,
+  answer: Trip?,
+) -> Bool {
+  opaque
+
+  (answer is some(best)
+      and best.sailing == sailing
+      and not is_possible(line, notices, request, best))
+    or any other: Trip {
+      other.sailing == sailing
+        and is_possible(line, notices, request, other)
+        and not (answer is some(best) and is_no_worse(best, other))
+    }
+}
+
+// A boat that rules an answer out still does, after a notice that leaves that boat alone.
+pub proof fn still_ruled_out(
+  line: Line,
+  before: [Notice],
   after: [Notice],
   index: Int,
   request: Request,
-  was: Trip?,
+  sailing: Sailing,
   answer: Trip?,
 ) {
-  require 0 <= index < after.size and is_best(line, without(after, index), request, was)
-  require if was is some(trip) {
-    leaves_alone(line, without(after, index), request, after[index], trip.sailing)
-  }
+  require 0 <= index < after.size and before == without(after, index)
+  require is_ruled_out(line, before, request, sailing, answer)
+  require leaves_alone(line, before, request, after[index], sailing)
+  claim not is_best(line, after, request, answer)
 
-  require if answer is some(trip) {
-    leaves_alone(line, without(after, index), request, after[index], trip.sailing)
+  prove every trip: Trip {
+    if trip.sailing == sailing {
+      is_possible(line, after, request, trip) == is_possible(line, before, request, trip)
+    }
+  } by {
+    if trip.sailing == sailing { untouched_trip_stays(line, after, index, request, trip) }
   }
-
-  claim if is_best(line, after, request, answer) {
-    is_best(line, without(after, index), request, answer)
-  }
-
-  // Both trips are possible either way, so each is no worse than the other.
-  if was is some(trip) { untouched_trip_stays(line, after, index, request, trip) }
-  if answer is some(trip) { untouched_trip_stays(line, after, index, request, trip) }
 }
 
 proof fn untouched_trip_stays(

@@ -5,7 +5,7 @@ part replay_claims
 import ../share/line { Line }
 import ../share/notice { Notice }
 import ../share/trip { Trip }
-import ./planner { Request, best_trip, touches }
+import ./planner { Request, best_trip, concerns, rules_out }
 import ./rulebook { explains, is_best, is_decisive, shares_blame, swapped, without }
 
 // A trip is none if there's no boat to take.
@@ -159,59 +159,61 @@ fn stand_ins(
     result.has(notice) == shares_blame(line, needed, request, trip, notice)
   }
 
-  spares = notices.filter(it => not needed.has(it))
-  var found: List<Notice> = needed
+  var spares = notices.filter(it => not needed.has(it))
   prove every notice in needed { shares_blame(line, needed, request, trip, notice) }
   for index in 0..needed.size {
-    invariant every notice in needed { found.has(notice) }
-    invariant every notice in spares {
-      found.has(notice)
-        == any i in 0..index { is_best(line, swapped(needed, i, notice), request, trip) }
+    invariant every notice in notices {
+      spares.has(notice)
+        != (needed.has(notice)
+          or any i in 0..index { is_best(line, swapped(needed, i, notice), request, trip) })
     }
 
-    found.append(stand_ins_for(line, spares, needed, index, request, trip))
+    found = stand_ins_for(line, spares, needed, index, request, trip)
+    spares.retain(it => not found.has(it))
   }
 
-  found
+  notices.filter(it => not spares.has(it))
 }
 
+// There can be hundreds of needed notices and hundreds of spares, which is too many pairs to plan
+// the journey for each. So a spare is first tried on just the boats that the needed notice kept
+// from changing the trip.
 fn stand_ins_for(
   line: Line,
-  notices: [Notice],
+  spares: [Notice],
   needed: [Notice],
   index: Int,
   request: Request,
   trip: Trip?,
 ) -> List<Notice> {
   proved require 0 <= index < needed.size
-    and not is_best(line, without(needed, index), request, trip)
-  claim every notice in notices {
+  claim every notice in spares {
     result.has(notice) == is_best(line, swapped(needed, index, notice), request, trip)
   }
 
   others = needed[..index] + needed[index + 1..]
-  rival = best_trip(line, others, request)
-  notices.filter(notice => {
-    // It would have to act on the rider's boat, or on the one that they'd take instead.
-    if not (touches(line, others, request, notice, trip)
-        or touches(line, others, request, notice, rival)) {
-      proof planner.untouched_answer_stays(
+  boats = planner.boats_concerned(line, needed, index, request)
+  in_the_way = planner.ruling_out(line, others, request, boats, trip)
+  var trial: List<Notice> = needed, found = List<Notice>()
+  for spare in spares {
+    // It would have to act on every one of them.
+    if in_the_way.first_where(it => not concerns(line, others, request, spare, it)) is some(boat) {
+      proof planner.still_ruled_out(
         line,
-        swapped(needed, index, notice),
+        others,
+        swapped(needed, index, spare),
         index,
         request,
-        rival,
+        boat,
         trip,
       )
-      return false
+      continue
     }
 
-    leads_to(line, needed[..index] + [copy notice] + needed[index + 1..], request, trip)
-  })
-}
+    trial[index] = spare
+    if in_the_way.any(it => rules_out(line, trial, request, it, trip)) { continue }
+    if best_trip(line, trial, request) == trip { found.push(spare) }
+  }
 
-fn leads_to(line: Line, notices: [Notice], request: Request, trip: Trip?) -> Bool {
-  claim result == is_best(line, notices, request, trip)
-
-  best_trip(line, notices, request) == trip
+  found
 }
