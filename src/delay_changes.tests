@@ -18,14 +18,14 @@ import ./outlook
 import ./people { invited }
 
 // Returns the dispatcher and the rider.
-fn set_up(journey: Journey = to_school()) -> (TestClient, TestClient) {
+pub fn set_up(journey: Journey = to_school()) -> (TestClient, TestClient) {
   (dispatcher, ann) = (set_up_lettered_line(), joined("ann"))
   ann.send(Server.journeys.add(Journey { ..journey, days: every_day }))
   (dispatcher, ann)
 }
 
 // Returns the new notice's number.
-fn changed(dispatcher: TestClient, number: Int, minutes: DelayMinutes) -> ignorable Int {
+pub fn changed(dispatcher: TestClient, number: Int, minutes: DelayMinutes) -> ignorable Int {
   dispatcher.send(Server.notices.change_minutes(number, minutes))
 }
 
@@ -34,7 +34,7 @@ fn all_delayed(minutes: DelayMinutes, from_pier: Int? = none) -> Effect {
 }
 
 // When the rider boards and arrives, on that day of March.
-fn times(rider: TestClient, day: Int = 2) -> Text {
+pub fn times(rider: TestClient, day: Int = 2) -> Text {
   shown = rider.send(Server.outlook.mine(march(day)))
   :replayed(replay) = shown.journeys[0].prospect else panic("not replayed")
   trip = replay.trip else return "no boat"
