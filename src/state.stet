@@ -12,6 +12,7 @@ import ../share/clock
 import ../share/journey { Journey }
 import ../share/line { Boat, BoatNumber, Footpath, Pier, PierId }
 import ../share/notice { Notice }
+import ./access
 import ./roles { Role }
 
 // A form shows the message that follows each `where`.
@@ -118,6 +119,16 @@ pub State is saved_state.Stored {
 
     kept_boat_numbers = tx.keeps_rule("a boat's number is never used again", has_fresh_boats)
     proved require kept_boat_numbers
+
+    has_named_boats = boats.all_changes(before.boats, (_, _, new_boat) => new_boat is not none)
+      or access.notices_in_play(after, clock.today(tx.now)).all(posted => {
+        posted.effect.boat_numbers()
+          .all(number => boats.has(number) or not before.boats.has(number))
+      })
+
+    kept_named_boats =
+      tx.keeps_rule("a notice in play never loses a boat that it names", has_named_boats)
+    proved require kept_named_boats
 
     is_same_board = notices.all_changes(before.notices, (_, _, _) => false)
     kept_board =

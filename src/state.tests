@@ -1,7 +1,7 @@
 // These tests break each rule in `State.rules` on purpose. The mutations never do, so nothing else
 // would notice if a rule were weakened or removed.
 import ../share/clock { at, march, work_week }
-import ../share/notice { Replaced, closed, on }
+import ../share/notice { Replaced, canceled, closed, delayed, on }
 import ./fixtures { to_work }
 
 const dispatcher = Role.dispatcher.rank()
@@ -75,6 +75,15 @@ test "a boat's number is never used again" {
   expect is_fresh == is_allowed("dao", dispatcher, db => {
     db.boats.put(number, boat_numbered(number))
     db.last_boat_number = last
+  })
+}
+
+test "a notice in play never loses a boat that it names" {
+  (effect, is_named) = each((canceled(1), true), (delayed(1, 5), true), (canceled(2), false))
+  withdrawn_at = each(none, some(now()))
+  expect (is_named and withdrawn_at is none) != is_allowed("dao", dispatcher, db => {
+    db.notices.put(3, Notice { ..notice_for(2, number: 3), effect, withdrawn_at })
+    db.boats.remove(1)
   })
 }
 
