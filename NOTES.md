@@ -30,6 +30,7 @@ What a rider can count on:
 What's saved:
 - A notice is never reworded or erased. It can only be withdrawn, and that's final.
 - Nobody posts a notice for a day that has passed.
+- A notice that can still be withdrawn never loses a boat that it names by number.
 - A journey's time to arrive by, if it has one, is on the same day and later than when its rider reaches the pier. They can come 0 to 180 whole minutes earlier.
 - No two piers share a name or a place on the line.
 
@@ -54,6 +55,7 @@ What's saved:
 - The board lists every notice that can still be withdrawn, and the 20 newest of the rest.
 - Journeys and timetables are shown from today on. A link to an earlier day shows today.
 - A pier can't be removed while it's named by a notice that can still be withdrawn. Riders' journeys never stop that, since it would give them away, so those riders are asked to choose another pier.
+- Removing boats is refused, and none goes, if such a notice names one of them by number. The refusal gives the oldest of those notices. A notice by direction and time stops no removal, and a boat can always be edited.
 - Boats are numbered as they're added, and a number is never used again. No two set out the same way at the same time.
 - A rider can save ten journeys.
 - Until its rider says otherwise, a journey has no time to arrive by, and they can come 60 minutes earlier. That goes for journeys that were saved before there were such settings.

@@ -48,7 +48,7 @@ And these of the rest of the server. A rider's outlook is all that they're sent 
 - Each journey in an outlook is replayed by the rules above, on the saved line, for the day that was asked for, or for today if that day has passed.
 - Each notice that hasn't been withdrawn counts once, and no other counts. Those that ended before yesterday are left out, and can't touch a boat that the rider could take.
 - A journey's offer and its minutes to spare follow from those same notices, the rider's saved settings and the current minute in Bangkok. A day off, or a journey whose pier was removed, gets neither.
-- Any notice that could still affect a rider can be withdrawn, and a pier that it names can't be removed.
+- Any notice that could still affect a rider can be withdrawn, and neither a pier that it names nor a boat that it names by number can be removed. That any other can be is only tested.
 - A withdrawal changes that notice and nothing else. Every rider's outlook is then exactly what it would be without that notice. So posting one and withdrawing it brings back the outlook that they had.
 - A notice is saved as it was posted, and can't begin on a day that has passed in Bangkok. It's never reworded, erased or brought back.
 - The timetable has the day's boats, and gives their times, cancellations and closed piers by the same rules.

@@ -1,9 +1,11 @@
 // The timetable, which a dispatcher enters as a list of boats.
 import calls { Edit, Seen }
-import server/backend { Staff }
+import server/backend { Staff, Tx }
 import ../share/clock { ClockTime, Weekdays }
 import ../share/line { Boat, BoatNumber, Direction }
+import ../share/notice { Notice }
 import ./access
+import ./rulebook
 import ./state { BoatTable, State }
 
 pub data BoatDetails {
@@ -42,14 +44,40 @@ export mutation update(
   details
 }
 
-export mutation remove(_: Staff, edit db: State, seen: Seen<List<NumberedBoat>>) {
+export mutation remove(_: Staff, edit db: State, edit tx: Tx, seen: Seen<List<NumberedBoat>>) {
+  // A notice that can still affect a rider never loses a boat that it names.
+  claim every number: Int {
+    every boat: BoatNumber {
+      if db.notices.row(number) is some(notice)
+          and rulebook.names_boat(notice, boat)
+          and (old db).boats.row(boat) is not none
+          and db.boats.row(boat) is none {
+        rulebook.is_spent(notice, clock.today(tx.now))
+      }
+    }
+  }
+
   numbers = seen.value.map(boat => boat.number)
   seen.check_unchanged(numbers.map(number => NumberedBoat {
     number,
     details: details_of(access.boat(db, number)),
   }))
 
+  check_unnamed(access.notices_in_play(db, clock.today(tx.now)), numbers)
   remove_each(edit db.boats, numbers)
+}
+
+// Entering the boat again would give it a new number, which the notice doesn't name.
+fn check_unnamed(notices: [Notice], numbers: [BoatNumber]) {
+  claim succeeds == every notice in notices {
+    every number in numbers { not rulebook.names_boat(notice, number) }
+  }
+
+  for notice in notices {
+    if notice.effect.boat_numbers().first_where(it => numbers.has(it)) is some(number) {
+      fail calls.invalid("Notice {notice.number} names Boat {number}. Withdraw it first.")
+    }
+  }
 }
 
 fn save_each(edit boats: BoatTable, edit last_number: Int, first: BoatDetails, times: [ClockTime]) {
@@ -60,6 +88,10 @@ fn save_each(edit boats: BoatTable, edit last_number: Int, first: BoatDetails, t
 }
 
 fn remove_each(edit boats: BoatTable, numbers: [BoatNumber]) {
+  claim every number: BoatNumber {
+    numbers.has(number) or identical(boats.row(number), (old boats).row(number))
+  }
+
   for number in numbers { boats.remove(number) }
 }
 

@@ -1,5 +1,4 @@
 // Changing a delay's minutes. fixtures.tests has the lettered line.
-import calls { Seen }
 import tasks
 import test_tabs { BrowserTab, css }
 import server/scenarios { TestClient, kill, start, wait }
@@ -9,7 +8,7 @@ import ../share/notice {
   BoatFilter, Dates, Delay, DelayMinutes, Effect, canceled, closed, delayed, on,
 }
 import ./account { joined }
-import ./boats { BoatDetails, NumberedBoat, Series }
+import ./boats { BoatDetails, Series }
 import ./fixtures { pier_c, posted, set_up_lettered_line, to_school }
 import ./journeys
 import ./main { play }
@@ -79,18 +78,12 @@ test "other delays still add to a changed one, which begins no sooner" with scen
   })
 }
 
-test "a delay can be changed to match another, or once its boat is removed" with scenarios {
+test "a delay can be changed to match another" with scenarios {
   play(() => {
     (dispatcher, ann) = set_up()
     for effect in [delayed(3, 5), delayed(3, 2)] { posted(dispatcher, effect) }
     changed(dispatcher, 1, 2)
     expect times(ann) == "07:54 08:14"
-
-    gone: List<NumberedBoat> = [
-      NumberedBoat { number: 3, details: BoatDetails { departs: at("07:40") } },
-    ]
-    dispatcher.send(Server.boats.remove(Seen.of(gone)))
-    expect changed(dispatcher, 2, 9) == 4
   })
 }
 

@@ -1,15 +1,28 @@
 // A notice and the boats that it's about. fixtures.tests has the lettered line.
-import calls { Seen }
+import calls { Edit, Seen }
+import tasks
+import test_tabs { css }
 import server/scenarios { TestClient, wait }
-import ../share/clock { march }
+import ../share/clock { at }
 import ../share/line { BoatNumber }
-import ../share/notice { canceled, delayed }
-import ./boats { BoatDetails, NumberedBoat }
-import ./delay_changes { set_up, times }
+import ../share/notice { BoatFilter, Boats, Delay, Effect, between, canceled, delayed, on }
+import ./boats { BoatDetails, NumberedBoat, Series }
+import ./delay_changes { changed, set_up, times }
 import ./fixtures { posted }
 import ./main { play }
-import ./notices
+import ./notices { NewNotice }
+import ./people { invited }
 import ./piers
+
+fn setting_out(from: Str, until: Str) -> Boats {
+  :matching(BoatFilter { hours: between(from, until) })
+}
+
+fn five_late(boats: Boats) -> Effect { :delay(Delay { boats, minutes: 5 }) }
+
+fn add_boat(dispatcher: TestClient, details: BoatDetails) {
+  _ = dispatcher.send(Server.boats.add(Series { first: details }))
+}
 
 // ## Removing boats
 
@@ -56,5 +69,58 @@ test "a notice keeps its boat until the day after its last is over" with scenari
     expect remove(dispatcher, [3]) fails e and e.message == names_boat_3
     wait(2m)
     remove(dispatcher, [3])
+  })
+}
+
+test "a boat that a notice names can still be edited" with scenarios {
+  play(() => {
+    (dispatcher, ann) = set_up()
+    posted(dispatcher, delayed(3, 5))
+    change = Edit.of(BoatDetails { departs: at("07:40") }, BoatDetails { departs: at("07:42") })
+    _ = dispatcher.send(Server.boats.update(3, change))
+    expect times(ann) == "07:57 08:17"
+  })
+}
+
+test "a delay by time stops no removal, and holds up a boat that's entered again" with scenarios {
+  play(() => {
+    (dispatcher, ann) = set_up()
+    posted(dispatcher, five_late(setting_out("07:35", "07:45")))
+    expect times(ann) == "07:55 08:15"
+    remove(dispatcher, [3])
+    expect times(ann) == "08:10 08:30"
+    expect changed(dispatcher, 1, 7) == 2
+    add_boat(dispatcher, BoatDetails { departs: at("07:40") })
+    expect boats_left(ann) == [1, 2, 5, 4] and times(ann) == "07:57 08:17"
+  })
+}
+
+test "if a boat is canceled and removed at once, only one of those happens" with scenarios {
+  play(() => {
+    (canceler, remover) = (set_up().0, invited("dao", :dispatcher).0)
+    canceling = Server.notices.post(NewNotice { effect: canceled(3), dates: on(2) })
+    removing = Server.boats.remove(ticked(remover, [3]))
+    simulate(only: [], () => {
+      statuses = tasks.map_index(2, i => if i == 0 {
+        canceler.post_call(canceling).status()
+      } else {
+        remover.post_call(removing).status()
+      })
+
+      expect statuses == if boats_left(remover).has(3) { [200, 400] } else { [404, 200] }
+    })
+  })
+}
+
+test "the page says which notice stops a removal" with scenarios, test_tabs {
+  play(() => {
+    (dispatcher, _) = set_up()
+    posted(dispatcher, canceled(3))
+    tab = dispatcher.open_tab("/boats")
+    for button in ["Select Boat 2", "Select Boat 3", "Remove 2 boats", "Remove"] {
+      tab.click(button)
+    }
+
+    expect tab.is_visible(names_boat_3) and tab.count(css("td.boat")) == 4
   })
 }

@@ -2,7 +2,7 @@
 // this is built. It calls none of the app's code, so a slip there can't change a rule as well.
 import time { Date, TimeOfDay }
 import ../share/clock { ClockTime, Minute, Weekday }
-import ../share/line { Direction, Footpath, Line, Pier, PierId }
+import ../share/line { BoatNumber, Direction, Footpath, Line, Pier, PierId }
 import ../share/notice { Boats, Dates, Delay, DelayMinutes, Hours, Notice }
 import ../share/trip { Sailing, Stop, Trip }
 import ./earlier { Advice, Leeway, Offer }
@@ -130,6 +130,12 @@ pub spec fn is_spent(notice: Notice, today: Date) -> Bool {
 pub spec fn names_pier(notice: Notice, pier: PierId) -> Bool {
   (notice.effect is :closure(closure) and closure.pier == pier)
     or (notice.effect is :delay(delay) and delay.from_pier == pier)
+}
+
+pub spec fn names_boat(notice: Notice, boat: BoatNumber) -> Bool {
+  notice.effect is :cancellation(boats) | :delay(Delay { boats, .. })
+    and boats is :numbered(numbers)
+    and numbers.has(boat)
 }
 
 // ## Changing a delay's minutes
