@@ -3,9 +3,9 @@ import calls { Edit, Seen }
 import tasks
 import test_tabs { css }
 import server/scenarios { TestClient, wait }
-import ../share/clock { at }
+import ../share/clock { at, march }
 import ../share/line { BoatNumber }
-import ../share/notice { BoatFilter, Boats, Delay, Effect, between, canceled, delayed, on }
+import ../share/notice { BoatFilter, Boats, Dates, Delay, Effect, between, canceled, delayed, on }
 import ./boats { BoatDetails, NumberedBoat, Series }
 import ./delay_changes { changed, set_up, times }
 import ./fixtures { posted }
@@ -122,5 +122,41 @@ test "the page says which notice stops a removal" with scenarios, test_tabs {
     }
 
     expect tab.is_visible(names_boat_3) and tab.count(css("td.boat")) == 4
+  })
+}
+
+// ## Notices by direction and time
+
+const no_boat_then =
+  "No boat sets out that way at those times on those days. Go by when it leaves its first pier."
+
+test "a notice by direction and time is refused if no boat sets out then" with scenarios {
+  play(() => {
+    (dispatcher, ann) = set_up()
+    before = ann.send(Server.notices.board())
+    (at_b, toward_a): (Boats, Boats) =
+      (setting_out("07:45", "07:55"), :matching(BoatFilter { direction: :inbound }))
+    for effect in [five_late(at_b), :cancellation(at_b), :cancellation(toward_a)] {
+      expect posted(dispatcher, effect) fails e and e.message == no_boat_then
+    }
+
+    expect ann.send(Server.notices.board()) == before
+    posted(dispatcher, :cancellation(setting_out("07:40", "07:40")))
+    expect times(ann) == "08:10 08:30"
+
+    // A canceled boat still counts.
+    expect posted(dispatcher, five_late(setting_out("07:40", "07:40"))) == 2
+  })
+}
+
+test "a notice by time needs a boat on one of its own days" with scenarios {
+  play(() => {
+    (dispatcher, _) = set_up()
+    add_boat(dispatcher, BoatDetails { departs: at("07:50"), days: [:monday] })
+    effect: Effect = :cancellation(setting_out("07:45", "07:55"))
+    expect posted(dispatcher, effect, Dates { first: march(2), last: march(7) }) fails e
+      and e.message == no_boat_then
+    last = each(some(march(8)), none)
+    expect posted(dispatcher, effect, Dates { first: march(2), last }) == 1
   })
 }
