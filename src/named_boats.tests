@@ -1,14 +1,15 @@
 // A notice and the boats that it's about. fixtures.tests has the lettered line.
 import calls { Edit, Seen }
+import random
 import tasks
 import test_tabs { css }
 import server/scenarios { TestClient, wait }
-import ../share/clock { at, march }
-import ../share/line { BoatNumber }
+import ../share/clock { Weekday, at, march }
+import ../share/line { BoatNumber, Direction }
 import ../share/notice { BoatFilter, Boats, Dates, Delay, Effect, between, canceled, delayed, on }
 import ./boats { BoatDetails, NumberedBoat, Series }
 import ./delay_changes { changed, set_up, times }
-import ./fixtures { posted }
+import ./fixtures { posted, set_up_piers }
 import ./main { play }
 import ./notices { NewNotice }
 import ./people { invited }
@@ -158,5 +159,56 @@ test "a notice by time needs a boat on one of its own days" with scenarios {
       and e.message == no_boat_then
     last = each(some(march(8)), none)
     expect posted(dispatcher, effect, Dates { first: march(2), last }) == 1
+  })
+}
+
+// Four boats each run one way, once a week. March 1 is a Monday.
+test "a notice about boats is accepted just if it touches one" (seed: u64) with scenarios {
+  set_time_limit(2m)
+  play(() => {
+    dispatcher = set_up_piers()
+    var rng = random.new(seed)
+    clocks: [Str] = ["00:00", "07:00", "07:01", "23:59"]
+    boats = clocks.map(it => BoatDetails {
+      direction: Direction.all[rng.below(2)],
+      departs: at(it),
+      days: [Weekday.all[rng.below(7)]],
+    })
+
+    for boat in boats { add_boat(dispatcher, boat) }
+    for _ in 0..20 {
+      (first, length, way) = (1 + rng.below(7), rng.below(9), Direction.all.get(rng.below(3)))
+      ends = [rng.below(4), rng.below(4)].sorted()
+      (which, meant): (Boats, List<BoatDetails>) = match rng.below(4) {
+        0 => (:numbered([ends[0] + 1]), [boats[ends[0]]])
+        1 => (:matching(BoatFilter { direction: way }), boats)
+        else => (
+          :matching(BoatFilter {
+            direction: way,
+            hours: between(clocks[ends[0]], clocks[ends[1]]),
+          }),
+          boats[ends[0]..ends[1] + 1],
+        )
+      }
+
+      touches_one = meant.any(
+        boat => (which is :numbered(_) or way is none or way == boat.direction)
+          and march(first)
+            .through(march(first + length))
+            .any(day => boat.days.has(Weekday.all[(day.day - 1) % 7]))
+      )
+      reply = dispatcher.post_call(Server.notices.post(NewNotice {
+        effect: if rng.below(2) == 0 { :cancellation(which) } else { five_late(which) },
+        dates: Dates {
+          first: march(first),
+          last: if length < 8 { march(first + length) } else { none },
+        },
+      }))
+
+      expect reply.status() == if touches_one { 200 } else { 400 }
+      if touches_one {
+        dispatcher.send(Server.notices.withdraw(reply.body.to_int() else 0))
+      }
+    }
   })
 }

@@ -52,6 +52,11 @@ export mutation post(_: Staff, edit db: State, edit tx: Tx, new: NewNotice) -> I
       and db.differs_only_in_notice(old db, result)
   }
 
+  // Nobody is left thinking that they've warned riders of a boat that isn't in the timetable.
+  claim if succeeds and new.effect is :cancellation(boats) | :delay(Delay { boats, .. }) and boats is :matching(_) {
+    rulebook.names_any_boat(access.whole_line(old db), boats, new.dates)
+  }
+
   check_sensible(db, new, clock.today(tx.now))
   number = next_number(db)
   NewNotice { effect, dates, reason } = new

@@ -76,6 +76,12 @@ pub spec fn names(boats: Boats, dates: Dates, sailing: Sailing) -> Bool {
   falls_in(sailing.departs, dates, none) and names_on_any_day(boats, sailing)
 }
 
+pub spec fn names_any_boat(line: Line, boats: Boats, dates: Dates) -> Bool {
+  any day: Date {
+    any sailing: Sailing { sets_out_on(line, day, sailing) and names(boats, dates, sailing) }
+  }
+}
+
 spec fn names_on_eve(boats: Boats, dates: Dates, sailing: Sailing) -> Bool {
   midnight = dates.first.day_number() * 1440
   midnight - 1440 <= sailing.departs < midnight and names_on_any_day(boats, sailing)
