@@ -51,6 +51,7 @@ What's saved:
 - A closure goes by when the boat really reaches the pier. A cancellation or a delay goes by when the boat is timetabled to set out.
 - A notice's hours apply on each of its days, and can't run past midnight. A closure can be withdrawn until its last day is over. A notice about boats can be for one more day, since they may run past midnight.
 - Posting a notice is refused if a standing one says exactly the same for any of its days, or if it names a boat that runs on none of them.
+- A new cancellation or delay by direction and time is refused unless some boat, canceled or not, is timetabled to set out that way, in those hours, on one of its days. One that's already posted stays if its boats go.
 - In the form, a notice's last day follows its first until the dispatcher enters one.
 - The board lists every notice that can still be withdrawn, and the 20 newest of the rest.
 - Journeys and timetables are shown from today on. A link to an earlier day shows today.

@@ -51,6 +51,7 @@ And these of the rest of the server. A rider's outlook is all that they're sent 
 - Any notice that could still affect a rider can be withdrawn, and neither a pier that it names nor a boat that it names by number can be removed. That any other can be is only tested.
 - A withdrawal changes that notice and nothing else. Every rider's outlook is then exactly what it would be without that notice. So posting one and withdrawing it brings back the outlook that they had.
 - A notice is saved as it was posted, and can't begin on a day that has passed in Bangkok. It's never reworded, erased or brought back.
+- A cancellation or a delay by direction and time is only posted if it covers a boat in the timetable. That none which does is refused for want of one is only tested.
 - The timetable has the day's boats, and gives their times, cancellations and closed piers by the same rules.
 - No reply or refusal depends on another rider's journeys or their settings. Only one function can look inside a journey, and only for its owner.
 - Nobody changes someone else's journey. Saving, editing or removing one changes none of the app's data but that rider's journeys, and an edit or a removal changes just the one that it names.

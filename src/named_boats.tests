@@ -162,6 +162,28 @@ test "a notice by time needs a boat on one of its own days" with scenarios {
   })
 }
 
+test "the form explains hours that match no boat, and keeps them" with scenarios, test_tabs {
+  play(() => {
+    tab = set_up().0.open_tab("/notices")
+    for choice in [
+      "Post a notice",
+      "Canceled boats",
+      "By direction and time",
+      "Only those that set out in certain hours",
+    ] {
+      tab.click(choice)
+    }
+
+    tab.type("From", "07:45")
+    tab.type("Until", "07:55")
+    tab.click("Post")
+    expect tab.texts(css(".form-error")) == [no_boat_then] and tab.count(css(".notice")) == 0
+    tab.type("From", "07:40")
+    tab.click("Post")
+    expect tab.texts(css(".notice strong")) == ["Boats setting out 07:40–07:55 canceled"]
+  })
+}
+
 // Four boats each run one way, once a week. March 1 is a Monday.
 test "a notice about boats is accepted just if it touches one" (seed: u64) with scenarios {
   set_time_limit(2m)

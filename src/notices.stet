@@ -3,10 +3,11 @@ import calls
 import time { Date }
 import server/backend { Now, Staff, Tx, User }
 import ../share/clock
-import ../share/line { Boat }
-import ../share/notice { Dates, Delay, DelayMinutes, Effect, Notice, Reason, Replaced }
+import ../share/line { Boat, Direction, Line }
+import ../share/notice { Boats, Dates, Delay, DelayMinutes, Effect, Notice, Reason, Replaced }
 import ./access
 import ./rulebook
+import ./sailings
 import ./state { State }
 
 // `past` has those that have ended but are still in play, and then the newest of the rest.
@@ -53,7 +54,9 @@ export mutation post(_: Staff, edit db: State, edit tx: Tx, new: NewNotice) -> I
   }
 
   // Nobody is left thinking that they've warned riders of a boat that isn't in the timetable.
-  claim if succeeds and new.effect is :cancellation(boats) | :delay(Delay { boats, .. }) and boats is :matching(_) {
+  claim if succeeds
+      and new.effect is :cancellation(boats) | :delay(Delay { boats, .. })
+      and boats is :matching(_) {
     rulebook.names_any_boat(access.whole_line(old db), boats, new.dates)
   }
 
@@ -170,6 +173,14 @@ fn check_sensible(db: State, new: NewNotice, today: Date) {
     }
   }
 
+  if new.effect is :cancellation(boats) | :delay(Delay { boats, .. })
+      and boats is :matching(_)
+      and not has_sailing(access.whole_line(db), boats, new.dates) {
+    fail calls.invalid(
+      "No boat sets out that way at those times on those days. Go by when it leaves its first pier."
+    )
+  }
+
   // Delays add up, so two dispatchers who reported the same one would double it.
   for other in access.standing_notices(db, new.dates.first.day_number()) {
     if other.effect == new.effect and other.dates.first <= (new.dates.last else other.dates.first) {
@@ -184,4 +195,20 @@ fn runs_during(boat: Boat, dates: Dates) -> Bool {
   last = dates.last else return true
   time.days_between(dates.first, last) >= 6
     or dates.first.through(last).any(day => boat.days.has(clock.weekday(day)))
+}
+
+// The timetable repeats each week, so the first seven days settle it.
+fn has_sailing(line: Line, boats: Boats, dates: Dates) -> Bool {
+  claim if result { rulebook.names_any_boat(line, boats, dates) }
+
+  for offset in 0..7 {
+    day = dates.first.plus_days(offset) else break
+    for direction in Direction.all {
+      if sailings.on_day(line, day, direction).any(it => sailings.is_among(it, boats, dates)) {
+        return true
+      }
+    }
+  }
+
+  false
 }
