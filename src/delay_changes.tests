@@ -78,12 +78,50 @@ test "other delays still add to a changed one, which begins no sooner" with scen
   })
 }
 
-test "a delay can be changed to match another" with scenarios {
+// ## Repeats
+
+const repeats_notice_2 = "Notice 2 already says that. If both are about one holdup, withdraw one."
+
+test "a delay can't be changed to match another" with scenarios {
   play(() => {
     (dispatcher, ann) = set_up()
-    for effect in [delayed(3, 5), delayed(3, 2)] { posted(dispatcher, effect) }
-    changed(dispatcher, 1, 2)
-    expect times(ann) == "07:54 08:14"
+    for effect in [delayed(3, 5), delayed(3, 8)] { posted(dispatcher, effect) }
+    before = ann.send(Server.notices.board())
+    expect changed(dispatcher, 1, 8) fails e and e.message == repeats_notice_2
+    expect ann.send(Server.notices.board()) == before and times(ann) == "08:03 08:23"
+    changed(dispatcher, 1, 7)
+    expect times(ann) == "08:05 08:25"
+  })
+}
+
+test "a delay can match one that's withdrawn, for another day or from another pier" with scenarios {
+  (effect, day, is_withdrawn, trip) = each(
+    (delayed(3, 8), 2, true, "07:58 08:18"),
+    (delayed(3, 8), 3, false, "07:58 08:18"),
+    (delayed(3, 8, from_pier: pier_c), 2, false, "07:58 08:26"),
+  )
+  play(() => {
+    (dispatcher, ann) = set_up()
+    posted(dispatcher, delayed(3, 5))
+    posted(dispatcher, effect, on(day))
+    if is_withdrawn { dispatcher.send(Server.notices.withdraw(2)) }
+    expect changed(dispatcher, 1, 8) == 3 and times(ann) == trip
+  })
+}
+
+test "a repeated delay is to be changed, and any other repeat withdrawn" with scenarios {
+  play(() => {
+    (dispatcher, ann) = set_up()
+    posted(dispatcher, delayed(3, 5))
+    expect posted(dispatcher, delayed(3, 5)) fails e
+      and e.message == "Notice 1 already says that. To change it, use Change minutes."
+    changed(dispatcher, changed(dispatcher, 1, 12), 5)
+    expect times(ann) == "07:55 08:15"
+
+    effect = each(canceled(1), closed(pier_c))
+    posted(dispatcher, effect)
+    expect posted(dispatcher, effect) fails e
+      and e.message == "Notice 4 already says that. To change it, withdraw it first."
   })
 }
 

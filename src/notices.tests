@@ -68,7 +68,7 @@ test "a notice is refused as a repeat just if it shares a day with a standing on
     posted(dispatcher, delay, Dates { first: march(3), last: march(4) })
     for dates in [on(3), on(4), Dates { first: march(2), last: none }] {
       expect posted(dispatcher, delay, dates) fails e
-        and e.message == "Notice 1 already says that. To change it, withdraw it first."
+        and e.message == "Notice 1 already says that. To change it, use Change minutes."
     }
 
     expect posted(dispatcher, delay, on(2)) == 2
