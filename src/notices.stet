@@ -53,6 +53,12 @@ export mutation post(_: Staff, edit db: State, edit tx: Tx, new: NewNotice) -> I
       and db.differs_only_in_notice(old db, result)
   }
 
+  claim every other: Int {
+    if succeeds and (old db).notices.row(other) is some(twin) {
+      not rulebook.already_says(twin, new.effect, new.dates.first, new.dates.last)
+    }
+  }
+
   // Nobody is left thinking that they've warned riders of a boat that isn't in the timetable.
   claim if succeeds
       and new.effect is :cancellation(boats) | :delay(Delay { boats, .. })
@@ -108,7 +114,9 @@ export mutation change_minutes(
 ) -> Int {
   spec was = (old db).notices.row(number)
   spec day = clock.today((old tx).now)
-  claim succeeds == (was is some(it) and rulebook.may_change(it, day, minutes))
+  claim succeeds == (was is some(it) and rulebook.may_change(it, day, minutes) and every other: Int {
+    if (old db).notices.row(other) is some(twin) { not rulebook.would_repeat(it, day, minutes, twin) }
+  })
   claim if fails { identical(db, old db) }
   claim if succeeds and was is some(it) {
     db.notices.row(number) == Notice { ..it, withdrawn_at: tx.now }

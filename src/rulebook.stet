@@ -3,7 +3,7 @@
 import time { Date, TimeOfDay }
 import ../share/clock { ClockTime, Minute, Weekday }
 import ../share/line { BoatNumber, Direction, Footpath, Line, Pier, PierId }
-import ../share/notice { Boats, Dates, Delay, DelayMinutes, Hours, Notice }
+import ../share/notice { Boats, Dates, Delay, DelayMinutes, Effect, Hours, Notice }
 import ../share/trip { Sailing, Stop, Trip }
 import ./earlier { Advice, Leeway, Offer }
 import ./planner { Request }
@@ -144,12 +144,30 @@ pub spec fn names_boat(notice: Notice, boat: BoatNumber) -> Bool {
     and numbers.has(boat)
 }
 
+// Whether it stands, and says just this on one of these days. With no last day, they never end.
+pub spec fn already_says(notice: Notice, effect: Effect, first: Date, last: Date?) -> Bool {
+  notice.withdrawn_at is none
+    and notice.effect == effect
+    and any day: Date { is_from_to(day, first, last) and is_from_to(day, notice.dates.first, notice.dates.last) }
+}
+
+spec fn is_from_to(day: Date, first: Date, last: Date?) -> Bool {
+  first <= day and (if last is some(end) { day <= end })
+}
+
 // ## Changing a delay's minutes
 
 pub spec fn may_change(notice: Notice, today: Date, minutes: DelayMinutes) -> Bool {
   is_standing(notice, today.day_number())
     and notice.effect is :delay(delay)
     and delay.minutes != minutes
+}
+
+// Whether `other` says the same as this delay would, on a day that its new figure would cover.
+pub spec fn would_repeat(notice: Notice, today: Date, minutes: DelayMinutes, other: Notice) -> Bool {
+  :delay(delay) = notice.effect else return false
+  first = if today < notice.dates.first { notice.dates.first } else { today }
+  already_says(other, :delay(Delay { ..delay, minutes }), first, notice.dates.last)
 }
 
 pub spec fn is_changed_to(was: Notice, today: Date, minutes: DelayMinutes, new: Notice) -> Bool {

@@ -154,6 +154,19 @@ pub State is saved_state.Stored {
     kept_handover = tx.keeps_rule("a notice is withdrawn just as it's replaced", is_handed_over)
     proved require kept_handover
 
+    // An older build may have saved two that are alike, so this only looks at new ones.
+    counts_once = notices.all_changes(before.notices, (number, _, new_notice) => {
+      added = new_notice else return true
+      if added.withdrawn_at is not none or added.effect is not :delay(_) { return true }
+      access.standing_notices(after, added.dates.first.day_number()).all(
+        other => other.number == number
+          or other.effect != added.effect
+          or (added.dates.last is some(last) and last < other.dates.first)
+      )
+    })
+
+    tx.guard_rule("a new delay repeats no standing one", counts_once)
+
     not_backdated = notices.all_new_values(
       before.notices,
       it => it.dates.first,

@@ -113,6 +113,20 @@ test "a notice is withdrawn just as it's replaced" {
   })
 }
 
+test "a new delay repeats no standing one" {
+  (day, minutes) = (each(2, 3, 4), each(5, 8))
+  withdrawn_at = each(none, some(now()))
+  expect (day == 3 and minutes == 5 and withdrawn_at is none)
+    != is_allowed("dao", dispatcher, db => {
+      db.notices.put(3, Notice { ..notice_for(3, number: 3), effect: delayed(1, 5) })
+      db.notices.put(4, Notice {
+        ..notice_for(day, number: 4),
+        effect: delayed(1, minutes),
+        withdrawn_at,
+      })
+    })
+}
+
 test "nobody posts a notice for a day that has passed" {
   expect not is_allowed("dao", dispatcher, db => db.notices.put(3, notice_for(1, number: 3)))
 }
