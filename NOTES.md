@@ -1,9 +1,7 @@
 # Notes
 
 ## Open questions
-- Should a delay keep its notice's number when its minutes are changed? For now it gets a new one, since a notice is never reworded.
-- Should a new figure reach a boat that set out yesterday and is still running? For now that boat keeps the old one, since the new one goes from today and a delay goes by when a boat sets out.
-- Should a change be refused if another standing delay already says exactly the same? For now it's accepted and the two add up, though a new notice like that is refused.
+There are none.
 
 ## Rules that always hold
 Who may do what:
@@ -20,7 +18,7 @@ What a rider can count on:
 - I'm never told to take a canceled boat, or one that leaves before I can reach it.
 - I'm shown the trip that arrives first, and I'm only sent on foot if my own pier is closed when that boat comes.
 - When a notice is withdrawn, my arrival time and my offer are what they would be had that notice never been posted, to the minute.
-- When a delay's minutes are changed, my trip counts either the old figure or the new one, never both and never neither. A change that's refused changes nothing.
+- When a delay's minutes are changed, my trip counts either the old figure or the new one, never both and never neither.
 - However often a delay's minutes were changed, one withdrawal leaves my trip as if there had been no such delay.
 - If my trip has changed, I'm shown the notices that changed it, including any whose withdrawal would change it again. If it hasn't, I'm shown none.
 - I'm never told to come earlier than I need to, and never told that it won't help when an allowed start would.
@@ -30,6 +28,8 @@ What a rider can count on:
 What's saved:
 - A notice is never reworded or erased. It can only be withdrawn, and that's final.
 - Nobody posts a notice for a day that has passed.
+- No delay is posted or changed so that it says exactly what another standing one does for any of its days.
+- Whatever is refused changes nothing.
 - A notice that can still be withdrawn never loses a boat that it names by number.
 - A journey's time to arrive by, if it has one, is on the same day and later than when its rider reaches the pier. They can come 0 to 180 whole minutes earlier.
 - No two piers share a name or a place on the line.
@@ -50,7 +50,7 @@ What's saved:
 - Both ends of a notice's hours count, so a pier that's closed "07:00–09:00" is still closed at 09:00.
 - A closure goes by when the boat really reaches the pier. A cancellation or a delay goes by when the boat is timetabled to set out.
 - A notice's hours apply on each of its days, and can't run past midnight. A closure can be withdrawn until its last day is over. A notice about boats can be for one more day, since they may run past midnight.
-- Posting a notice is refused if a standing one says exactly the same for any of its days, or if it names a boat that runs on none of them.
+- Posting a notice is refused if a standing one says exactly the same for any of its days, or if it names a boat that runs on none of them. The dispatcher is told to use Change minutes for a repeated delay, and to withdraw any other repeat first.
 - A new cancellation or delay by direction and time is refused unless some boat, canceled or not, is timetabled to set out that way, in those hours, on one of its days. One that's already posted stays if its boats go.
 - In the form, a notice's last day follows its first until the dispatcher enters one.
 - The board lists every notice that can still be withdrawn, and the 20 newest of the rest.
@@ -65,7 +65,8 @@ What's saved:
 
 Changing a delay's minutes:
 - A delay under "Today" or "Coming up" can be given any other figure from 1 to 180 whole minutes, even if its boats have since left the timetable. That figure is the whole of the delay.
-- A change withdraws the delay's notice and posts another in its place, in one step. The new one has the same boats, pier, last day and reason, and begins today, or on the old one's first day if that's still ahead. The board lists the old one as "Replaced".
+- A change is refused, naming the other notice, if another standing delay has the same boats, pier and minutes on any day that the new figure would cover. As in posting, boats are only the same if they're given in the same way, so "Boat 3" isn't "those that set out 07:35–07:45".
+- A change withdraws the delay's notice and posts another in its place, in one step. The new one has a new number, the same boats, pier, last day and reason, and begins today, or on the old one's first day if that's still ahead. The board lists the old one as "Replaced".
 - Boats that set out before the day of a change keep the figure that they had, until the delay is withdrawn. The new notice gives that figure too.
 - A dispatcher is refused, and told why, if the delay has been changed, withdrawn or has ended since they opened the form. That holds even if it was changed back. A withdrawal of a replaced notice is refused too.
 

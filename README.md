@@ -6,9 +6,10 @@ A rider can also say when they must arrive, and how much earlier they can come. 
 
 A dispatcher can change a delay's minutes in one step. That replaces its notice with a new one, from today on.
 
-It has two limits:
+It has three limits:
 - **Every trip has a boat.** A rider whose pier is closed may be sent the long way round, or told that there's no boat, though a footpath joins their two piers.
 - **The next day's boats aren't offered.** A rider who reaches the pier at 23:55 isn't told of the 00:05 boat.
+- **After midnight, last night's boat can't be canceled, delayed or given a new figure.** A notice goes by the day that a boat sets out, and can't begin on a day that has passed.
 
 ## Starting it
 
@@ -39,7 +40,7 @@ These of an earlier start:
 - Nobody is told that coming earlier won't help if any allowed start has a trip that arrives sooner.
 
 These of changing a delay's minutes:
-- It succeeds just for a delay that hasn't ended or been withdrawn, and a figure that it doesn't already have. A change that's refused changes nothing.
+- It succeeds just for a delay that hasn't ended or been withdrawn, and a figure that it doesn't already have, and that no standing delay gives for the same boats and pier on a day that the new figure would cover. A change that's refused changes nothing.
 - It withdraws that notice, posts one with the same boats, pier, last day and reason, and changes nothing else.
 - Each boat that the delay held up then counts it exactly once, and no other boat counts it. Boats that set out from today on get the new figure. Yesterday's keep the one that they had, even if they're still running.
 - One withdrawal then leaves every rider's outlook as it would be without that delay, however often it had been changed.
@@ -50,7 +51,7 @@ And these of the rest of the server. A rider's outlook is all that they're sent 
 - A journey's offer and its minutes to spare follow from those same notices, the rider's saved settings and the current minute in Bangkok. A day off, or a journey whose pier was removed, gets neither.
 - Any notice that could still affect a rider can be withdrawn, and neither a pier that it names nor a boat that it names by number can be removed. That any other can be is only tested.
 - A withdrawal changes that notice and nothing else. Every rider's outlook is then exactly what it would be without that notice. So posting one and withdrawing it brings back the outlook that they had.
-- A notice is saved as it was posted, and can't begin on a day that has passed in Bangkok. It's never reworded, erased or brought back.
+- A notice is saved as it was posted, and can't begin on a day that has passed in Bangkok. It's never reworded, erased or brought back. None is posted that says exactly what a standing one does for any of its days.
 - A cancellation or a delay by direction and time is only posted if it covers a boat in the timetable. That none which does is refused for want of one is only tested.
 - The timetable has the day's boats, and gives their times, cancellations and closed piers by the same rules.
 - No reply or refusal depends on another rider's journeys or their settings. Only one function can look inside a journey, and only for its owner.
@@ -63,11 +64,11 @@ Where the proofs stop:
 - They trust Stet's libraries, including its store and that sign-in finds the right user.
 - The proof of privacy covers the calls that are listed in src/privacy.stet, which leaves out those for accounts, apart from `my_name`. A call that isn't listed can only read its caller's journeys, and only through one that is.
 - The proofs that a withdrawal restores the outlook, and that no notice counts twice, rest on each being saved under its number, which is checked at run time.
-- Two notices about the same holdup still add up. Nothing proves that a dispatcher can't report it twice.
+- Two notices about the same holdup still add up if they differ in their minutes, their pier or how they give their boats.
 - If several sets of notices would explain a trip, the proofs don't say which is chosen.
 
 ## What's checked at run time
-A change is refused if it would save a notice under another's number, give two piers one name or place, or let a rider set someone else's name. So is a journey whose time to arrive by isn't after its rider reaches the pier, or whose minutes earlier aren't 0 to 180, and a delay that isn't 1 to 180 whole minutes.
+A change is refused if it would save a notice under another's number, add a delay that repeats a standing one, give two piers one name or place, or let a rider set someone else's name. So is a journey whose time to arrive by isn't after its rider reaches the pier, or whose minutes earlier aren't 0 to 180, and a delay that isn't 1 to 180 whole minutes.
 
 ## What's only tested
 `stet test --thorough --scripts` covers the rest:

@@ -109,6 +109,34 @@ test "a delay can match one that's withdrawn, for another day or from another pi
   })
 }
 
+test "only the days that the new figure would cover count toward a repeat" with scenarios {
+  (first, last, is_repeat) = each((1, 1, false), (1, 2, true), (3, 4, true), (4, 4, false))
+  play(() => {
+    (dispatcher, _) = set_up()
+    posted(dispatcher, delayed(3, 5), Dates { first: march(1), last: march(3) })
+    posted(dispatcher, delayed(3, 8), Dates { first: march(first), last: march(last) })
+    wait(8h)  // It's March 2.
+    reply = dispatcher.post_call(Server.notices.change_minutes(1, 8))
+    expect reply.status() == if is_repeat { 400 } else { 200 }
+  })
+}
+
+test "of two delays that are changed to one figure at once, just one is" with scenarios {
+  play(() => {
+    ((dispatcher, ann), (dao, _)) = (set_up(), invited("dao", :dispatcher))
+    for effect in [delayed(3, 5), delayed(3, 2)] { posted(dispatcher, effect) }
+    dispatchers = [dispatcher, dao]
+    simulate(only: [], () => {
+      statuses = tasks.map_index(
+        2,
+        i => dispatchers[i].post_call(Server.notices.change_minutes(i + 1, 8)).status(),
+      )
+      expect statuses.sorted() == [200, 400]
+      expect times(ann) == if statuses[0] == 200 { "08:00 08:20" } else { "08:03 08:23" }
+    })
+  })
+}
+
 test "a repeated delay is to be changed, and any other repeat withdrawn" with scenarios {
   play(() => {
     (dispatcher, ann) = set_up()
@@ -317,9 +345,11 @@ test "a longer delay can make a rider early, though its reply is lost" with scen
 test "the form explains a figure that's refused, and forgets it" with scenarios, test_tabs {
   play(() => {
     (dispatcher, ann) = set_up()
-    posted(dispatcher, delayed(3, 5))
+    posted(dispatcher, delayed(3, 5), Dates { first: march(2), last: march(3) })
+    posted(dispatcher, delayed(3, 8), on(3))
     desk = open_form(dispatcher)
     expect save(desk, "5") == ["This delay is already 5 min."]
+    expect save(desk, "8") == [repeats_notice_2]
 
     // The browser has its own words for these.
     for typed in ["1.5", ""] { expect save(desk, typed).size == 1 }

@@ -114,9 +114,13 @@ export mutation change_minutes(
 ) -> Int {
   spec was = (old db).notices.row(number)
   spec day = clock.today((old tx).now)
-  claim succeeds == (was is some(it) and rulebook.may_change(it, day, minutes) and every other: Int {
-    if (old db).notices.row(other) is some(twin) { not rulebook.would_repeat(it, day, minutes, twin) }
-  })
+  claim succeeds
+    == (was is some(it) and rulebook.may_change(it, day, minutes) and every other: Int {
+      if (old db).notices.row(other) is some(twin) {
+        not rulebook.would_repeat(it, day, minutes, twin)
+      }
+    })
+
   claim if fails { identical(db, old db) }
   claim if succeeds and was is some(it) {
     db.notices.row(number) == Notice { ..it, withdrawn_at: tx.now }
@@ -142,6 +146,13 @@ export mutation change_minutes(
     reason: saved.reason,
     posted_at: tx.now,
     replaces: Replaced { number, eve_minutes },
+  }
+
+  if repeated_by(db, successor.effect, successor.dates) is some(other) {
+    fail calls.invalid(
+      "Notice {other} already says that. If both are about one holdup, withdraw one.",
+      field: "minutes",
+    )
   }
 
   db.notices.put(number, Notice { ..saved, withdrawn_at: tx.now })
@@ -189,14 +200,25 @@ fn check_sensible(db: State, new: NewNotice, today: Date) {
     )
   }
 
-  // Delays add up, so two dispatchers who reported the same one would double it.
-  for other in access.standing_notices(db, new.dates.first.day_number()) {
-    if other.effect == new.effect and other.dates.first <= (new.dates.last else other.dates.first) {
-      fail calls.invalid(
-        "Notice {other.number} already says that. To change it, withdraw it first."
-      )
+  if repeated_by(db, new.effect, new.dates) is some(other) {
+    remedy = if new.effect is :delay(_) { "use Change minutes" } else { "withdraw it first" }
+    fail calls.invalid("Notice {other} already says that. To change it, {remedy}.")
+  }
+}
+
+// The number of a standing notice that says just this on one of these days. Delays add up, so two
+// dispatchers who reported the same one would double it.
+fn repeated_by(db: State, effect: Effect, dates: Dates) -> Int? {
+  claim (result is none) == every other: Int {
+    if db.notices.row(other) is some(twin) {
+      not rulebook.already_says(twin, effect, dates.first, dates.last)
     }
   }
+
+  access.standing_notices(db, dates.first.day_number())
+    .first_where(
+      it => it.effect == effect and it.dates.first <= (dates.last else it.dates.first)
+    )?.number
 }
 
 fn runs_during(boat: Boat, dates: Dates) -> Bool {
