@@ -80,7 +80,17 @@ const slips = [
   ["a changed delay isn't blamed for a night boat", "prove concerns",
     "src/planner.stet", "figure_for(sailing, notice, delay) is not none", "is_among(sailing, delay.boats, notice.dates)"],
 
+  // The claims on a notice and its boats rule these out.
+  ["a named boat is removed on the day after its notice's last", "prove remove",
+    "src/boats.stet", "notices_in_play(db, clock.today(tx.now))", "standing_notices(db, clock.today(tx.now).day_number())"],
+  ["a change is a repeat on a day that has passed", "prove change_minutes",
+    "src/notices.stet", "successor.effect, successor.dates", "successor.effect, saved.dates"],
+
   // These rules are only tested.
+  ["a notice by time misses its seventh day", "test src/named_boats.tests",
+    "src/notices.stet", "offset in 0..7", "offset in 0..6"],
+  ["a removed admin's invitation to be a dispatcher stays", "test src/admin_removal.tests",
+    "src/people.stet", "it.role >= Role.dispatcher", "it.role >= Role.admin"],
   ["a new journey overwrites another", "test src/journeys.tests",
     "src/journeys.stet", "(own.last()?.number else 0) + 1", "own.size + 1"],
   ["a footpath outlives its later pier", "test src/piers.tests",
@@ -90,7 +100,7 @@ const slips = [
   ["the sample loads once the piers are removed", "test src/sample.tests",
     "src/sample.stet", "if db.last_pier_id > 0", "if db.piers.size() > 0"],
   ["a repeat with no last day is accepted", "test src/notices.tests",
-    "src/notices.stet", "else other.dates.first", "else new.dates.first"],
+    "src/notices.stet", "else it.dates.first", "else dates.first"],
   ["a boat is taken to run in any six days", "test src/notices.tests",
     "src/notices.stet", ">= 6", ">= 5"],
   ["a day's mark is its best journey's", "test src/outlook.tests",
