@@ -118,7 +118,8 @@ pub fn mutation_reveals_nothing(
     :update_boat(number, change) => {
       worlds.agree(user, it => boats.update(staff, edit it.db, number, change))
     }
-    :remove_boats(seen) => worlds.agree(user, it => boats.remove(staff, edit it.db, edit it.tx, seen))
+    :remove_boats(seen) =>
+      worlds.agree(user, it => boats.remove(staff, edit it.db, edit it.tx, seen))
     :set_footpath(from, to, minutes) => {
       worlds.agree(user, it => footpaths.set(staff, edit it.db, from, to, minutes))
     }

@@ -78,7 +78,9 @@ pub spec fn names(boats: Boats, dates: Dates, sailing: Sailing) -> Bool {
 
 pub spec fn names_any_boat(line: Line, boats: Boats, dates: Dates) -> Bool {
   any day: Date {
-    any sailing: Sailing { sets_out_on(line, day, sailing) and names(boats, dates, sailing) }
+    any sailing: Sailing {
+      sets_out_on(line, day, sailing) and names(boats, dates, sailing)
+    }
   }
 }
 
@@ -146,9 +148,9 @@ pub spec fn names_boat(notice: Notice, boat: BoatNumber) -> Bool {
 
 // Whether it stands, and says just this on one of these days. With no last day, they never end.
 pub spec fn already_says(notice: Notice, effect: Effect, first: Date, last: Date?) -> Bool {
-  notice.withdrawn_at is none
-    and notice.effect == effect
-    and any day: Date { is_from_to(day, first, last) and is_from_to(day, notice.dates.first, notice.dates.last) }
+  notice.withdrawn_at is none and notice.effect == effect and any day: Date {
+    is_from_to(day, first, last) and is_from_to(day, notice.dates.first, notice.dates.last)
+  }
 }
 
 spec fn is_from_to(day: Date, first: Date, last: Date?) -> Bool {
@@ -164,7 +166,12 @@ pub spec fn may_change(notice: Notice, today: Date, minutes: DelayMinutes) -> Bo
 }
 
 // Whether `other` says the same as this delay would, on a day that its new figure would cover.
-pub spec fn would_repeat(notice: Notice, today: Date, minutes: DelayMinutes, other: Notice) -> Bool {
+pub spec fn would_repeat(
+  notice: Notice,
+  today: Date,
+  minutes: DelayMinutes,
+  other: Notice,
+) -> Bool {
   :delay(delay) = notice.effect else return false
   first = if today < notice.dates.first { notice.dates.first } else { today }
   already_says(other, :delay(Delay { ..delay, minutes }), first, notice.dates.last)
