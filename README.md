@@ -49,10 +49,10 @@ And these of the rest of the server. A rider's outlook is all that they're sent 
 - Each journey in an outlook is replayed by the rules above, on the saved line, for the day that was asked for, or for today if that day has passed.
 - Each notice that hasn't been withdrawn counts once, and no other counts. Those that ended before yesterday are left out, and can't touch a boat that the rider could take.
 - A journey's offer and its minutes to spare follow from those same notices, the rider's saved settings and the current minute in Bangkok. A day off, or a journey whose pier was removed, gets neither.
-- Any notice that could still affect a rider can be withdrawn, and neither a pier that it names nor a boat that it names by number can be removed. That any other can be is only tested.
+- Any notice that could still affect a rider can be withdrawn, and neither a pier that it names nor a boat that it names by number can be removed.
 - A withdrawal changes that notice and nothing else. Every rider's outlook is then exactly what it would be without that notice. So posting one and withdrawing it brings back the outlook that they had.
 - A notice is saved as it was posted, and can't begin on a day that has passed in Bangkok. It's never reworded, erased or brought back. None is posted that says exactly what a standing one does for any of its days.
-- A cancellation or a delay by direction and time is only posted if it covers a boat in the timetable. That none which does is refused for want of one is only tested.
+- A cancellation or a delay by direction and time is only posted if it covers a boat in the timetable.
 - The timetable has the day's boats, and gives their times, cancellations and closed piers by the same rules.
 - No reply or refusal depends on another rider's journeys or their settings. Only one function can look inside a journey, and only for its owner.
 - Nobody changes someone else's journey. Saving, editing or removing one changes none of the app's data but that rider's journeys, and an edit or a removal changes just the one that it names.
@@ -77,10 +77,11 @@ A change is refused if it would save a notice under another's number, add a dela
 - That journeys, piers, footpaths and boats are saved as they were entered, that a rider gets all of their journeys back, and when one of those or a new notice is refused.
 - That a journey which is sent without the two settings gets their defaults. For journeys that were saved without them, `stet check` compares the types with saved/, and no test opens an old store.
 - That disabling or demoting an admin deletes the waiting invitations to be a dispatcher or an admin, and that no other change to an account deletes any.
-- The reason that a dispatcher is given when a change or a withdrawal is refused.
+- That a boat which no notice names can be removed, and that a notice which does cover a boat is accepted.
+- The reason that a dispatcher is given when a removal, a notice, a change or a withdrawal is refused.
 - The board's lists and badges, the order of journeys, the count of notices, which day the timetable shows, "This boat has left", and marking each day of the week by its worst journey.
 - That the exports for accounts give no journey away. A scene is played with one and without, and with different settings, and all that an admin, another rider and a visitor are sent is compared.
-- That ten journeys are replayed within ten seconds, each allowing 180 minutes, on a large line with about 300 notices. Most such days take under a second, and the worst that are tested take two to four. Hundreds of separate closures of the rider's own pier, with tens of delays, aren't tested, and can take about ten.
+- That ten journeys are replayed within ten seconds, each allowing 180 minutes, on a large line with about 300 notices. The worst days that are tested take a few seconds. One with some 260 separate closures of the rider's own pier, and 29 delays, was only timed by hand, and took 6 to 11.
 - Which set of notices is blamed, if several would explain a trip.
 - Everything on the page, as well as stale screens, lost replies, two dispatchers or devices at once, crashes and restarts.
 
