@@ -79,7 +79,7 @@ test "nobody can tell what a rider's settings are, or what they're offered" with
 test "only dispatchers can tell what a rider's email address is" with scenarios {
   set_time_limit(5m)
   two_worlds.run(play, worlds => {
-    (admin, (bo, _)) = (signed_in("admin"), invited("bo"))
+    (admin, (bo, _)) = (set_up_line(), invited("bo"))
     _ = worlds.secretly_either(
       owner: admin,
       outsiders: [bo, anonymous()],
