@@ -7,37 +7,17 @@ import ../share/journey { Journey }
 import ../share/notice {
   BoatFilter, Dates, Delay, DelayMinutes, Effect, canceled, closed, delayed, on,
 }
-import ./account { joined }
 import ./boats { BoatDetails, Series }
-import ./fixtures { pier_c, posted, set_up_lettered_line, to_school }
-import ./journeys
+import ./fixtures {
+  changed, open_tuesday, pier_c, posted, rider_with, set_up_lettered_line, times, to_school,
+}
 import ./main { play }
 import ./notices { NewNotice }
 import ./outlook
 import ./people { invited }
 
-// Returns the dispatcher and the rider.
-pub fn set_up(journey: Journey = to_school()) -> (TestClient, TestClient) {
-  (dispatcher, ann) = (set_up_lettered_line(), joined("ann"))
-  ann.send(Server.journeys.add(Journey { ..journey, days: every_day }))
-  (dispatcher, ann)
-}
-
-// Returns the new notice's number.
-pub fn changed(dispatcher: TestClient, number: Int, minutes: DelayMinutes) -> ignorable Int {
-  dispatcher.send(Server.notices.change_minutes(number, minutes))
-}
-
 fn all_delayed(minutes: DelayMinutes, from_pier: Int? = none) -> Effect {
   :delay(Delay { boats: :matching(BoatFilter {}), minutes, from_pier })
-}
-
-// When the rider boards and arrives, on that day of March.
-pub fn times(rider: TestClient, day: Int = 2) -> Text {
-  shown = rider.send(Server.outlook.mine(march(day)))
-  :replayed(replay) = shown.journeys[0].prospect else panic("not replayed")
-  trip = replay.trip else return "no boat"
-  [trip.boards.at, trip.arrives()].map(it => clock.time_text(clock.time_at(it))).join(" ")
 }
 
 const already_changed = "Someone has already changed that delay's minutes. Look at the board again."
@@ -45,7 +25,7 @@ const already_withdrawn = "That notice has already been withdrawn."
 
 test "each figure is the whole delay, and one withdrawal undoes them all" with scenarios {
   play(() => {
-    (dispatcher, ann) = set_up()
+    (dispatcher, ann) = (set_up_lettered_line(), rider_with([to_school()]))
     before = ann.send(Server.outlook.mine(march(2)))
     number = changed(dispatcher, changed(dispatcher, posted(dispatcher, delayed(3, 5)), 12), 3)
     item = copy ann.send(Server.outlook.mine(march(2))).journeys[0]
@@ -61,7 +41,7 @@ test "each figure is the whole delay, and one withdrawal undoes them all" with s
 test "a changed delay keeps its boats, its pier and its last day" with scenarios {
   (last, third_day) = each((some(march(2)), "07:50 08:10"), (none, "07:50 08:14"))
   play(() => {
-    (dispatcher, ann) = set_up()
+    (dispatcher, ann) = (set_up_lettered_line(), rider_with([to_school()]))
     posted(dispatcher, all_delayed(10, from_pier: pier_c), Dates { first: march(1), last })
     changed(dispatcher, 1, 4)
     expect [1, 2, 3].map(day => times(ann, day)) == ["07:50 08:14", "07:50 08:14", third_day]
@@ -70,7 +50,7 @@ test "a changed delay keeps its boats, its pier and its last day" with scenarios
 
 test "other delays still add to a changed one, which begins no sooner" with scenarios {
   play(() => {
-    (dispatcher, ann) = set_up()
+    (dispatcher, ann) = (set_up_lettered_line(), rider_with([to_school()]))
     for effect in [delayed(3, 5), all_delayed(2)] { posted(dispatcher, effect) }
     expect times(ann) == "07:57 08:17" and times(ann, day: 1) == "07:50 08:10"
     changed(dispatcher, 1, 1)
@@ -84,7 +64,7 @@ const repeats_notice_2 = "Notice 2 already says that. If both are about one hold
 
 test "a delay can't be changed to match another" with scenarios {
   play(() => {
-    (dispatcher, ann) = set_up()
+    (dispatcher, ann) = (set_up_lettered_line(), rider_with([to_school()]))
     for effect in [delayed(3, 5), delayed(3, 8)] { posted(dispatcher, effect) }
     before = ann.send(Server.notices.board())
     expect changed(dispatcher, 1, 8) fails e and e.message == repeats_notice_2
@@ -101,7 +81,7 @@ test "a delay can match one that's withdrawn, for another day or from another pi
     (delayed(3, 8, from_pier: pier_c), 2, false, "07:58 08:26"),
   )
   play(() => {
-    (dispatcher, ann) = set_up()
+    (dispatcher, ann) = (set_up_lettered_line(), rider_with([to_school()]))
     posted(dispatcher, delayed(3, 5))
     posted(dispatcher, effect, on(day))
     if is_withdrawn { dispatcher.send(Server.notices.withdraw(2)) }
@@ -112,7 +92,7 @@ test "a delay can match one that's withdrawn, for another day or from another pi
 test "only the days that the new figure would cover count toward a repeat" with scenarios {
   (first, last, is_repeat) = each((1, 1, false), (1, 2, true), (3, 4, true), (4, 4, false))
   play(() => {
-    (dispatcher, _) = set_up()
+    dispatcher = set_up_lettered_line()
     posted(dispatcher, delayed(3, 5), Dates { first: march(1), last: march(3) })
     posted(dispatcher, delayed(3, 8), Dates { first: march(first), last: march(last) })
     wait(8h)  // It's March 2.
@@ -123,7 +103,8 @@ test "only the days that the new figure would cover count toward a repeat" with 
 
 test "of two delays that are changed to one figure at once, just one is" with scenarios {
   play(() => {
-    ((dispatcher, ann), (dao, _)) = (set_up(), invited("dao", :dispatcher))
+    (dispatcher, ann) = (set_up_lettered_line(), rider_with([to_school()]))
+    (dao, _) = invited("dao", :dispatcher)
     for effect in [delayed(3, 5), delayed(3, 2)] { posted(dispatcher, effect) }
     dispatchers = [dispatcher, dao]
     simulate(only: [], () => {
@@ -139,7 +120,7 @@ test "of two delays that are changed to one figure at once, just one is" with sc
 
 test "a repeated delay is to be changed, and any other repeat withdrawn" with scenarios {
   play(() => {
-    (dispatcher, ann) = set_up()
+    (dispatcher, ann) = (set_up_lettered_line(), rider_with([to_school()]))
     posted(dispatcher, delayed(3, 5))
     expect posted(dispatcher, delayed(3, 5)) fails e
       and e.message == "Notice 1 already says that. To change it, use Change minutes."
@@ -157,7 +138,7 @@ test "a repeated delay is to be changed, and any other repeat withdrawn" with sc
 
 test "only another figure from 1 to 180 whole minutes is accepted" with scenarios {
   play(() => {
-    (dispatcher, ann) = set_up()
+    (dispatcher, ann) = (set_up_lettered_line(), rider_with([to_school()]))
     posted(dispatcher, delayed(3, 5))
     before = ann.send(Server.notices.board())
     for minutes in ["0", "181", "1.5", "-1", "5", "180"] {
@@ -173,7 +154,7 @@ test "only another figure from 1 to 180 whole minutes is accepted" with scenario
 
 test "only a dispatcher changes minutes, and only of a delay that hasn't ended" with scenarios {
   play(() => {
-    (dispatcher, ann) = set_up()
+    (dispatcher, ann) = (set_up_lettered_line(), rider_with([to_school()]))
     for effect in [delayed(3, 5), closed(pier_c), canceled(1)] { posted(dispatcher, effect) }
     posted(dispatcher, delayed(3, 5), on(1))
     wait(8h)
@@ -194,7 +175,7 @@ test "only a dispatcher changes minutes, and only of a delay that hasn't ended" 
 
 test "a stale change or withdrawal is refused, even if the figure was changed back" with scenarios {
   play(() => {
-    (dispatcher, ann) = set_up()
+    (dispatcher, ann) = (set_up_lettered_line(), rider_with([to_school()]))
     changed(dispatcher, changed(dispatcher, posted(dispatcher, delayed(3, 5)), 12), 5)
     expect changed(dispatcher, 1, 8) fails e and e.message == already_changed
     expect dispatcher.send(Server.notices.withdraw(1)) fails e and e.message == already_changed
@@ -207,7 +188,8 @@ test "a stale change or withdrawal is refused, even if the figure was changed ba
 // It's 00:01 on March 2. Each day's journey is on the Boat 5 that set out at 23:55 the night
 // before, which notice 1 has delayed by 30 minutes since March 1.
 fn waiting_for_night_boat() -> (TestClient, TestClient) {
-  (dispatcher, ann) = set_up(Journey { ..to_school(), reaches: at("00:04") })
+  (dispatcher, ann) =
+    (set_up_lettered_line(), rider_with([Journey { ..to_school(), reaches: at("00:04") }]))
   _ = dispatcher.send(Server.boats.add(Series { first: BoatDetails { departs: at("23:55") } }))
   posted(dispatcher, delayed(5, 30), Dates { first: march(1), last: none })
   wait(8h + 1m)
@@ -236,7 +218,8 @@ test "a night boat keeps the figure of the day that it set out, until the one wi
 test "of two dispatchers at once, one wins, and a rider sees just one figure" with scenarios {
   withdraws = each(false, true)
   play(() => {
-    ((dispatcher, ann), (dao, _)) = (set_up(), invited("dao", :dispatcher))
+    (dispatcher, ann) = (set_up_lettered_line(), rider_with([to_school()]))
+    (dao, _) = invited("dao", :dispatcher)
     posted(dispatcher, delayed(3, 5))
     simulate(only: [], () => {
       answers = tasks.map_index(3, i => match i {
@@ -257,7 +240,7 @@ test "of two dispatchers at once, one wins, and a rider sees just one figure" wi
 test "a change is made once and whole, even if the server crashes or its disk fails"
     with scenarios {
   play(() => {
-    (dispatcher, ann) = set_up()
+    (dispatcher, ann) = (set_up_lettered_line(), rider_with([to_school()]))
     posted(dispatcher, delayed(3, 5))
     same_call = dispatcher.with_header("idempotency-key", "first-change")
     _ = simulate(() => same_call.post_call(Server.notices.change_minutes(1, 12)))
@@ -298,10 +281,10 @@ fn notices_in(tab: BrowserTab, part: Str) -> Text {
 
 test "a rider's page, the board and the timetable follow a change" with scenarios, test_tabs {
   play(() => {
-    (dispatcher, ann) = set_up()
+    (dispatcher, ann) = (set_up_lettered_line(), rider_with([to_school()]))
     new = NewNotice { effect: delayed(3, 5), dates: on(2), reason: "Engine trouble" }
     _ = dispatcher.send(Server.notices.post(new))
-    (tab, desk) = (ann.open_tab("/?day=2027-03-02"), open_form(dispatcher))
+    (tab, desk) = (open_tuesday(ann), open_form(dispatcher))
     expect tab.texts(css(".figure")) == ["Boat 3", "07:55", "08:15"]
     expect notices_in(desk, "dialog")
       == "Boat 3 delayed 5 min | Engine trouble | Notice 1 · Tue, Mar 2, 2027"
@@ -328,9 +311,9 @@ test "a rider's page, the board and the timetable follow a change" with scenario
 
 test "a longer delay can make a rider early, though its reply is lost" with scenarios, test_tabs {
   play(() => {
-    (dispatcher, ann) = set_up()
+    (dispatcher, ann) = (set_up_lettered_line(), rider_with([to_school()]))
     posted(dispatcher, delayed(2, 10))
-    (tab, desk) = (ann.open_tab("/?day=2027-03-02"), open_form(dispatcher))
+    (tab, desk) = (open_tuesday(ann), open_form(dispatcher))
     expect tab.texts(css(".verdict")) == ["As usual"]
     desk.set_network(:lost_reply(1))
     expect save(desk, "15") == []
@@ -344,7 +327,7 @@ test "a longer delay can make a rider early, though its reply is lost" with scen
 
 test "the form explains a figure that's refused, and forgets it" with scenarios, test_tabs {
   play(() => {
-    (dispatcher, ann) = set_up()
+    (dispatcher, ann) = (set_up_lettered_line(), rider_with([to_school()]))
     posted(dispatcher, delayed(3, 5), Dates { first: march(2), last: march(3) })
     posted(dispatcher, delayed(3, 8), on(3))
     desk = open_form(dispatcher)
@@ -366,7 +349,7 @@ test "the form explains a figure that's refused, and forgets it" with scenarios,
 test "a figure that was typed for one delay doesn't turn up in another's form"
     with scenarios, test_tabs {
   play(() => {
-    (dispatcher, _) = set_up()
+    dispatcher = set_up_lettered_line()
     for effect in [delayed(3, 5), delayed(4, 5)] { posted(dispatcher, effect) }
     desk = open_form(dispatcher)
     desk.type(minutes_field, "99")
@@ -380,7 +363,7 @@ test "an open form is refused once someone else has changed or withdrawn its del
     with scenarios, test_tabs {
   (withdraws, pause) = (each(false, true), each(0s, 5s))
   play(() => {
-    (dispatcher, ann) = set_up()
+    (dispatcher, ann) = (set_up_lettered_line(), rider_with([to_school()]))
     posted(dispatcher, delayed(3, 5))
     (first, second) = (open_form(dispatcher), open_form(invited("dao", :dispatcher).0))
     if withdraws { dispatcher.send(Server.notices.withdraw(1)) } else { _ = save(first, "12") }
@@ -396,7 +379,7 @@ test "an open form is refused once someone else has changed or withdrawn its del
 test "a dispatcher is told if a delay is changed while they confirm its withdrawal"
     with scenarios, test_tabs {
   play(() => {
-    (dispatcher, ann) = set_up()
+    (dispatcher, ann) = (set_up_lettered_line(), rider_with([to_school()]))
     posted(dispatcher, delayed(3, 5))
     desk = invited("dao", :dispatcher).0.open_tab("/notices")
     desk.click("Withdraw notice 1")
@@ -410,7 +393,7 @@ test "a dispatcher is told if a delay is changed while they confirm its withdraw
 test "only a dispatcher has the button, and only for a delay today or to come"
     with scenarios, test_tabs {
   play(() => {
-    (dispatcher, ann) = set_up()
+    (dispatcher, ann) = (set_up_lettered_line(), rider_with([to_school()]))
     for day in 1..=4 { posted(dispatcher, delayed(3, 5), on(day)) }
     for effect in [closed(pier_c), canceled(1)] { posted(dispatcher, effect) }
     dispatcher.send(Server.notices.withdraw(4))
@@ -437,7 +420,7 @@ test "a night boat's rider is shown the figure that it keeps" with scenarios, te
 
 test "the buttons are side by side on a phone, and the form fits" with scenarios, test_tabs {
   play(() => {
-    (dispatcher, _) = set_up()
+    dispatcher = set_up_lettered_line()
     new = NewNotice { effect: all_delayed(180, pier_c), dates: on(1), reason: "W".repeat(200) }
     _ = dispatcher.send(Server.notices.post(new))
     desk = dispatcher.open_tab("/notices")

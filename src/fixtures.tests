@@ -1,13 +1,21 @@
-// The small line that the scenes share.
+// What the scenes share: two small lines, and a helper for each job that a dispatcher or a rider
+// often does. share/notice.tests has short ways to write a notice, and account.tests and
+// people.tests make the users.
+import test_tabs { BrowserTab, css }
 import server/scenarios { TestClient }
-import ../share/clock { at, work_week }
+import ../share/clock { at, every_day, march, work_week }
 import ../share/journey { Journey }
-import ../share/notice { Dates, Effect, on }
-import ./account { signed_in }
+import ../share/notice { Dates, DelayMinutes, Effect, on }
+import ./account { joined, signed_in }
 import ./boats { BoatDetails, Repeat, Series }
 import ./footpaths
+import ./journeys
 import ./notices { NewNotice }
+import ./outlook
 import ./piers { PierDetails }
+import ./replay { Replay }
+
+// ## The weekday line
 
 // These are the ids that the piers are given.
 pub const pratunam = 1
@@ -42,17 +50,12 @@ pub fn set_up_line() -> TestClient {
   dispatcher
 }
 
-// Posts a notice, for Tuesday unless `dates` says otherwise, and returns its number.
-pub fn posted(dispatcher: TestClient, effect: Effect, dates: Dates = on(2)) -> ignorable Int {
-  dispatcher.send(Server.notices.post(NewNotice { effect, dates }))
-}
-
 // This is usually on Boat 2, and arrives at 07:34.
 pub fn to_work() -> Journey {
   Journey { name: "To work", from: nana, to: thong_lo, reaches: at("07:10") }
 }
 
-// ## The line for being on time
+// ## The lettered line, which runs every day
 
 pub const pier_a = 1
 pub const pier_b = 2
@@ -86,6 +89,47 @@ pub fn to_school() -> Journey {
     from: pier_b,
     to: pier_d,
     reaches: at("07:45"),
+    days: every_day,
     arrive_by: at("08:15"),
   }
 }
+
+// ## What a dispatcher does
+
+// Posts a notice, for Tuesday unless `dates` says otherwise, and returns its number.
+pub fn posted(dispatcher: TestClient, effect: Effect, dates: Dates = on(2)) -> ignorable Int {
+  dispatcher.send(Server.notices.post(NewNotice { effect, dates }))
+}
+
+// Returns the new notice's number.
+pub fn changed(dispatcher: TestClient, number: Int, minutes: DelayMinutes) -> ignorable Int {
+  dispatcher.send(Server.notices.change_minutes(number, minutes))
+}
+
+// ## What a rider does
+
+// Returns a new rider, who has saved these journeys.
+pub fn rider_with(saved: [Journey]) -> TestClient {
+  rider = joined("ann")
+  for journey in saved { rider.send(Server.journeys.add(journey)) }
+  rider
+}
+
+// The replay of their first journey, on that day of March.
+pub fn replay_for(rider: TestClient, day: Int = 2) -> Replay {
+  shown = rider.send(Server.outlook.mine(march(day)))
+  :replayed(replay) = shown.journeys[0].prospect else panic("not replayed")
+  replay
+}
+
+// When they board and arrive.
+pub fn times(rider: TestClient, day: Int = 2) -> Text {
+  trip = replay_for(rider, day).trip else return "no boat"
+  [trip.boards.at, trip.arrives()].map(it => clock.time_text(clock.time_at(it))).join(" ")
+}
+
+// Their journeys' page for March 2, which is tomorrow when a scene starts.
+pub fn open_tuesday(rider: TestClient) -> BrowserTab { rider.open_tab("/?day=2027-03-02") }
+
+// The headlines of the notices that the page blames.
+pub fn causes(tab: BrowserTab) -> List<Text> { tab.texts(css(".notice strong")) }

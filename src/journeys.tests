@@ -4,7 +4,7 @@ import server/scenarios { TestClient, kill, start, wait }
 import ../share/clock { ClockTime, at, march }
 import ../share/notice { between, canceled, closed, delayed }
 import ./account { joined }
-import ./fixtures { asok, posted, set_up_line, thong_lo, to_work }
+import ./fixtures { asok, posted, rider_with, set_up_line, thong_lo, times, to_work }
 import ./main { play }
 import ./notices
 import ./outlook
@@ -15,43 +15,35 @@ fn names(rider: TestClient) -> List<Text> {
 
 fn named(name: Str) -> Journey { Journey { ..to_work(), name } }
 
-fn tuesdays_arrival(rider: TestClient) -> Text {
-  :replayed(result) =
-    copy rider.send(Server.outlook.mine(march(2))).journeys[0].prospect else panic("not replayed")
-  trip = result.trip else return "no boat"
-  clock.time_text(clock.time_at(trip.arrives()))
-}
-
 test "withdrawing notices in any order restores the arrival, across a restart" with scenarios {
   play(() => {
-    (dispatcher, ann) = (set_up_line(), joined("ann"))
-    ann.send(Server.journeys.add(to_work()))
-    for (effect, arrival) in [
-      (closed(asok), "07:34"),
-      (delayed(2, 7), "07:41"),
-      (canceled(2), "07:49"),
-      (delayed(3, 4), "07:53"),
+    (dispatcher, ann) = (set_up_line(), rider_with([to_work()]))
+    for (effect, trip) in [
+      (closed(asok), "07:19 07:34"),
+      (delayed(2, 7), "07:26 07:41"),
+      (canceled(2), "07:34 07:49"),
+      (delayed(3, 4), "07:38 07:53"),
       (closed(thong_lo, between("07:50", "08:00")), "no boat"),
     ] {
       posted(dispatcher, effect)
-      expect tuesdays_arrival(ann) == arrival
+      expect times(ann) == trip
     }
 
     kill()
     start([])
-    for (number, arrival) in [
-      (4, "07:49"), (3, "07:41"), (2, "07:34"), (5, "07:34"), (1, "07:34"),
+    for (number, trip) in [
+      (4, "07:34 07:49"), (3, "07:26 07:41"), (2, "07:19 07:34"), (5, "07:19 07:34"),
+      (1, "07:19 07:34"),
     ] {
       dispatcher.send(Server.notices.withdraw(number))
-      expect tuesdays_arrival(ann) == arrival
+      expect times(ann) == trip
     }
   })
 }
 
 test "nobody else can see, change or remove a rider's journey" with scenarios {
   play(() => {
-    (admin, ann, bo) = (set_up_line(), joined("ann"), joined("bo"))
-    ann.send(Server.journeys.add(to_work()))
+    (admin, ann, bo) = (set_up_line(), rider_with([to_work()]), joined("bo"))
     renaming = Edit.of(to_work(), Journey { ..to_work(), name: "Mine now" })
     for other in [bo, admin] {
       expect names(other) == []
@@ -67,8 +59,7 @@ test "nobody else can see, change or remove a rider's journey" with scenarios {
 
 test "adding, editing or removing a journey leaves the rider's others alone" with scenarios {
   play(() => {
-    (_, ann) = (set_up_line(), joined("ann"))
-    for name in ["A", "B", "C"] { ann.send(Server.journeys.add(named(name))) }
+    (_, ann) = (set_up_line(), rider_with([named("A"), named("B"), named("C")]))
     ann.send(Server.journeys.remove(2, Seen.of(named("B"))))
     ann.send(Server.journeys.add(named("D")))
     _ = ann.send(Server.journeys.update(3, Edit.of(named("C"), named("E"))))
@@ -78,8 +69,7 @@ test "adding, editing or removing a journey leaves the rider's others alone" wit
 
 test "a device that's out of date can't overwrite or remove a journey" with scenarios {
   play(() => {
-    (_, ann) = (set_up_line(), joined("ann"))
-    ann.send(Server.journeys.add(to_work()))
+    (_, ann) = (set_up_line(), rider_with([to_work()]))
     _ = ann.send(Server.journeys.update(1, Edit.of(to_work(), Journey { ..to_work(), to: asok })))
     later = Edit.of(to_work(), Journey { ..to_work(), reaches: at("07:30") })
     expect ann.send(Server.journeys.update(1, later)) fails e and e.code == "changed_elsewhere"
@@ -101,8 +91,8 @@ test "a journey needs piers that exist, and a rider can save ten" with scenarios
 
 test "two devices that save at once can't go past ten journeys, or lose one" with scenarios {
   play(() => {
-    (_, ann, already) = (set_up_line(), joined("ann"), each(8, 9))
-    for _ in 0..already { ann.send(Server.journeys.add(to_work())) }
+    already = each(8, 9)
+    (_, ann) = (set_up_line(), rider_with(List.filled(already, to_work())))
     simulate(only: [], () => {
       replies = tasks.map_index(2, _ => ann.post_call(Server.journeys.add(to_work())))
       expect replies.count(reply => reply.status() == 200) == 10 - already
@@ -156,8 +146,7 @@ fn save_setting(tab: BrowserTab, label: Str, typed: Str) -> List<Text> {
 test "a time to arrive by has to follow reaching the pier, and can be cleared"
     with scenarios, test_tabs {
   play(() => {
-    (_, ann) = (set_up_line(), joined("ann"))
-    ann.send(Server.journeys.add(Journey { ..to_work(), reaches: at("07:45") }))
+    (_, ann) = (set_up_line(), rider_with([Journey { ..to_work(), reaches: at("07:45") }]))
     (tab, too_soon) = (ann.open_tab("/"), "Enter a time later than when you reach the pier.")
     for typed in ["07:45", "07:44"] {
       expect save_setting(tab, arrive_by_field, typed) == [too_soon]
@@ -178,8 +167,7 @@ test "a time to arrive by has to follow reaching the pier, and can be cleared"
 
 test "a rider can come 0 to 180 whole minutes earlier" with scenarios, test_tabs {
   play(() => {
-    (_, ann) = (set_up_line(), joined("ann"))
-    ann.send(Server.journeys.add(to_work()))
+    (_, ann) = (set_up_line(), rider_with([to_work()]))
     tab = ann.open_tab("/")
     for typed in ["181", "-1"] {
       expect save_setting(tab, earlier_field, typed) == ["Enter whole minutes, from 0 to 180."]

@@ -8,8 +8,9 @@ import ../share/clock { Weekday, at, march }
 import ../share/line { BoatNumber, Direction }
 import ../share/notice { BoatFilter, Boats, Dates, Delay, Effect, between, canceled, delayed, on }
 import ./boats { BoatDetails, NumberedBoat, Series }
-import ./delay_changes { changed, set_up, times }
-import ./fixtures { posted, set_up_piers }
+import ./fixtures {
+  changed, posted, rider_with, set_up_lettered_line, set_up_piers, times, to_school,
+}
 import ./main { play }
 import ./notices { NewNotice }
 import ./people { invited }
@@ -49,7 +50,7 @@ test "a boat isn't removed while a notice names it, and nor are those ticked wit
     with scenarios {
   (effect, trip) = each((canceled(3), "08:10 08:30"), (delayed(3, 5), "07:55 08:15"))
   play(() => {
-    (dispatcher, ann) = set_up()
+    (dispatcher, ann) = (set_up_lettered_line(), rider_with([to_school()]))
     posted(dispatcher, effect)
     expect remove(dispatcher, [3]) fails e and e.message == names_boat_3
     expect remove(dispatcher, [2, 3]) fails e and e.message == names_boat_3
@@ -64,7 +65,7 @@ test "a boat isn't removed while a notice names it, and nor are those ticked wit
 
 test "a notice keeps its boat until the day after its last is over" with scenarios {
   play(() => {
-    (dispatcher, _) = set_up()
+    dispatcher = set_up_lettered_line()
     posted(dispatcher, each(canceled(3), delayed(3, 5)))
     wait(7h + 58m + 48h)  // It's 23:58 on March 3.
     expect remove(dispatcher, [3]) fails e and e.message == names_boat_3
@@ -75,7 +76,7 @@ test "a notice keeps its boat until the day after its last is over" with scenari
 
 test "a boat that a notice names can still be edited" with scenarios {
   play(() => {
-    (dispatcher, ann) = set_up()
+    (dispatcher, ann) = (set_up_lettered_line(), rider_with([to_school()]))
     posted(dispatcher, delayed(3, 5))
     change = Edit.of(BoatDetails { departs: at("07:40") }, BoatDetails { departs: at("07:42") })
     _ = dispatcher.send(Server.boats.update(3, change))
@@ -85,7 +86,7 @@ test "a boat that a notice names can still be edited" with scenarios {
 
 test "a delay by time stops no removal, and holds up a boat that's entered again" with scenarios {
   play(() => {
-    (dispatcher, ann) = set_up()
+    (dispatcher, ann) = (set_up_lettered_line(), rider_with([to_school()]))
     posted(dispatcher, five_late(setting_out("07:35", "07:45")))
     expect times(ann) == "07:55 08:15"
     remove(dispatcher, [3])
@@ -98,7 +99,7 @@ test "a delay by time stops no removal, and holds up a boat that's entered again
 
 test "if a boat is canceled and removed at once, only one of those happens" with scenarios {
   play(() => {
-    (canceler, remover) = (set_up().0, invited("dao", :dispatcher).0)
+    (canceler, remover) = (set_up_lettered_line(), invited("dao", :dispatcher).0)
     canceling = Server.notices.post(NewNotice { effect: canceled(3), dates: on(2) })
     removing = Server.boats.remove(ticked(remover, [3]))
     simulate(only: [], () => {
@@ -115,7 +116,7 @@ test "if a boat is canceled and removed at once, only one of those happens" with
 
 test "the page says which notice stops a removal" with scenarios, test_tabs {
   play(() => {
-    (dispatcher, _) = set_up()
+    dispatcher = set_up_lettered_line()
     posted(dispatcher, canceled(3))
     tab = dispatcher.open_tab("/boats")
     for button in ["Select Boat 2", "Select Boat 3", "Remove 2 boats", "Remove"] {
@@ -133,7 +134,7 @@ const no_boat_then =
 
 test "a notice by direction and time is refused if no boat sets out then" with scenarios {
   play(() => {
-    (dispatcher, ann) = set_up()
+    (dispatcher, ann) = (set_up_lettered_line(), rider_with([to_school()]))
     before = ann.send(Server.notices.board())
     (at_b, toward_a): (Boats, Boats) =
       (setting_out("07:45", "07:55"), :matching(BoatFilter { direction: :inbound }))
@@ -152,7 +153,7 @@ test "a notice by direction and time is refused if no boat sets out then" with s
 
 test "a notice by time needs a boat on one of its own days" with scenarios {
   play(() => {
-    (dispatcher, _) = set_up()
+    dispatcher = set_up_lettered_line()
     add_boat(dispatcher, BoatDetails { departs: at("07:50"), days: [:monday] })
     effect: Effect = :cancellation(setting_out("07:45", "07:55"))
     expect posted(dispatcher, effect, Dates { first: march(2), last: march(7) }) fails e
@@ -164,7 +165,7 @@ test "a notice by time needs a boat on one of its own days" with scenarios {
 
 test "the form explains hours that match no boat, and keeps them" with scenarios, test_tabs {
   play(() => {
-    tab = set_up().0.open_tab("/notices")
+    tab = set_up_lettered_line().open_tab("/notices")
     for choice in [
       "Post a notice",
       "Canceled boats",

@@ -2,26 +2,18 @@
 import calls { Seen }
 import test_tabs { BrowserTab, css }
 import server/scenarios { TestClient, wait }
-import ../share/clock { at, march }
+import ../share/clock { at, march, work_week }
 import ../share/journey { Journey }
 import ../share/notice { BoatFilter, Dates, Delay, Effect, between, canceled, closed, delayed, on }
-import ./account { joined }
 import ./boats { BoatDetails, Series }
-import ./fixtures { pier_b, pier_c, pier_d, posted, set_up_lettered_line, to_school }
+import ./fixtures {
+  causes, open_tuesday, pier_b, pier_c, pier_d, posted, rider_with, set_up_lettered_line, to_school,
+}
 import ./footpaths
-import ./journeys
 import ./main { play }
 import ./notices
 import ./outlook
 import ./piers { PierDetails }
-
-// Returns the dispatcher, and the rider's page for tomorrow. The notices are numbered from 1.
-fn tomorrow_for(saved: [Journey], effects: [Effect]) -> (TestClient, BrowserTab) {
-  (dispatcher, ann) = (set_up_lettered_line(), joined("ann"))
-  for journey in saved { ann.send(Server.journeys.add(journey)) }
-  for effect in effects { posted(dispatcher, effect) }
-  (dispatcher, ann.open_tab("/?day=2027-03-02"))
-}
 
 // The day's mark in the week, and then whether the trip is on time.
 fn verdict(tab: BrowserTab) -> Text {
@@ -29,8 +21,6 @@ fn verdict(tab: BrowserTab) -> Text {
 }
 
 fn suggested(tab: BrowserTab) -> Text { tab.texts(css(".figure")).join(" | ") }
-
-fn causes(tab: BrowserTab) -> List<Text> { tab.texts(css(".notice strong")) }
 
 fn advice(tab: BrowserTab) -> Text {
   tab.texts(css(".offer h3, .offer p, .offer li > *, .no-help")).join(" | ")
@@ -43,7 +33,7 @@ const take_boat_2 = "Come 15 minutes earlier | Be at B at 07:30 | "
 
 test "a trip is on time up to the very minute" with scenarios, test_tabs {
   play(() => {
-    (dispatcher, tab) = tomorrow_for([to_school()], [])
+    (dispatcher, tab) = (set_up_lettered_line(), open_tuesday(rider_with([to_school()])))
     before = tab.screen()
     expect tab.is_visible("Must arrive by 08:15")
     expect verdict(tab) == "As usual | On time, with 5 minutes to spare"
@@ -68,7 +58,8 @@ test "a trip is on time up to the very minute" with scenarios, test_tabs {
 
 test "the timetable alone can make a rider late" with scenarios, test_tabs {
   play(() => {
-    (_, tab) = tomorrow_for([Journey { ..to_school(), arrive_by: at("08:05") }], [])
+    journey = Journey { ..to_school(), arrive_by: at("08:05") }
+    (_, tab) = (set_up_lettered_line(), open_tuesday(rider_with([journey])))
     expect verdict(tab) == "Late | 5 minutes late" and causes(tab) == []
     expect suggested(tab) == "Boat 3 | 07:50 | 08:10" and advice(tab) == take_boat_2
   })
@@ -76,7 +67,9 @@ test "the timetable alone can make a rider late" with scenarios, test_tabs {
 
 test "the walk at the end can make a rider late" with scenarios, test_tabs {
   play(() => {
-    (dispatcher, tab) = tomorrow_for([to_school()], [closed(pier_d)])
+    dispatcher = set_up_lettered_line()
+    posted(dispatcher, closed(pier_d))
+    tab = open_tuesday(rider_with([to_school()]))
     dispatcher.send(Server.footpaths.set(pier_c, pier_d, 18))
     wait(5s)
     expect verdict(tab) == "Late | 3 minutes late" and suggested(tab) == "Boat 3 | 07:50 | 08:18"
@@ -89,7 +82,7 @@ test "the walk at the end can make a rider late" with scenarios, test_tabs {
 test "an arrival after midnight is late for a time before it" with scenarios, test_tabs {
   play(() => {
     at_night = Journey { ..to_school(), reaches: at("23:30"), arrive_by: at("23:59") }
-    (dispatcher, tab) = tomorrow_for([at_night], [])
+    (dispatcher, tab) = (set_up_lettered_line(), open_tuesday(rider_with([at_night])))
     _ = dispatcher.send(Server.boats.add(Series { first: BoatDetails { departs: at("23:40") } }))
     wait(5s)
     expect verdict(tab) == "Late | 11 minutes late" and suggested(tab) == "Boat 5 | 23:50 | 00:10"
@@ -101,7 +94,9 @@ test "a late day is worse than a changed one, and better than one with no boat"
   play(() => {
     // This one is on Boat 1, and with no time to arrive by, it never makes a day late.
     to_market = Journey { name: "To market", from: pier_c, to: pier_d, reaches: at("07:15") }
-    (dispatcher, tab) = tomorrow_for([to_market, to_school()], [delayed(1, 9)])
+    dispatcher = set_up_lettered_line()
+    posted(dispatcher, delayed(1, 9))
+    tab = open_tuesday(rider_with([to_market, Journey { ..to_school(), days: work_week }]))
     for effect in [delayed(1, 9), canceled(3)] { posted(dispatcher, effect, on(3)) }
     for effect in [closed(pier_c), canceled(3)] { posted(dispatcher, effect, on(4)) }
     wait(5s)
@@ -113,7 +108,8 @@ test "a late day is worse than a changed one, and better than one with no boat"
 
 test "many minutes to spare still fit on a phone" with scenarios, test_tabs {
   play(() => {
-    (_, tab) = tomorrow_for([Journey { ..to_school(), arrive_by: at("23:00") }], [])
+    journey = Journey { ..to_school(), arrive_by: at("23:00") }
+    (_, tab) = (set_up_lettered_line(), open_tuesday(rider_with([journey])))
     tab.resize(360, 800)
     expect not tab.overflows_horizontally(css(".journey > header"))
   })
@@ -122,7 +118,9 @@ test "many minutes to spare still fit on a phone" with scenarios, test_tabs {
 test "a journey's badge says that it compares with the usual trip, and fits on a phone"
     with scenarios, test_tabs {
   play(() => {
-    (_, tab) = tomorrow_for([to_school()], [delayed(3, 180), canceled(4)])
+    dispatcher = set_up_lettered_line()
+    for effect in [delayed(3, 180), canceled(4)] { posted(dispatcher, effect) }
+    tab = open_tuesday(rider_with([to_school()]))
     tab.resize(320, 800)
     expect tab.texts(css(".journey .badge")) == ["180 min later than usual", "175 minutes late"]
     for part in [".journey > header", ".verdict"] {
@@ -138,7 +136,9 @@ test "a stranded rider is only told to plan another way if no start is offered"
   (can_come_earlier, is_offered) = each((60, true), (15, true), (14, false), (0, false))
   play(() => {
     journey = Journey { ..to_school(), arrive_by: none, can_come_earlier }
-    (_, tab) = tomorrow_for([journey], [canceled(3), canceled(4)])
+    dispatcher = set_up_lettered_line()
+    for effect in [canceled(3), canceled(4)] { posted(dispatcher, effect) }
+    tab = open_tuesday(rider_with([journey]))
     expect verdict(tab) == "No boat" and suggested(tab) == ""
     expect advice(tab) == if is_offered { take_boat_2 } else { wont_help }
     ending = if is_offered { "" } else { ", so plan another way" }
@@ -152,7 +152,9 @@ test "an offer allows for the walk from a closed pier, and ignores one that it p
     with scenarios, test_tabs {
   effects: List<Effect> = each([closed(pier_b)], [closed(pier_b), closed(pier_c)])
   play(() => {
-    (_, tab) = tomorrow_for([to_school()], effects)
+    dispatcher = set_up_lettered_line()
+    for effect in effects { posted(dispatcher, effect) }
+    tab = open_tuesday(rider_with([to_school()]))
     expect verdict(tab) == "Late | 15 minutes late" and suggested(tab) == "Boat 4 | 08:00 | 08:30"
     expect causes(tab) == ["B closed all day"]
     expect advice(tab)
@@ -163,7 +165,12 @@ test "an offer allows for the walk from a closed pier, and ignores one that it p
 
 test "an offer heeds a notice that isn't blamed" with scenarios, test_tabs {
   play(() => {
-    (_, tab) = tomorrow_for([to_school()], [canceled(3), closed(pier_b, between("07:00", "07:30"))])
+    dispatcher = set_up_lettered_line()
+    for effect in [canceled(3), closed(pier_b, between("07:00", "07:30"))] {
+      posted(dispatcher, effect)
+    }
+
+    tab = open_tuesday(rider_with([to_school()]))
     expect suggested(tab) == "Boat 4 | 08:10 | 08:30" and causes(tab) == ["Boat 3 canceled"]
     expect advice(tab)
       == "Come 37 minutes earlier | Be at B at 07:08 | 07:08 | Walk 12 min from B to A | "
@@ -178,8 +185,9 @@ test "an offer says how late it still is, until a withdrawal brings a better one
   play(() => {
     all_delayed: Effect =
       :delay(Delay { boats: :matching(BoatFilter {}), minutes: 30, from_pier: pier_c })
-    (dispatcher, tab) =
-      tomorrow_for([Journey { ..to_school(), arrive_by }], [canceled(1), all_delayed])
+    dispatcher = set_up_lettered_line()
+    for effect in [canceled(1), all_delayed] { posted(dispatcher, effect) }
+    tab = open_tuesday(rider_with([Journey { ..to_school(), arrive_by }]))
     expect verdict(tab) == if arrive_by is none { "Changed" } else { "Late | 25 minutes late" }
     expect suggested(tab) == "Boat 3 | 07:50 | 08:40"
     expect advice(tab)
@@ -196,8 +204,7 @@ test "an offer says how late it still is, until a withdrawal brings a better one
 
 test "an open page stops offering a start once its minute is over" with scenarios, test_tabs {
   play(() => {
-    (dispatcher, ann) = (set_up_lettered_line(), joined("ann"))
-    ann.send(Server.journeys.add(to_school()))
+    (dispatcher, ann) = (set_up_lettered_line(), rider_with([to_school()]))
     posted(dispatcher, delayed(3, 6), Dates { first: march(2), last: march(3) })
     half_past_seven = march(2).at(at("00:30"))  // That's in UTC.
     wait(half_past_seven - Clock.now())
@@ -220,7 +227,8 @@ test "an open page stops offering a start once its minute is over" with scenario
 
 test "a rider who comes after the last boat is offered that one" with scenarios, test_tabs {
   play(() => {
-    (_, tab) = tomorrow_for([Journey { ..to_school(), reaches: at("08:30"), arrive_by: none }], [])
+    journey = Journey { ..to_school(), reaches: at("08:30"), arrive_by: none }
+    (_, tab) = (set_up_lettered_line(), open_tuesday(rider_with([journey])))
     expect verdict(tab) == "No boat"
     expect advice(tab)
       == "Come 20 minutes earlier | Be at B at 08:10 | "
@@ -230,8 +238,8 @@ test "a rider who comes after the last boat is offered that one" with scenarios,
 
 test "there's no offer for a day off, or once a pier is removed" with scenarios, test_tabs {
   play(() => {
-    (dispatcher, ann) = (set_up_lettered_line(), joined("ann"))
-    ann.send(Server.journeys.add(Journey { ..to_school(), arrive_by: at("08:05") }))
+    journey = Journey { ..to_school(), days: work_week, arrive_by: at("08:05") }
+    (dispatcher, ann) = (set_up_lettered_line(), rider_with([journey]))
     expect ann.send(Server.outlook.mine(march(5))).journeys[0].advice is :come_earlier(_)
     expect ann.send(Server.outlook.mine(march(6))).journeys[0].advice is :not_needed
     dispatcher.send(Server.piers.remove(pier_b, Seen.of(PierDetails { name: "B", mark: 10 })))
@@ -241,7 +249,9 @@ test "there's no offer for a day off, or once a pier is removed" with scenarios,
 
 test "on a phone, an offer comes before the usual trip and the notices" with scenarios, test_tabs {
   play(() => {
-    (_, tab) = tomorrow_for([to_school()], [closed(pier_b)])
+    dispatcher = set_up_lettered_line()
+    posted(dispatcher, closed(pier_b))
+    tab = open_tuesday(rider_with([to_school()]))
     tab.resize(360, 800)
     tops = [".offer", ".usual-time", ".figures", ".notice"].map(it => tab.bounding_box(css(it)).y)
     expect tops[0] < tops[1] < tops[2] < tops[3]

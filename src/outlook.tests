@@ -4,31 +4,23 @@ import test_tabs { BrowserTab, css }
 import server/scenarios { TestClient, becomes_true, wait }
 import ../share/clock { at, march }
 import ../share/notice { canceled, closed, delayed, on }
-import ./account { joined }
 import ./boats { BoatDetails, Series }
-import ./fixtures { asok, nana, posted, pratunam, set_up_line, thong_lo, to_work }
+import ./fixtures {
+  asok, causes, nana, open_tuesday, posted, pratunam, rider_with, set_up_line, thong_lo, to_work,
+}
 import ./footpaths
-import ./journeys
 import ./main { play }
 import ./notices
 import ./piers { PierDetails }
 
-fn tuesday_for(saved: [Journey]) -> BrowserTab {
-  ann = joined("ann")
-  for journey in saved { ann.send(Server.journeys.add(journey)) }
-  ann.open_tab("/?day=2027-03-02")
-}
-
 fn figures(tab: BrowserTab) -> Text { tab.texts(css(".verdict, .figures dd")).join(" | ") }
-
-fn causes(tab: BrowserTab) -> List<Text> { tab.texts(css(".notice strong")) }
 
 const as_usual = "As usual | Boat 2 | 07:19 | 07:34"
 
 test "an open page shows only the notices that change the trip, until they're withdrawn"
     with scenarios, test_tabs {
   play(() => {
-    (dispatcher, tab) = (set_up_line(), tuesday_for([to_work()]))
+    (dispatcher, tab) = (set_up_line(), open_tuesday(rider_with([to_work()])))
     posted(dispatcher, closed(asok))
     posted(dispatcher, canceled(1))
     posted(dispatcher, canceled(2), on(3))
@@ -54,7 +46,7 @@ test "a rider whose piers are closed is shown each step of the way round"
     dispatcher.send(Server.footpaths.set(pratunam, nana, 9))
     dispatcher.send(Server.footpaths.set(asok, thong_lo, 20))
     for pier in [nana, thong_lo] { posted(dispatcher, closed(pier)) }
-    tab = tuesday_for([to_work()])
+    tab = open_tuesday(rider_with([to_work()]))
     expect figures(tab)
       == "26 min later than usual | "
         + "Boat 3 | usually Boat 2 | 07:30 | usually 07:19 | 08:00 | usually 07:34"
@@ -78,7 +70,7 @@ test "each day of the week is marked by the worst of its journeys" with scenario
     posted(dispatcher, canceled(4), on(4))
     posted(dispatcher, delayed(2, 1), on(9))
     home = Journey { name: "Home", from: thong_lo, to: nana, reaches: at("17:20") }
-    tab = tuesday_for([home, to_work()])
+    tab = open_tuesday(rider_with([home, to_work()]))
     expect tab.texts(css(".forecast"))
       == ["As usual", "As usual", "Changed", "No boat", "As usual", "Day off", "Day off"]
     expect tab.texts(css(".journey h2")) == ["To work", "Home"]
@@ -101,8 +93,7 @@ test "each day of the week is marked by the worst of its journeys" with scenario
 test "a link to a day that has passed shows today, and says when the boat has left"
     with scenarios, test_tabs {
   play(() => {
-    (_, ann) = (set_up_line(), joined("ann"))
-    ann.send(Server.journeys.add(to_work()))
+    (_, ann) = (set_up_line(), rider_with([to_work()]))
     wait(15h + 18m)  // It's now 07:18 on Tuesday in Bangkok.
     tab = ann.open_tab("/?day=2027-03-01")
     expect tab.is_visible("Tue, Mar 2, 2027, Bangkok time")
@@ -120,7 +111,7 @@ test "a rider is told if the timetable has no boat, or their pier has gone"
     with scenarios, test_tabs {
   play(() => {
     (dispatcher, tab) =
-      (set_up_line(), tuesday_for([Journey { ..to_work(), reaches: at("09:00") }]))
+      (set_up_line(), open_tuesday(rider_with([Journey { ..to_work(), reaches: at("09:00") }])))
     expect tab.is_visible("The timetable has no boat for this journey from 09:00 on that day.")
     dispatcher.send(Server.piers.remove(nana, Seen.of(PierDetails { name: "Nana", mark: 4 })))
     expect becomes_true(5s, () => tab.has_text(css(".journey"), "is no longer on the line"))
@@ -138,7 +129,8 @@ test "a late boat can stand in for a canceled one, or come after the last"
   play(() => {
     dispatcher = set_up_line()
     for effect in [canceled(2), delayed(1, 15), delayed(3, 30)] { posted(dispatcher, effect) }
-    tab = tuesday_for([to_work(), Journey { ..to_work(), name: "Lie-in", reaches: at("08:00") }])
+    lie_in = Journey { ..to_work(), name: "Lie-in", reaches: at("08:00") }
+    tab = open_tuesday(rider_with([to_work(), lie_in]))
     expect tab.texts(css(".verdict")) == ["Changed, same arrival", "A late boat will get you there"]
     expect tab.texts(css(".figure")) == ["Boat 1", "07:19", "07:34", "Boat 3", "08:04", "08:19"]
     expect causes(tab) == ["Boat 2 canceled", "Boat 1 delayed 15 min", "Boat 3 delayed 30 min"]
@@ -151,7 +143,7 @@ test "a canceled night boat stays canceled once midnight has passed" with scenar
     _ = dispatcher.send(Server.boats.add(Series { first: BoatDetails { departs: at("23:59") } }))
     posted(dispatcher, canceled(5), on(1))
     wait(8h + 1m)
-    tab = tuesday_for([Journey { ..to_work(), reaches: at("00:02") }])
+    tab = open_tuesday(rider_with([Journey { ..to_work(), reaches: at("00:02") }]))
     expect tab.texts(css(".figure")) == ["Boat 1", "07:04", "07:19"]
       and causes(tab) == ["Boat 5 canceled"]
   })
@@ -163,7 +155,7 @@ fn waiting_for_night_boat() -> (TestClient, BrowserTab) {
   _ = dispatcher.send(Server.boats.add(Series { first: BoatDetails { departs: at("23:55") } }))
   posted(dispatcher, delayed(5, 30, from_pier: nana), on(1))
   wait(8h + 1m)
-  tab = tuesday_for([Journey { ..to_work(), from: asok, reaches: at("00:04") }])
+  tab = open_tuesday(rider_with([Journey { ..to_work(), from: asok, reaches: at("00:04") }]))
   expect tab.texts(css(".figure")) == ["Boat 5", "00:35", "00:44"]
   (dispatcher, tab)
 }
