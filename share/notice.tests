@@ -10,5 +10,15 @@ pub fn closed(pier: PierId, hours: Hours? = none) -> Effect { :closure(Closure {
 pub fn canceled(boat: BoatNumber) -> Effect { :cancellation(:numbered([boat])) }
 
 pub fn delayed(boat: BoatNumber, minutes: DelayMinutes, from_pier: PierId? = none) -> Effect {
-  :delay(Delay { boats: :numbered([boat]), minutes, from_pier })
+  delay_to(:numbered([boat]), minutes, from_pier)
+}
+
+pub fn delay_to(boats: Boats, minutes: DelayMinutes, from_pier: PierId? = none) -> Effect {
+  :delay(Delay { boats, minutes, from_pier })
+}
+
+pub fn all_boats() -> Boats { :matching(BoatFilter {}) }
+
+pub fn setting_out(from: Str, until: Str) -> Boats {
+  :matching(BoatFilter { hours: between(from, until) })
 }

@@ -7,12 +7,11 @@ import ../share/journey { Journey }
 import ../share/notice { canceled, delayed }
 import ./account { joined, signed_in }
 import ./boats { BoatDetails, NumberedBoat, Series }
-import ./fixtures { asok, nana, posted, set_up_line, to_work }
+import ./fixtures { asok, nana, posted, remove_pier, set_up_line, to_work }
 import ./journeys
 import ./main { play }
 import ./outlook
 import ./people { invited }
-import ./piers { PierDetails }
 import ./sample
 import ./notices
 
@@ -53,7 +52,7 @@ test "nobody can tell that a rider has a journey, not even an admin" with scenar
     for outsider in outsiders { try_remaining_calls(outsider) }
 
     // A refusal here would tell the admin that somebody uses this pier.
-    admin.send(Server.piers.remove(nana, Seen.of(PierDetails { name: "Nana", mark: 4 })))
+    remove_pier(admin, nana)
   })
 }
 

@@ -2,7 +2,7 @@ import test_tabs { BrowserTab, css }
 import server/scenarios
 import ../share/clock { at, work_week }
 import ./account { signed_in }
-import ./fixtures { set_up_line, set_up_piers }
+import ./fixtures { add_boat, set_up_line, set_up_piers }
 import ./main { play }
 import ./piers
 
@@ -49,15 +49,13 @@ test "a run that would double a boat, or ends before it begins, adds nothing" wi
       and e.message == "The last boat can't set out before the first."
     expect dispatcher.send(Server.piers.whole_line()) == before
 
-    on_sundays = Series { first: BoatDetails { departs: at("07:00"), days: [:sunday] } }
-    expect dispatcher.send(Server.boats.add(on_sundays)) == 1
+    add_boat(dispatcher, BoatDetails { departs: at("07:00"), days: [:sunday] })
   })
 }
 
 test "a boat needs a line to run on" with scenarios {
   play(() => {
-    adding = Server.boats.add(Series { first: BoatDetails { departs: at("06:00") } })
-    expect signed_in("admin").send(adding) fails e
+    expect add_boat(signed_in("admin"), BoatDetails { departs: at("06:00") }) fails e
       and e.message.starts_with("Add at least two piers")
   })
 }

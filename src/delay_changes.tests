@@ -2,23 +2,18 @@
 import tasks
 import test_tabs { BrowserTab, css }
 import server/scenarios { TestClient, kill, start, wait }
-import ../share/clock { at, every_day, march }
+import ../share/clock { at, march }
 import ../share/journey { Journey }
-import ../share/notice {
-  BoatFilter, Dates, Delay, DelayMinutes, Effect, canceled, closed, delayed, on,
-}
-import ./boats { BoatDetails, Series }
+import ../share/notice { Dates, all_boats, canceled, closed, delay_to, delayed, on }
+import ./boats { BoatDetails }
 import ./fixtures {
-  changed, open_tuesday, pier_c, posted, rider_with, set_up_lettered_line, times, to_school,
+  add_boat, changed, open_tuesday, pier_c, posted, rider_with, set_up_lettered_line, times,
+  to_school,
 }
 import ./main { play }
 import ./notices { NewNotice }
 import ./outlook
 import ./people { invited }
-
-fn all_delayed(minutes: DelayMinutes, from_pier: Int? = none) -> Effect {
-  :delay(Delay { boats: :matching(BoatFilter {}), minutes, from_pier })
-}
 
 const already_changed = "Someone has already changed that delay's minutes. Look at the board again."
 const already_withdrawn = "That notice has already been withdrawn."
@@ -42,7 +37,8 @@ test "a changed delay keeps its boats, its pier and its last day" with scenarios
   (last, third_day) = each((some(march(2)), "07:50 08:10"), (none, "07:50 08:14"))
   play(() => {
     (dispatcher, ann) = (set_up_lettered_line(), rider_with([to_school()]))
-    posted(dispatcher, all_delayed(10, from_pier: pier_c), Dates { first: march(1), last })
+    delay = delay_to(all_boats(), 10, from_pier: pier_c)
+    posted(dispatcher, delay, Dates { first: march(1), last })
     changed(dispatcher, 1, 4)
     expect [1, 2, 3].map(day => times(ann, day)) == ["07:50 08:14", "07:50 08:14", third_day]
   })
@@ -51,7 +47,7 @@ test "a changed delay keeps its boats, its pier and its last day" with scenarios
 test "other delays still add to a changed one, which begins no sooner" with scenarios {
   play(() => {
     (dispatcher, ann) = (set_up_lettered_line(), rider_with([to_school()]))
-    for effect in [delayed(3, 5), all_delayed(2)] { posted(dispatcher, effect) }
+    for effect in [delayed(3, 5), delay_to(all_boats(), 2)] { posted(dispatcher, effect) }
     expect times(ann) == "07:57 08:17" and times(ann, day: 1) == "07:50 08:10"
     changed(dispatcher, 1, 1)
     expect times(ann) == "07:53 08:13" and times(ann, day: 1) == "07:50 08:10"
@@ -190,7 +186,7 @@ test "a stale change or withdrawal is refused, even if the figure was changed ba
 fn waiting_for_night_boat() -> (TestClient, TestClient) {
   (dispatcher, ann) =
     (set_up_lettered_line(), rider_with([Journey { ..to_school(), reaches: at("00:04") }]))
-  _ = dispatcher.send(Server.boats.add(Series { first: BoatDetails { departs: at("23:55") } }))
+  add_boat(dispatcher, BoatDetails { departs: at("23:55") })
   posted(dispatcher, delayed(5, 30), Dates { first: march(1), last: none })
   wait(8h + 1m)
   (dispatcher, ann)
@@ -421,7 +417,12 @@ test "a night boat's rider is shown the figure that it keeps" with scenarios, te
 test "the buttons are side by side on a phone, and the form fits" with scenarios, test_tabs {
   play(() => {
     dispatcher = set_up_lettered_line()
-    new = NewNotice { effect: all_delayed(180, pier_c), dates: on(1), reason: "W".repeat(200) }
+    new = NewNotice {
+      effect: delay_to(all_boats(), 180, pier_c),
+      dates: on(1),
+      reason: "W".repeat(200),
+    }
+
     _ = dispatcher.send(Server.notices.post(new))
     desk = dispatcher.open_tab("/notices")
     desk.resize(320, 800)

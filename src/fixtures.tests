@@ -1,13 +1,15 @@
 // What the scenes share: two small lines, and a helper for each job that a dispatcher or a rider
 // often does. share/notice.tests has short ways to write a notice, and account.tests and
 // people.tests make the users.
+import calls { Seen }
 import test_tabs { BrowserTab, css }
 import server/scenarios { TestClient }
 import ../share/clock { at, every_day, march, work_week }
 import ../share/journey { Journey }
+import ../share/line { BoatNumber, PierId }
 import ../share/notice { Dates, DelayMinutes, Effect, on }
 import ./account { joined, signed_in }
-import ./boats { BoatDetails, Repeat, Series }
+import ./boats { BoatDetails, NumberedBoat, Repeat, Series }
 import ./footpaths
 import ./journeys
 import ./notices { NewNotice }
@@ -46,7 +48,7 @@ pub fn set_up_line() -> TestClient {
   evening = BoatDetails { direction: :inbound, departs: at("17:30"), days: work_week }
   repeat = Repeat { interval: 15, until: at("07:30") }
   _ = dispatcher.send(Server.boats.add(Series { first: morning, repeat }))
-  _ = dispatcher.send(Server.boats.add(Series { first: evening }))
+  add_boat(dispatcher, evening)
   dispatcher
 }
 
@@ -95,6 +97,34 @@ pub fn to_school() -> Journey {
 }
 
 // ## What a dispatcher does
+
+pub fn add_boat(dispatcher: TestClient, details: BoatDetails) {
+  added = dispatcher.send(Server.boats.add(Series { first: details }))
+  expect added == 1
+}
+
+pub fn remove_boats(dispatcher: TestClient, numbers: [BoatNumber]) {
+  dispatcher.send(Server.boats.remove(boats_seen(dispatcher, numbers)))
+}
+
+pub fn remove_pier(dispatcher: TestClient, id: PierId) {
+  dispatcher.send(Server.piers.remove(id, pier_seen(dispatcher, id)))
+}
+
+// A removal says what the dispatcher saw, and these two give that.
+pub fn boats_seen(dispatcher: TestClient, numbers: [BoatNumber]) -> Seen<List<NumberedBoat>> {
+  boats = dispatcher.send(Server.piers.whole_line()).boats.filter(it => numbers.has(it.number))
+  Seen.of(boats.map(it => NumberedBoat {
+    number: it.number,
+    details: BoatDetails { direction: it.direction, departs: it.departs, days: it.days },
+  }))
+}
+
+pub fn pier_seen(dispatcher: TestClient, id: PierId) -> Seen<PierDetails> {
+  line = dispatcher.send(Server.piers.whole_line())
+  pier = line.pier(id) else panic("that pier isn't on the line")
+  Seen.of(PierDetails { name: pier.name, mark: pier.mark })
+}
 
 // Posts a notice, for Tuesday unless `dates` says otherwise, and returns its number.
 pub fn posted(dispatcher: TestClient, effect: Effect, dates: Dates = on(2)) -> ignorable Int {

@@ -1,7 +1,7 @@
 import tasks
 import test_tabs { BrowserTab, css }
 import server/scenarios { TestClient, kill, start, wait }
-import ../share/clock { ClockTime, at, march }
+import ../share/clock { ClockTime, at }
 import ../share/notice { between, canceled, closed, delayed }
 import ./account { joined }
 import ./fixtures { asok, posted, rider_with, set_up_line, thong_lo, times, to_work }

@@ -1,44 +1,25 @@
 // A notice and the boats that it's about. fixtures.tests has the lettered line.
-import calls { Edit, Seen }
+import calls { Edit }
 import random
 import tasks
 import test_tabs { css }
 import server/scenarios { TestClient, wait }
 import ../share/clock { Weekday, at, march }
 import ../share/line { BoatNumber, Direction }
-import ../share/notice { BoatFilter, Boats, Dates, Delay, Effect, between, canceled, delayed, on }
-import ./boats { BoatDetails, NumberedBoat, Series }
+import ../share/notice {
+  BoatFilter, Boats, Dates, Effect, between, canceled, delay_to, delayed, on, setting_out,
+}
+import ./boats { BoatDetails }
 import ./fixtures {
-  changed, posted, rider_with, set_up_lettered_line, set_up_piers, times, to_school,
+  add_boat, boats_seen, changed, posted, remove_boats, rider_with, set_up_lettered_line,
+  set_up_piers, times, to_school,
 }
 import ./main { play }
 import ./notices { NewNotice }
 import ./people { invited }
 import ./piers
 
-fn setting_out(from: Str, until: Str) -> Boats {
-  :matching(BoatFilter { hours: between(from, until) })
-}
-
-fn five_late(boats: Boats) -> Effect { :delay(Delay { boats, minutes: 5 }) }
-
-fn add_boat(dispatcher: TestClient, details: BoatDetails) {
-  _ = dispatcher.send(Server.boats.add(Series { first: details }))
-}
-
 // ## Removing boats
-
-fn ticked(dispatcher: TestClient, numbers: [BoatNumber]) -> Seen<List<NumberedBoat>> {
-  boats = dispatcher.send(Server.piers.whole_line()).boats.filter(it => numbers.has(it.number))
-  Seen.of(boats.map(it => NumberedBoat {
-    number: it.number,
-    details: BoatDetails { direction: it.direction, departs: it.departs, days: it.days },
-  }))
-}
-
-fn remove(dispatcher: TestClient, numbers: [BoatNumber]) {
-  dispatcher.send(Server.boats.remove(ticked(dispatcher, numbers)))
-}
 
 fn boats_left(reader: TestClient) -> List<BoatNumber> {
   reader.send(Server.piers.whole_line()).boats.map(it => it.number)
@@ -52,13 +33,13 @@ test "a boat isn't removed while a notice names it, and nor are those ticked wit
   play(() => {
     (dispatcher, ann) = (set_up_lettered_line(), rider_with([to_school()]))
     posted(dispatcher, effect)
-    expect remove(dispatcher, [3]) fails e and e.message == names_boat_3
-    expect remove(dispatcher, [2, 3]) fails e and e.message == names_boat_3
+    expect remove_boats(dispatcher, [3]) fails e and e.message == names_boat_3
+    expect remove_boats(dispatcher, [2, 3]) fails e and e.message == names_boat_3
     expect boats_left(ann) == [1, 2, 3, 4] and times(ann) == trip
 
-    remove(dispatcher, [2])
+    remove_boats(dispatcher, [2])
     dispatcher.send(Server.notices.withdraw(1))
-    remove(dispatcher, [3])
+    remove_boats(dispatcher, [3])
     expect boats_left(ann) == [1, 4]
   })
 }
@@ -68,9 +49,9 @@ test "a notice keeps its boat until the day after its last is over" with scenari
     dispatcher = set_up_lettered_line()
     posted(dispatcher, each(canceled(3), delayed(3, 5)))
     wait(7h + 58m + 48h)  // It's 23:58 on March 3.
-    expect remove(dispatcher, [3]) fails e and e.message == names_boat_3
+    expect remove_boats(dispatcher, [3]) fails e and e.message == names_boat_3
     wait(2m)
-    remove(dispatcher, [3])
+    remove_boats(dispatcher, [3])
   })
 }
 
@@ -87,9 +68,9 @@ test "a boat that a notice names can still be edited" with scenarios {
 test "a delay by time stops no removal, and holds up a boat that's entered again" with scenarios {
   play(() => {
     (dispatcher, ann) = (set_up_lettered_line(), rider_with([to_school()]))
-    posted(dispatcher, five_late(setting_out("07:35", "07:45")))
+    posted(dispatcher, delay_to(setting_out("07:35", "07:45"), 5))
     expect times(ann) == "07:55 08:15"
-    remove(dispatcher, [3])
+    remove_boats(dispatcher, [3])
     expect times(ann) == "08:10 08:30"
     expect changed(dispatcher, 1, 7) == 2
     add_boat(dispatcher, BoatDetails { departs: at("07:40") })
@@ -101,7 +82,7 @@ test "if a boat is canceled and removed at once, only one of those happens" with
   play(() => {
     (canceler, remover) = (set_up_lettered_line(), invited("dao", :dispatcher).0)
     canceling = Server.notices.post(NewNotice { effect: canceled(3), dates: on(2) })
-    removing = Server.boats.remove(ticked(remover, [3]))
+    removing = Server.boats.remove(boats_seen(remover, [3]))
     simulate(only: [], () => {
       statuses = tasks.map_index(2, i => if i == 0 {
         canceler.post_call(canceling).status()
@@ -138,7 +119,7 @@ test "a notice by direction and time is refused if no boat sets out then" with s
     before = ann.send(Server.notices.board())
     (at_b, toward_a): (Boats, Boats) =
       (setting_out("07:45", "07:55"), :matching(BoatFilter { direction: :inbound }))
-    for effect in [five_late(at_b), :cancellation(at_b), :cancellation(toward_a)] {
+    for effect in [delay_to(at_b, 5), :cancellation(at_b), :cancellation(toward_a)] {
       expect posted(dispatcher, effect) fails e and e.message == no_boat_then
     }
 
@@ -147,7 +128,7 @@ test "a notice by direction and time is refused if no boat sets out then" with s
     expect times(ann) == "08:10 08:30"
 
     // A canceled boat still counts.
-    expect posted(dispatcher, five_late(setting_out("07:40", "07:40"))) == 2
+    expect posted(dispatcher, delay_to(setting_out("07:40", "07:40"), 5)) == 2
   })
 }
 
@@ -221,7 +202,7 @@ test "a notice about boats is accepted just if it touches one" (seed: u64) with 
             .any(day => boat.days.has(Weekday.all[(day.day - 1) % 7]))
       )
       reply = dispatcher.post_call(Server.notices.post(NewNotice {
-        effect: if rng.below(2) == 0 { :cancellation(which) } else { five_late(which) },
+        effect: if rng.below(2) == 0 { :cancellation(which) } else { delay_to(which, 5) },
         dates: Dates {
           first: march(first),
           last: if length < 8 { march(first + length) } else { none },

@@ -1,15 +1,14 @@
-import calls { Seen }
 import tasks
 import test_tabs { css }
 import server/scenarios { TestClient, becomes_true, kill, start, wait }
 import ../share/clock { at, march }
-import ../share/notice { BoatNumbers, Delay, between, canceled, closed, delayed, on }
+import ../share/notice { between, canceled, closed, delay_to, delayed, on }
 import ./account { joined }
-import ./boats { BoatDetails, Series }
-import ./fixtures { asok, nana, posted, set_up_line }
+import ./boats { BoatDetails }
+import ./fixtures { add_boat, asok, nana, pier_seen, posted, remove_pier, set_up_line }
 import ./main { play }
 import ./people { invited }
-import ./piers { PierDetails }
+import ./piers
 import ./timetable
 
 // The numbers of the current, the upcoming and the past notices.
@@ -55,7 +54,7 @@ test "six days can miss a boat that runs once a week" with scenarios {
   play(() => {
     dispatcher = set_up_line()
     mondays = BoatDetails { departs: at("12:00"), days: [:monday] }
-    _ = dispatcher.send(Server.boats.add(Series { first: mondays }))
+    add_boat(dispatcher, mondays)
     expect posted(dispatcher, canceled(5), Dates { first: march(2), last: march(7) }) fails e
       and e.message == "Boat 5 doesn't run on any of those days."
     expect posted(dispatcher, canceled(5), Dates { first: march(2), last: march(8) }) == 1
@@ -76,15 +75,11 @@ test "a notice is refused as a repeat just if it shares a day with a standing on
   })
 }
 
-fn five_late(numbers: BoatNumbers) -> Effect {
-  :delay(Delay { boats: :numbered(numbers), minutes: 5 })
-}
-
 test "a repeat isn't let through with its boats in another order" with scenarios {
   play(() => {
     dispatcher = set_up_line()
-    posted(dispatcher, five_late([1, 2]))
-    expect posted(dispatcher, five_late([2, 1])) fails e and e.kind is :invalid
+    posted(dispatcher, delay_to(:numbered([1, 2]), 5))
+    expect posted(dispatcher, delay_to(:numbered([2, 1]), 5)) fails e and e.kind is :invalid
   })
 }
 
@@ -97,8 +92,8 @@ test "a delay to the same boats counts once, however they're listed" (listed: Mo
   play(() => {
     dispatcher = set_up_line()
     reports = [
-      five_late(listed.map(it => Int(it))),
-      five_late([1, 2, 3].filter(boat => listed.any(it => it == boat))),
+      delay_to(:numbered(listed.map(it => Int(it))), 5),
+      delay_to(:numbered([1, 2, 3].filter(boat => listed.any(it => it == boat))), 5),
     ]
     first = each(0, 1)
     for index in [first, 1 - first] {
@@ -143,7 +138,7 @@ test "if a pier is closed and removed at once, only one of those happens" with s
   play(() => {
     (closer, remover) = (set_up_line(), invited("dao", :dispatcher).0)
     closing = Server.notices.post(NewNotice { effect: closed(asok), dates: on(2) })
-    removing = Server.piers.remove(asok, Seen.of(PierDetails { name: "Asok", mark: 10 }))
+    removing = Server.piers.remove(asok, pier_seen(remover, asok))
     simulate(only: [], () => {
       replies = tasks.map_index(2, i => if i == 0 {
         closer.post_call(closing)
@@ -176,11 +171,10 @@ test "a pier isn't removed while a notice names it" with scenarios {
   play(() => {
     dispatcher = set_up_line()
     number = posted(dispatcher, each(closed(asok), delayed(1, 5, from_pier: asok)))
-    removing = Server.piers.remove(asok, Seen.of(PierDetails { name: "Asok", mark: 10 }))
-    expect dispatcher.send(removing) fails e
+    expect remove_pier(dispatcher, asok) fails e
       and e.message == "Notice 1 names this pier. Withdraw it first."
     dispatcher.send(Server.notices.withdraw(number))
-    dispatcher.send(removing)
+    remove_pier(dispatcher, asok)
   })
 }
 

@@ -1,19 +1,20 @@
 // These read back what a rider is told about being on time. fixtures.tests has the lettered line.
-import calls { Seen }
 import test_tabs { BrowserTab, css }
-import server/scenarios { TestClient, wait }
+import server/scenarios { wait }
 import ../share/clock { at, march, work_week }
 import ../share/journey { Journey }
-import ../share/notice { BoatFilter, Dates, Delay, Effect, between, canceled, closed, delayed, on }
-import ./boats { BoatDetails, Series }
+import ../share/notice {
+  Dates, Effect, all_boats, between, canceled, closed, delay_to, delayed, on,
+}
+import ./boats { BoatDetails }
 import ./fixtures {
-  causes, open_tuesday, pier_b, pier_c, pier_d, posted, rider_with, set_up_lettered_line, to_school,
+  add_boat, causes, open_tuesday, pier_b, pier_c, pier_d, posted, remove_pier, rider_with,
+  set_up_lettered_line, to_school,
 }
 import ./footpaths
 import ./main { play }
 import ./notices
 import ./outlook
-import ./piers { PierDetails }
 
 // The day's mark in the week, and then whether the trip is on time.
 fn verdict(tab: BrowserTab) -> Text {
@@ -83,7 +84,7 @@ test "an arrival after midnight is late for a time before it" with scenarios, te
   play(() => {
     at_night = Journey { ..to_school(), reaches: at("23:30"), arrive_by: at("23:59") }
     (dispatcher, tab) = (set_up_lettered_line(), open_tuesday(rider_with([at_night])))
-    _ = dispatcher.send(Server.boats.add(Series { first: BoatDetails { departs: at("23:40") } }))
+    add_boat(dispatcher, BoatDetails { departs: at("23:40") })
     wait(5s)
     expect verdict(tab) == "Late | 11 minutes late" and suggested(tab) == "Boat 5 | 23:50 | 00:10"
   })
@@ -183,10 +184,9 @@ test "an offer says how late it still is, until a withdrawal brings a better one
   (arrive_by, how_late) =
     each((some(at("08:15")), "5 minutes late"), (none, "10 minutes later than usual"))
   play(() => {
-    all_delayed: Effect =
-      :delay(Delay { boats: :matching(BoatFilter {}), minutes: 30, from_pier: pier_c })
     dispatcher = set_up_lettered_line()
-    for effect in [canceled(1), all_delayed] { posted(dispatcher, effect) }
+    posted(dispatcher, canceled(1))
+    posted(dispatcher, delay_to(all_boats(), 30, from_pier: pier_c))
     tab = open_tuesday(rider_with([Journey { ..to_school(), arrive_by }]))
     expect verdict(tab) == if arrive_by is none { "Changed" } else { "Late | 25 minutes late" }
     expect suggested(tab) == "Boat 3 | 07:50 | 08:40"
@@ -242,7 +242,7 @@ test "there's no offer for a day off, or once a pier is removed" with scenarios,
     (dispatcher, ann) = (set_up_lettered_line(), rider_with([journey]))
     expect ann.send(Server.outlook.mine(march(5))).journeys[0].advice is :come_earlier(_)
     expect ann.send(Server.outlook.mine(march(6))).journeys[0].advice is :not_needed
-    dispatcher.send(Server.piers.remove(pier_b, Seen.of(PierDetails { name: "B", mark: 10 })))
+    remove_pier(dispatcher, pier_b)
     expect ann.send(Server.outlook.mine(march(5))).journeys[0].advice is :not_needed
   })
 }

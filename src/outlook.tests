@@ -1,17 +1,16 @@
 // These read back what a rider is shown. fixtures.tests has the timetable.
-import calls { Seen }
 import test_tabs { BrowserTab, css }
 import server/scenarios { TestClient, becomes_true, wait }
-import ../share/clock { at, march }
+import ../share/clock { at }
 import ../share/notice { canceled, closed, delayed, on }
-import ./boats { BoatDetails, Series }
+import ./boats { BoatDetails }
 import ./fixtures {
-  asok, causes, nana, open_tuesday, posted, pratunam, rider_with, set_up_line, thong_lo, to_work,
+  add_boat, asok, causes, nana, open_tuesday, posted, pratunam, remove_pier, rider_with,
+  set_up_line, thong_lo, to_work,
 }
 import ./footpaths
 import ./main { play }
 import ./notices
-import ./piers { PierDetails }
 
 fn figures(tab: BrowserTab) -> Text { tab.texts(css(".verdict, .figures dd")).join(" | ") }
 
@@ -113,7 +112,7 @@ test "a rider is told if the timetable has no boat, or their pier has gone"
     (dispatcher, tab) =
       (set_up_line(), open_tuesday(rider_with([Journey { ..to_work(), reaches: at("09:00") }])))
     expect tab.is_visible("The timetable has no boat for this journey from 09:00 on that day.")
-    dispatcher.send(Server.piers.remove(nana, Seen.of(PierDetails { name: "Nana", mark: 4 })))
+    remove_pier(dispatcher, nana)
     expect becomes_true(5s, () => tab.has_text(css(".journey"), "is no longer on the line"))
     wait(1s)
     tab.click("Edit To work")
@@ -140,7 +139,7 @@ test "a late boat can stand in for a canceled one, or come after the last"
 test "a canceled night boat stays canceled once midnight has passed" with scenarios, test_tabs {
   play(() => {
     dispatcher = set_up_line()
-    _ = dispatcher.send(Server.boats.add(Series { first: BoatDetails { departs: at("23:59") } }))
+    add_boat(dispatcher, BoatDetails { departs: at("23:59") })
     posted(dispatcher, canceled(5), on(1))
     wait(8h + 1m)
     tab = open_tuesday(rider_with([Journey { ..to_work(), reaches: at("00:02") }]))
@@ -152,7 +151,7 @@ test "a canceled night boat stays canceled once midnight has passed" with scenar
 // It's 00:01 on Tuesday. Boat 5 set out at 23:55, and Monday's notice 1 delays it from Nana onward.
 fn waiting_for_night_boat() -> (TestClient, BrowserTab) {
   dispatcher = set_up_line()
-  _ = dispatcher.send(Server.boats.add(Series { first: BoatDetails { departs: at("23:55") } }))
+  add_boat(dispatcher, BoatDetails { departs: at("23:55") })
   posted(dispatcher, delayed(5, 30, from_pier: nana), on(1))
   wait(8h + 1m)
   tab = open_tuesday(rider_with([Journey { ..to_work(), from: asok, reaches: at("00:04") }]))
@@ -174,10 +173,9 @@ test "a night boat's delay can be withdrawn once midnight has passed" with scena
 test "a night boat doesn't lose its delay to a pier's removal" with scenarios, test_tabs {
   play(() => {
     (dispatcher, _) = waiting_for_night_boat()
-    removing = Server.piers.remove(nana, Seen.of(PierDetails { name: "Nana", mark: 4 }))
-    expect dispatcher.send(removing) fails e
+    expect remove_pier(dispatcher, nana) fails e
       and e.message == "Notice 1 names this pier. Withdraw it first."
     dispatcher.send(Server.notices.withdraw(1))
-    dispatcher.send(removing)
+    remove_pier(dispatcher, nana)
   })
 }

@@ -2,7 +2,8 @@
 import ../share/clock { at, march, work_week }
 import ../share/line { Boat, Footpath, PierId }
 import ../share/notice {
-  BoatFilter, Dates, Delay, Effect, Replaced, between, canceled, closed, delayed, on,
+  BoatFilter, Dates, Effect, Replaced, all_boats, between, canceled, closed, delayed, on,
+  setting_out,
 }
 import ./fixtures { asok, nana, pratunam, thong_lo }
 
@@ -115,11 +116,11 @@ test "an earlier boat that's late is taken only if it arrives sooner" {
 test "boats are canceled by number, or by direction and when they set out" {
   expect advice(commute(), [canceled(2)]) == next_boat
   expect advice(commute(), [canceled(2)], dates: on(each(1, 3))) == as_usual
-  expect advice(commute(), [:cancellation(:matching(BoatFilter {}))]) == "no boat"
+  expect advice(commute(), [:cancellation(all_boats())]) == "no boat"
   expect advice(commute(), [:cancellation(:matching(BoatFilter { direction: :inbound }))])
     == as_usual
-  early = BoatFilter { hours: between("06:00", "07:15") }
-  expect advice(commute(), [:cancellation(:matching(early)), delayed(2, 5)]) == next_boat
+  early = setting_out("06:00", "07:15")
+  expect advice(commute(), [:cancellation(early), delayed(2, 5)]) == next_boat
 }
 
 test "a rider whose pier is closed walks, if there's time" {

@@ -1,5 +1,5 @@
 import ../share/line { Footpath }
-import ../share/notice { Delay, Effect, between, canceled, closed, delayed }
+import ../share/notice { Effect, between, canceled, closed, delay_to, delayed }
 import ./fixtures { asok, nana, thong_lo }
 import ./planner { commute, notices_of, small_line }
 
@@ -44,7 +44,7 @@ test "a closed pier on the way is only blamed if the rider would have walked to 
 }
 
 test "a closure that the boats would miss doesn't hide their cancellations" {
-  both_late: Effect = :delay(Delay { boats: :numbered([2, 3]), minutes: 20 })
+  both_late = delay_to(:numbered([2, 3]), 20)
   shut = closed(nana, between("07:15", "07:35"))
   expect blamed([both_late, canceled(2), canceled(3), shut]) == [2, 3, 4]
 }

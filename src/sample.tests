@@ -1,7 +1,7 @@
-import calls { Seen }
 import test_tabs { css }
 import server/scenarios
 import ./account { joined, signed_in }
+import ./fixtures { remove_pier }
 import ./main { play }
 import ./piers { PierDetails }
 
@@ -21,9 +21,9 @@ test "a dispatcher can load the sample, but only on an empty line" with scenario
 
 test "the sample isn't loaded on a line whose piers have all been removed" with scenarios {
   play(() => {
-    (admin, details) = (signed_in("admin"), PierDetails { name: "Asok", mark: 10 })
-    admin.send(Server.piers.add(details))
-    admin.send(Server.piers.remove(1, Seen.of(details)))
+    admin = signed_in("admin")
+    admin.send(Server.piers.add(PierDetails { name: "Asok", mark: 10 }))
+    remove_pier(admin, 1)
     expect not admin.send(Server.sample.can_load())
     expect admin.send(Server.sample.load()) fails e
       and e.message.contains("before any pier is entered")

@@ -3,8 +3,8 @@ import server/scenarios
 import ../share/clock { at, march }
 import ../share/notice { between, canceled, closed, delayed }
 import ./account { joined }
-import ./boats { BoatDetails, Series }
-import ./fixtures { asok, nana, posted, set_up_line }
+import ./boats { BoatDetails }
+import ./fixtures { add_boat, asok, nana, posted, set_up_line }
 import ./main { play }
 
 fn rows(tab: BrowserTab) -> List<Text> {
@@ -44,7 +44,7 @@ test "the timetable shows each call as the notices leave it" with scenarios, tes
 test "boats are in the order that they set out, and a late one can meet a closure" with scenarios {
   play(() => {
     dispatcher = set_up_line()
-    _ = dispatcher.send(Server.boats.add(Series { first: BoatDetails { departs: at("06:00") } }))
+    add_boat(dispatcher, BoatDetails { departs: at("06:00") })
     posted(dispatcher, delayed(5, 10))
     posted(dispatcher, closed(nana, between("06:10", "06:20")))
     shown = dispatcher.send(Server.timetable.for_day(march(2), :outbound))
