@@ -99,7 +99,7 @@ const slips = [
     "src/piers.stet", "ends.0 == id or ", ""],
   ["the sample loads once the piers are removed", "test src/sample.tests",
     "src/sample.stet", "if db.last_pier_id > 0", "if db.piers.size() > 0"],
-  ["a repeat with no last day is accepted", "test src/notices.tests",
+  ["a repeat with no last day is accepted", "test src/repeats.tests",
     "src/notices.stet", "else it.dates.first", "else dates.first"],
   ["a boat is taken to run in any six days", "test src/notices.tests",
     "src/notices.stet", ">= 6", ">= 5"],

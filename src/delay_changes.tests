@@ -54,82 +54,6 @@ test "other delays still add to a changed one, which begins no sooner" with scen
   })
 }
 
-// ## Repeats
-
-const repeats_notice_2 = "Notice 2 already says that. If both are about one holdup, withdraw one."
-
-test "a delay can't be changed to match another" with scenarios {
-  play(() => {
-    (dispatcher, ann) = (set_up_lettered_line(), rider_with([to_school()]))
-    for effect in [delayed(3, 5), delayed(3, 8)] { posted(dispatcher, effect) }
-    before = ann.send(Server.notices.board())
-    expect changed(dispatcher, 1, 8) fails e and e.message == repeats_notice_2
-    expect ann.send(Server.notices.board()) == before and times(ann) == "08:03 08:23"
-    changed(dispatcher, 1, 7)
-    expect times(ann) == "08:05 08:25"
-  })
-}
-
-test "a delay can match one that's withdrawn, for another day or from another pier" with scenarios {
-  (effect, day, is_withdrawn, trip) = each(
-    (delayed(3, 8), 2, true, "07:58 08:18"),
-    (delayed(3, 8), 3, false, "07:58 08:18"),
-    (delayed(3, 8, from_pier: pier_c), 2, false, "07:58 08:26"),
-  )
-  play(() => {
-    (dispatcher, ann) = (set_up_lettered_line(), rider_with([to_school()]))
-    posted(dispatcher, delayed(3, 5))
-    posted(dispatcher, effect, on(day))
-    if is_withdrawn { dispatcher.send(Server.notices.withdraw(2)) }
-    expect changed(dispatcher, 1, 8) == 3 and times(ann) == trip
-  })
-}
-
-test "only the days that the new figure would cover count toward a repeat" with scenarios {
-  (first, last, is_repeat) = each((1, 1, false), (1, 2, true), (3, 4, true), (4, 4, false))
-  play(() => {
-    dispatcher = set_up_lettered_line()
-    posted(dispatcher, delayed(3, 5), Dates { first: march(1), last: march(3) })
-    posted(dispatcher, delayed(3, 8), Dates { first: march(first), last: march(last) })
-    wait(8h)  // It's March 2.
-    reply = dispatcher.post_call(Server.notices.change_minutes(1, 8))
-    expect reply.status() == if is_repeat { 400 } else { 200 }
-  })
-}
-
-test "of two delays that are changed to one figure at once, just one is" with scenarios {
-  play(() => {
-    (dispatcher, ann) = (set_up_lettered_line(), rider_with([to_school()]))
-    (dao, _) = invited("dao", :dispatcher)
-    for effect in [delayed(3, 5), delayed(3, 2)] { posted(dispatcher, effect) }
-    dispatchers = [dispatcher, dao]
-    simulate(only: [], () => {
-      statuses = tasks.map_index(
-        2,
-        i => dispatchers[i].post_call(Server.notices.change_minutes(i + 1, 8)).status(),
-      )
-      expect statuses.sorted() == [200, 400]
-      expect times(ann) == if statuses[0] == 200 { "08:00 08:20" } else { "08:03 08:23" }
-    })
-  })
-}
-
-test "a repeated delay is to be changed, and any other repeat withdrawn" with scenarios {
-  play(() => {
-    (dispatcher, ann) = (set_up_lettered_line(), rider_with([to_school()]))
-    posted(dispatcher, delayed(3, 5))
-    expect posted(dispatcher, delayed(3, 5)) fails e
-      and e.message == "Notice 1 already says that. To change it, use Change minutes."
-    changed(dispatcher, changed(dispatcher, 1, 12), 5)
-    expect times(ann) == "07:55 08:15"
-
-    effect = each(canceled(1), closed(pier_c))
-    posted(dispatcher, effect)
-    expect posted(dispatcher, effect) fails e
-      and e.message == "Notice 4 already says that. To change it, withdraw it first."
-  })
-}
-
 // ## Refusals
 
 test "only another figure from 1 to 180 whole minutes is accepted" with scenarios {
@@ -328,7 +252,8 @@ test "the form explains a figure that's refused, and forgets it" with scenarios,
     posted(dispatcher, delayed(3, 8), on(3))
     desk = open_form(dispatcher)
     expect save(desk, "5") == ["This delay is already 5 min."]
-    expect save(desk, "8") == [repeats_notice_2]
+    expect save(desk, "8")
+      == ["Notice 2 already says that. If both are about one holdup, withdraw one."]
 
     // The browser has its own words for these.
     for typed in ["1.5", ""] { expect save(desk, typed).size == 1 }

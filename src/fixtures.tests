@@ -12,7 +12,7 @@ import ./account { joined, signed_in }
 import ./boats { BoatDetails, NumberedBoat, Repeat, Series }
 import ./footpaths
 import ./journeys
-import ./notices { NewNotice }
+import ./notices { Board, NewNotice }
 import ./outlook
 import ./piers { PierDetails }
 import ./replay { Replay }
@@ -163,3 +163,11 @@ pub fn open_tuesday(rider: TestClient) -> BrowserTab { rider.open_tab("/?day=202
 
 // The headlines of the notices that the page blames.
 pub fn causes(tab: BrowserTab) -> List<Text> { tab.texts(css(".notice strong")) }
+
+// ## What anyone reads
+
+// The numbers of the current, the upcoming and the past notices.
+pub fn numbers_on_board(reader: TestClient) -> Text {
+  Board { current, upcoming, past, .. } = reader.send(Server.notices.board())
+  [current, upcoming, past].map(part => part.map(it => "{it.number}").join(" ")).join(" / ")
+}

@@ -1,21 +1,16 @@
 import tasks
 import test_tabs { css }
-import server/scenarios { TestClient, becomes_true, kill, start, wait }
+import server/scenarios { becomes_true, kill, start, wait }
 import ../share/clock { at, march }
-import ../share/notice { between, canceled, closed, delay_to, delayed, on }
+import ../share/notice { between, canceled, closed, delayed, on }
 import ./account { joined }
 import ./boats { BoatDetails }
-import ./fixtures { add_boat, asok, nana, pier_seen, posted, remove_pier, set_up_line }
+import ./fixtures {
+  add_boat, asok, nana, numbers_on_board, pier_seen, posted, remove_pier, set_up_line,
+}
 import ./main { play }
 import ./people { invited }
 import ./piers
-import ./timetable
-
-// The numbers of the current, the upcoming and the past notices.
-fn numbers_on_board(reader: TestClient) -> Text {
-  Board { current, upcoming, past, .. } = reader.send(Server.notices.board())
-  [current, upcoming, past].map(part => part.map(it => "{it.number}").join(" ")).join(" / ")
-}
 
 test "a notice begins and ends at midnight in Bangkok" with scenarios {
   play(() => {
@@ -61,54 +56,6 @@ test "six days can miss a boat that runs once a week" with scenarios {
   })
 }
 
-test "a notice is refused as a repeat just if it shares a day with a standing one" with scenarios {
-  play(() => {
-    (dispatcher, delay) = (set_up_line(), delayed(1, 5))
-    posted(dispatcher, delay, Dates { first: march(3), last: march(4) })
-    for dates in [on(3), on(4), Dates { first: march(2), last: none }] {
-      expect posted(dispatcher, delay, dates) fails e
-        and e.message == "Notice 1 already says that. To change it, use Change minutes."
-    }
-
-    expect posted(dispatcher, delay, on(2)) == 2
-    expect posted(dispatcher, delay, Dates { first: march(5), last: none }) == 3
-  })
-}
-
-test "a repeat isn't let through with its boats in another order" with scenarios {
-  play(() => {
-    dispatcher = set_up_line()
-    posted(dispatcher, delay_to(:numbered([1, 2]), 5))
-    expect posted(dispatcher, delay_to(:numbered([2, 1]), 5)) fails e and e.kind is :invalid
-  })
-}
-
-type MorningBoat = Int where 1 <= it <= 3
-type MorningBoats = List<MorningBoat> where 1 <= it.size <= 4
-
-test "a delay to the same boats counts once, however they're listed" (listed: MorningBoats)
-    with scenarios {
-  set_time_limit(120s)
-  play(() => {
-    dispatcher = set_up_line()
-    reports = [
-      delay_to(:numbered(listed.map(it => Int(it))), 5),
-      delay_to(:numbered([1, 2, 3].filter(boat => listed.any(it => it == boat))), 5),
-    ]
-    first = each(0, 1)
-    for index in [first, 1 - first] {
-      _ = dispatcher.post_call(Server.notices.post(NewNotice {
-        effect: reports[index],
-        dates: on(2),
-      }))
-    }
-
-    for times in dispatcher.send(Server.timetable.for_day(march(2), :outbound)).boats {
-      expect times.calls[0].minutes_late == if listed.any(it => it == times.boat) { 5 } else { 0 }
-    }
-  })
-}
-
 test "a rider can't post or withdraw, and a notice is only withdrawn once" with scenarios {
   play(() => {
     (dispatcher, ann) = (set_up_line(), joined("ann"))
@@ -119,18 +66,6 @@ test "a rider can't post or withdraw, and a notice is only withdrawn once" with 
     expect numbers_on_board(ann) == " /  / 1"
     expect dispatcher.send(withdrawing) fails e
       and e.message == "That notice has already been withdrawn."
-  })
-}
-
-test "two dispatchers who report one delay at once don't double it" with scenarios {
-  play(() => {
-    dispatchers = [set_up_line(), invited("dao", :dispatcher).0]
-    simulate(only: [], () => {
-      posting = Server.notices.post(NewNotice { effect: delayed(1, 10), dates: on(2) })
-      replies = tasks.map_index(2, i => dispatchers[i].post_call(posting))
-      expect replies.count(reply => reply.status() == 200) == 1
-      expect replies.any(reply => reply.contains("Notice 1 already says that."))
-    })
   })
 }
 
