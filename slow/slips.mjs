@@ -87,7 +87,7 @@ const slips = [
     "src/notices.stet", "successor.effect, successor.dates", "successor.effect, saved.dates"],
 
   // These rules are only tested.
-  ["a notice by time misses its seventh day", "test src/named_boats.tests",
+  ["a notice by time misses its seventh day", "test src/notice_targets.tests",
     "src/notices.stet", "offset in 0..7", "offset in 0..6"],
   ["a removed admin's invitation to be a dispatcher stays", "test src/admin_removal.tests",
     "src/people.stet", "it.role >= Role.dispatcher", "it.role >= Role.admin"],
@@ -101,7 +101,7 @@ const slips = [
     "src/sample.stet", "if db.last_pier_id > 0", "if db.piers.size() > 0"],
   ["a repeat with no last day is accepted", "test src/repeats.tests",
     "src/notices.stet", "else it.dates.first", "else dates.first"],
-  ["a boat is taken to run in any six days", "test src/notices.tests",
+  ["a boat is taken to run in any six days", "test src/notice_targets.tests",
     "src/notices.stet", ">= 6", ">= 5"],
   ["a day's mark is its best journey's", "test src/outlook.tests",
     "src/outlook.stet", "forecasts.max_by", "forecasts.min_by"],

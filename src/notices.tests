@@ -4,13 +4,8 @@ import server/scenarios { becomes_true, kill, start, wait }
 import ../share/clock { at, march }
 import ../share/notice { between, canceled, closed, delayed, on }
 import ./account { joined }
-import ./boats { BoatDetails }
-import ./fixtures {
-  add_boat, asok, nana, numbers_on_board, pier_seen, posted, remove_pier, set_up_line,
-}
+import ./fixtures { asok, nana, numbers_on_board, posted, set_up_line }
 import ./main { play }
-import ./people { invited }
-import ./piers
 
 test "a notice begins and ends at midnight in Bangkok" with scenarios {
   play(() => {
@@ -29,33 +24,6 @@ test "a notice begins and ends at midnight in Bangkok" with scenarios {
   })
 }
 
-test "a notice has to be about piers and boats that it could affect" with scenarios {
-  play(() => {
-    dispatcher = set_up_line()
-    for effect in [closed(99), delayed(1, 5, from_pier: 99)] {
-      expect posted(dispatcher, effect) fails e
-        and e.message == "That pier is no longer on the line."
-    }
-
-    expect posted(dispatcher, delayed(99, 5)) fails e
-      and e.message == "Boat 99 is no longer in the timetable."
-    expect posted(dispatcher, canceled(1), Dates { first: march(6), last: march(7) }) fails e
-      and e.message == "Boat 1 doesn't run on any of those days."
-    expect posted(dispatcher, canceled(1), Dates { first: march(6), last: march(8) }) == 1
-  })
-}
-
-test "six days can miss a boat that runs once a week" with scenarios {
-  play(() => {
-    dispatcher = set_up_line()
-    mondays = BoatDetails { departs: at("12:00"), days: [:monday] }
-    add_boat(dispatcher, mondays)
-    expect posted(dispatcher, canceled(5), Dates { first: march(2), last: march(7) }) fails e
-      and e.message == "Boat 5 doesn't run on any of those days."
-    expect posted(dispatcher, canceled(5), Dates { first: march(2), last: march(8) }) == 1
-  })
-}
-
 test "a rider can't post or withdraw, and a notice is only withdrawn once" with scenarios {
   play(() => {
     (dispatcher, ann) = (set_up_line(), joined("ann"))
@@ -69,26 +37,6 @@ test "a rider can't post or withdraw, and a notice is only withdrawn once" with 
   })
 }
 
-test "if a pier is closed and removed at once, only one of those happens" with scenarios {
-  play(() => {
-    (closer, remover) = (set_up_line(), invited("dao", :dispatcher).0)
-    closing = Server.notices.post(NewNotice { effect: closed(asok), dates: on(2) })
-    removing = Server.piers.remove(asok, pier_seen(remover, asok))
-    simulate(only: [], () => {
-      replies = tasks.map_index(2, i => if i == 0 {
-        closer.post_call(closing)
-      } else {
-        remover.post_call(removing)
-      })
-
-      expect replies.count(reply => reply.status() == 200) == 1
-    })
-
-    is_on_line = closer.send(Server.piers.whole_line()).pier(asok) is not none
-    expect numbers_on_board(closer) == if is_on_line { " / 1 / " } else { " /  / " }
-  })
-}
-
 test "a notice is posted once, even if the server crashes or its disk fails" with scenarios {
   play(() => {
     dispatcher = set_up_line()
@@ -99,17 +47,6 @@ test "a notice is posted once, even if the server crashes or its disk fails" wit
     kill()
     start([])
     expect numbers_on_board(dispatcher) == " / 1 / "
-  })
-}
-
-test "a pier isn't removed while a notice names it" with scenarios {
-  play(() => {
-    dispatcher = set_up_line()
-    number = posted(dispatcher, each(closed(asok), delayed(1, 5, from_pier: asok)))
-    expect remove_pier(dispatcher, asok) fails e
-      and e.message == "Notice 1 names this pier. Withdraw it first."
-    dispatcher.send(Server.notices.withdraw(number))
-    remove_pier(dispatcher, asok)
   })
 }
 

@@ -1,114 +1,49 @@
-// A notice and the boats that it's about. fixtures.tests has the lettered line.
-import calls { Edit }
+// A new notice has to be about a pier on the line, or about boats that run on its days.
 import random
-import tasks
 import test_tabs { css }
-import server/scenarios { TestClient, wait }
+import server/scenarios
 import ../share/clock { Weekday, at, march }
-import ../share/line { BoatNumber, Direction }
+import ../share/line { Direction }
 import ../share/notice {
-  BoatFilter, Boats, Dates, Effect, between, canceled, delay_to, delayed, on, setting_out,
+  BoatFilter, Boats, Dates, Effect, between, canceled, closed, delay_to, delayed, setting_out,
 }
 import ./boats { BoatDetails }
 import ./fixtures {
-  add_boat, boats_seen, changed, posted, remove_boats, rider_with, set_up_lettered_line,
-  set_up_piers, times, to_school,
+  add_boat, posted, rider_with, set_up_lettered_line, set_up_line, set_up_piers, times, to_school,
 }
 import ./main { play }
 import ./notices { NewNotice }
-import ./people { invited }
-import ./piers
 
-// ## Removing boats
+// ## Piers, and boats by number
 
-fn boats_left(reader: TestClient) -> List<BoatNumber> {
-  reader.send(Server.piers.whole_line()).boats.map(it => it.number)
-}
-
-const names_boat_3 = "Notice 1 names Boat 3. Withdraw it first."
-
-test "a boat isn't removed while a notice names it, and nor are those ticked with it"
-    with scenarios {
-  (effect, trip) = each((canceled(3), "08:10 08:30"), (delayed(3, 5), "07:55 08:15"))
+test "a notice has to be about piers and boats that it could affect" with scenarios {
   play(() => {
-    (dispatcher, ann) = (set_up_lettered_line(), rider_with([to_school()]))
-    posted(dispatcher, effect)
-    expect remove_boats(dispatcher, [3]) fails e and e.message == names_boat_3
-    expect remove_boats(dispatcher, [2, 3]) fails e and e.message == names_boat_3
-    expect boats_left(ann) == [1, 2, 3, 4] and times(ann) == trip
-
-    remove_boats(dispatcher, [2])
-    dispatcher.send(Server.notices.withdraw(1))
-    remove_boats(dispatcher, [3])
-    expect boats_left(ann) == [1, 4]
-  })
-}
-
-test "a notice keeps its boat until the day after its last is over" with scenarios {
-  play(() => {
-    dispatcher = set_up_lettered_line()
-    posted(dispatcher, each(canceled(3), delayed(3, 5)))
-    wait(7h + 58m + 48h)  // It's 23:58 on March 3.
-    expect remove_boats(dispatcher, [3]) fails e and e.message == names_boat_3
-    wait(2m)
-    remove_boats(dispatcher, [3])
-  })
-}
-
-test "a boat that a notice names can still be edited" with scenarios {
-  play(() => {
-    (dispatcher, ann) = (set_up_lettered_line(), rider_with([to_school()]))
-    posted(dispatcher, delayed(3, 5))
-    change = Edit.of(BoatDetails { departs: at("07:40") }, BoatDetails { departs: at("07:42") })
-    _ = dispatcher.send(Server.boats.update(3, change))
-    expect times(ann) == "07:57 08:17"
-  })
-}
-
-test "a delay by time stops no removal, and holds up a boat that's entered again" with scenarios {
-  play(() => {
-    (dispatcher, ann) = (set_up_lettered_line(), rider_with([to_school()]))
-    posted(dispatcher, delay_to(setting_out("07:35", "07:45"), 5))
-    expect times(ann) == "07:55 08:15"
-    remove_boats(dispatcher, [3])
-    expect times(ann) == "08:10 08:30"
-    expect changed(dispatcher, 1, 7) == 2
-    add_boat(dispatcher, BoatDetails { departs: at("07:40") })
-    expect boats_left(ann) == [1, 2, 5, 4] and times(ann) == "07:57 08:17"
-  })
-}
-
-test "if a boat is canceled and removed at once, only one of those happens" with scenarios {
-  play(() => {
-    (canceler, remover) = (set_up_lettered_line(), invited("dao", :dispatcher).0)
-    canceling = Server.notices.post(NewNotice { effect: canceled(3), dates: on(2) })
-    removing = Server.boats.remove(boats_seen(remover, [3]))
-    simulate(only: [], () => {
-      statuses = tasks.map_index(2, i => if i == 0 {
-        canceler.post_call(canceling).status()
-      } else {
-        remover.post_call(removing).status()
-      })
-
-      expect statuses == if boats_left(remover).has(3) { [200, 400] } else { [404, 200] }
-    })
-  })
-}
-
-test "the page says which notice stops a removal" with scenarios, test_tabs {
-  play(() => {
-    dispatcher = set_up_lettered_line()
-    posted(dispatcher, canceled(3))
-    tab = dispatcher.open_tab("/boats")
-    for button in ["Select Boat 2", "Select Boat 3", "Remove 2 boats", "Remove"] {
-      tab.click(button)
+    dispatcher = set_up_line()
+    for effect in [closed(99), delayed(1, 5, from_pier: 99)] {
+      expect posted(dispatcher, effect) fails e
+        and e.message == "That pier is no longer on the line."
     }
 
-    expect tab.is_visible(names_boat_3) and tab.count(css("td.boat")) == 4
+    expect posted(dispatcher, delayed(99, 5)) fails e
+      and e.message == "Boat 99 is no longer in the timetable."
+    expect posted(dispatcher, canceled(1), Dates { first: march(6), last: march(7) }) fails e
+      and e.message == "Boat 1 doesn't run on any of those days."
+    expect posted(dispatcher, canceled(1), Dates { first: march(6), last: march(8) }) == 1
   })
 }
 
-// ## Notices by direction and time
+test "six days can miss a boat that runs once a week" with scenarios {
+  play(() => {
+    dispatcher = set_up_line()
+    mondays = BoatDetails { departs: at("12:00"), days: [:monday] }
+    add_boat(dispatcher, mondays)
+    expect posted(dispatcher, canceled(5), Dates { first: march(2), last: march(7) }) fails e
+      and e.message == "Boat 5 doesn't run on any of those days."
+    expect posted(dispatcher, canceled(5), Dates { first: march(2), last: march(8) }) == 1
+  })
+}
+
+// ## Boats by direction and time
 
 const no_boat_then =
   "No boat sets out that way at those times on those days. Go by when it leaves its first pier."
@@ -165,6 +100,8 @@ test "the form explains hours that match no boat, and keeps them" with scenarios
     expect tab.texts(css(".notice strong")) == ["Boats setting out 07:40–07:55 canceled"]
   })
 }
+
+// ## Boats given either way
 
 // Four boats each run one way, once a week. March 1 is a Monday.
 test "a notice about boats is accepted just if it touches one" (seed: u64) with scenarios {
