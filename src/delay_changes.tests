@@ -3,11 +3,9 @@ import tasks
 import test_tabs { BrowserTab, css }
 import server/scenarios { TestClient, kill, start, wait }
 import ../share/clock { at, march }
-import ../share/journey { Journey }
 import ../share/notice { Dates, all_boats, canceled, closed, delay_to, delayed, on }
-import ./boats { BoatDetails }
 import ./fixtures {
-  add_boat, changed, open_tuesday, pier_c, posted, rider_with, set_up_lettered_line, times,
+  changed, notices_in, open_tuesday, pier_c, posted, rider_with, set_up_lettered_line, times,
   to_school,
 }
 import ./main { play }
@@ -103,36 +101,6 @@ test "a stale change or withdrawal is refused, even if the figure was changed ba
   })
 }
 
-// ## Past midnight
-
-// It's 00:01 on March 2. Each day's journey is on the Boat 5 that set out at 23:55 the night
-// before, which notice 1 has delayed by 30 minutes since March 1.
-fn waiting_for_night_boat() -> (TestClient, TestClient) {
-  (dispatcher, ann) =
-    (set_up_lettered_line(), rider_with([Journey { ..to_school(), reaches: at("00:04") }]))
-  add_boat(dispatcher, BoatDetails { departs: at("23:55") })
-  posted(dispatcher, delayed(5, 30), Dates { first: march(1), last: none })
-  wait(8h + 1m)
-  (dispatcher, ann)
-}
-
-test "a night boat keeps the figure of the day that it set out, until the one withdrawal"
-    with scenarios {
-  play(() => {
-    (dispatcher, ann) = waiting_for_night_boat()
-    var number = changed(dispatcher, 1, 12)
-    expect times(ann, day: 2) == "00:35 00:55" and times(ann, day: 3) == "00:17 00:37"
-    number = changed(dispatcher, number, 3)
-    expect times(ann, day: 2) == "00:35 00:55" and times(ann, day: 3) == "00:08 00:28"
-
-    wait(24h)
-    number = changed(dispatcher, number, 7)
-    expect times(ann, day: 3) == "00:08 00:28" and times(ann, day: 4) == "00:12 00:32"
-    dispatcher.send(Server.notices.withdraw(number))
-    expect times(ann, day: 3) == "00:05 00:25" and times(ann, day: 4) == "00:05 00:25"
-  })
-}
-
 // ## Races and crashes
 
 test "of two dispatchers at once, one wins, and a rider sees just one figure" with scenarios {
@@ -193,10 +161,6 @@ fn save(desk: BrowserTab, typed: Str) -> List<Text> {
 
 fn trip_shown(tab: BrowserTab) -> Text {
   tab.texts(css(".day[aria-pressed=true] .forecast, .verdict, .punctuality, .figure")).join(" | ")
-}
-
-fn notices_in(tab: BrowserTab, part: Str) -> Text {
-  tab.texts(css("{part} .notice strong, {part} .notice p, {part} .notice small")).join(" | ")
 }
 
 test "a rider's page, the board and the timetable follow a change" with scenarios, test_tabs {
@@ -324,18 +288,6 @@ test "only a dispatcher has the button, and only for a delay today or to come"
     expect [1, 2, 3, 4, 5, 6].filter(it => desk.is_visible("Change minutes of notice {it}"))
       == [2, 3]
     expect ann.open_tab("/notices").count(css(".notice button")) == 0
-  })
-}
-
-test "a night boat's rider is shown the figure that it keeps" with scenarios, test_tabs {
-  play(() => {
-    (dispatcher, ann) = waiting_for_night_boat()
-    changed(dispatcher, 1, 12)
-    tab = ann.open_tab("/")
-    expect tab.texts(css(".verdict")) == ["30 min later than usual"]
-    expect notices_in(tab, ".journey")
-      == "Boat 5 delayed 12 min | Notice 2 · From Tue, Mar 2, 2027 until further notice | "
-        + "It was 30 min for boats that set out on Mon, Mar 1, 2027."
   })
 }
 

@@ -161,6 +161,9 @@ pub fn times(rider: TestClient, day: Int = 2) -> Text {
 // Their journeys' page for March 2, which is tomorrow when a scene starts.
 pub fn open_tuesday(rider: TestClient) -> BrowserTab { rider.open_tab("/?day=2027-03-02") }
 
+// Each journey's badge, and its boat and times.
+pub fn figures(tab: BrowserTab) -> Text { tab.texts(css(".verdict, .figures dd")).join(" | ") }
+
 // The headlines of the notices that the page blames.
 pub fn causes(tab: BrowserTab) -> List<Text> { tab.texts(css(".notice strong")) }
 
@@ -170,4 +173,9 @@ pub fn causes(tab: BrowserTab) -> List<Text> { tab.texts(css(".notice strong")) 
 pub fn numbers_on_board(reader: TestClient) -> Text {
   Board { current, upcoming, past, .. } = reader.send(Server.notices.board())
   [current, upcoming, past].map(part => part.map(it => "{it.number}").join(" ")).join(" / ")
+}
+
+// The words of each notice in that part of the page.
+pub fn notices_in(tab: BrowserTab, part: Str) -> Text {
+  tab.texts(css("{part} .notice strong, {part} .notice p, {part} .notice small")).join(" | ")
 }

@@ -1,18 +1,15 @@
 // These read back what a rider is shown. fixtures.tests has the timetable.
-import test_tabs { BrowserTab, css }
-import server/scenarios { TestClient, becomes_true, wait }
+import test_tabs { css }
+import server/scenarios { becomes_true, wait }
 import ../share/clock { at }
 import ../share/notice { canceled, closed, delayed, on }
-import ./boats { BoatDetails }
 import ./fixtures {
-  add_boat, asok, causes, nana, open_tuesday, posted, pratunam, remove_pier, rider_with,
-  set_up_line, thong_lo, to_work,
+  asok, causes, figures, nana, open_tuesday, posted, pratunam, remove_pier, rider_with, set_up_line,
+  thong_lo, to_work,
 }
 import ./footpaths
 import ./main { play }
 import ./notices
-
-fn figures(tab: BrowserTab) -> Text { tab.texts(css(".verdict, .figures dd")).join(" | ") }
 
 const as_usual = "As usual | Boat 2 | 07:19 | 07:34"
 
@@ -133,49 +130,5 @@ test "a late boat can stand in for a canceled one, or come after the last"
     expect tab.texts(css(".verdict")) == ["Changed, same arrival", "A late boat will get you there"]
     expect tab.texts(css(".figure")) == ["Boat 1", "07:19", "07:34", "Boat 3", "08:04", "08:19"]
     expect causes(tab) == ["Boat 2 canceled", "Boat 1 delayed 15 min", "Boat 3 delayed 30 min"]
-  })
-}
-
-test "a canceled night boat stays canceled once midnight has passed" with scenarios, test_tabs {
-  play(() => {
-    dispatcher = set_up_line()
-    add_boat(dispatcher, BoatDetails { departs: at("23:59") })
-    posted(dispatcher, canceled(5), on(1))
-    wait(8h + 1m)
-    tab = open_tuesday(rider_with([Journey { ..to_work(), reaches: at("00:02") }]))
-    expect tab.texts(css(".figure")) == ["Boat 1", "07:04", "07:19"]
-      and causes(tab) == ["Boat 5 canceled"]
-  })
-}
-
-// It's 00:01 on Tuesday. Boat 5 set out at 23:55, and Monday's notice 1 delays it from Nana onward.
-fn waiting_for_night_boat() -> (TestClient, BrowserTab) {
-  dispatcher = set_up_line()
-  add_boat(dispatcher, BoatDetails { departs: at("23:55") })
-  posted(dispatcher, delayed(5, 30, from_pier: nana), on(1))
-  wait(8h + 1m)
-  tab = open_tuesday(rider_with([Journey { ..to_work(), from: asok, reaches: at("00:04") }]))
-  expect tab.texts(css(".figure")) == ["Boat 5", "00:35", "00:44"]
-  (dispatcher, tab)
-}
-
-test "a night boat's delay can be withdrawn once midnight has passed" with scenarios, test_tabs {
-  play(() => {
-    (dispatcher, tab) = waiting_for_night_boat()
-    desk = dispatcher.open_tab("/notices")
-    desk.click("Ended or withdrawn")
-    desk.click("Withdraw notice 1")
-    desk.click(css("dialog button", text: "Withdraw"))
-    expect becomes_true(5s, () => figures(tab) == "As usual | Boat 5 | 00:05 | 00:14")
-  })
-}
-
-test "a night boat doesn't lose its delay to a pier's removal" with scenarios, test_tabs {
-  play(() => {
-    (dispatcher, _) = waiting_for_night_boat()
-    expect remove_pier(dispatcher, nana) fails e
-      and e.message == "Notice 1 names this pier. Withdraw it first."
-    dispatcher.send(Server.notices.withdraw(1))
-    remove_pier(dispatcher, nana)
   })
 }
