@@ -2,7 +2,10 @@ import test_tabs { BrowserTab, css }
 import server/scenarios
 import ../share/clock { at, work_week }
 import ./account { signed_in }
-import ./fixtures { add_boat, set_up_line, set_up_piers }
+import ./fixtures {
+  add_boat, numbers_blamed, replay_for, rider_with, set_up_lettered_line, set_up_line, set_up_piers,
+  times, to_school,
+}
 import ./main { play }
 import ./piers
 
@@ -50,6 +53,22 @@ test "a run that would double a boat, or ends before it begins, adds nothing" wi
     expect dispatcher.send(Server.piers.whole_line()) == before
 
     add_boat(dispatcher, BoatDetails { departs: at("07:00"), days: [:sunday] })
+  })
+}
+
+test "a boat can be moved to another's time, but only going the other way" with scenarios {
+  play(() => {
+    (dispatcher, ann) = (set_up_lettered_line(), rider_with([to_school()]))
+    was = BoatDetails { departs: at("07:40") }
+    doubling = Edit.of(was, BoatDetails { departs: at("07:20") })
+    expect dispatcher.send(Server.boats.update(3, doubling)) fails e
+      and e.message == "Boat 2 already sets out that way at 07:20."
+    expect times(ann) == "07:50 08:10"
+
+    turning = Edit.of(was, BoatDetails { direction: :inbound, departs: at("07:20") })
+    _ = dispatcher.send(Server.boats.update(3, turning))
+    expect replay_for(ann).trip?.sailing.boat == 4
+    expect times(ann) == "08:10 08:30" and numbers_blamed(ann) == []
   })
 }
 

@@ -158,6 +158,11 @@ pub fn times(rider: TestClient, day: Int = 2) -> Text {
   [trip.boards.at, trip.arrives()].map(it => clock.time_text(clock.time_at(it))).join(" ")
 }
 
+// The numbers of the notices that are blamed.
+pub fn numbers_blamed(rider: TestClient, day: Int = 2) -> List<Int> {
+  replay_for(rider, day).causes.map(it => it.number)
+}
+
 // Their journeys' page for March 2, which is tomorrow when a scene starts.
 pub fn open_tuesday(rider: TestClient) -> BrowserTab { rider.open_tab("/?day=2027-03-02") }
 

@@ -1,15 +1,18 @@
 // A new notice has to be about a pier on the line, or about boats that run on its days.
 import random
 import test_tabs { css }
+import time { Date }
 import server/scenarios
 import ../share/clock { Weekday, at, march }
 import ../share/line { Direction }
 import ../share/notice {
-  BoatFilter, Boats, Dates, Effect, between, canceled, closed, delay_to, delayed, setting_out,
+  BoatFilter, Boats, Dates, Effect, all_boats, between, canceled, closed, delay_to, delayed,
+  setting_out,
 }
 import ./boats { BoatDetails }
 import ./fixtures {
-  add_boat, posted, rider_with, set_up_lettered_line, set_up_line, set_up_piers, times, to_school,
+  add_boat, pier_c, posted, remove_boats, remove_pier, rider_with, set_up_lettered_line,
+  set_up_line, set_up_piers, times, to_school,
 }
 import ./main { play }
 import ./notices { NewNotice }
@@ -40,6 +43,20 @@ test "six days can miss a boat that runs once a week" with scenarios {
     expect posted(dispatcher, canceled(5), Dates { first: march(2), last: march(7) }) fails e
       and e.message == "Boat 5 doesn't run on any of those days."
     expect posted(dispatcher, canceled(5), Dates { first: march(2), last: march(8) }) == 1
+  })
+}
+
+test "each boat that a notice names has to run on one of its days" with scenarios {
+  play(() => {
+    (dispatcher, ann) = (set_up_lettered_line(), rider_with([to_school()]))
+    add_boat(dispatcher, BoatDetails { departs: at("07:50"), days: [:monday] })
+    effect: Effect = :cancellation(:numbered([3, 5]))
+    expect posted(dispatcher, effect) fails e
+      and e.message == "Boat 5 doesn't run on any of those days."
+    expect times(ann) == "07:50 08:10"
+
+    posted(dispatcher, effect, Dates { first: march(2), last: march(8) })
+    expect times(ann, day: 2) == "08:10 08:30" and times(ann, day: 8) == "08:10 08:30"
   })
 }
 
@@ -102,6 +119,38 @@ test "the form explains hours that match no boat, and keeps them" with scenarios
 }
 
 // ## Boats given either way
+
+test "a notice with several faults is told of its day, then its pier, then its boats"
+    with scenarios {
+  play(() => {
+    dispatcher = set_up_lettered_line()
+    by_time: Effect = :cancellation(setting_out("07:35", "07:45"))
+    posted(dispatcher, by_time)
+    remove_boats(dispatcher, [3])
+    expect posted(dispatcher, by_time) fails e and e.message == no_boat_then  // It's a repeat too.
+
+    yesterday = march(1).plus_days(-1) else panic("there's no such day")
+    expect posted(dispatcher, canceled(3), Dates { first: yesterday, last: march(2) }) fails e
+      and e.message == "A notice can't begin on a day that has passed."
+
+    remove_pier(dispatcher, pier_c)
+    expect posted(dispatcher, delayed(3, 5, from_pier: pier_c)) fails e
+      and e.message == "That pier is no longer on the line."
+  })
+}
+
+test "with no last day, a numbered boat is taken to run, even where the calendar ends"
+    with scenarios {
+  play(() => {
+    dispatcher = set_up_piers()
+    add_boat(dispatcher, BoatDetails { departs: at("07:00"), days: [:monday] })
+    last_friday = Date.of(9999, 12, 31) else panic("there's no such day")
+    dates = Dates { first: last_friday, last: none }
+    expect posted(dispatcher, :cancellation(all_boats()), dates) fails e
+      and e.message == no_boat_then
+    expect posted(dispatcher, canceled(1), dates) == 1
+  })
+}
 
 // Four boats each run one way, once a week. March 1 is a Monday.
 test "a notice about boats is accepted just if it touches one" (seed: u64) with scenarios {

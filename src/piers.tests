@@ -1,7 +1,7 @@
 import test_tabs { css }
 import server/scenarios { anonymous }
 import ./account { joined, signed_in }
-import ./fixtures { asok, nana, pratunam, set_up_line, thong_lo }
+import ./fixtures { asok, nana, pier_c, pratunam, set_up_lettered_line, set_up_line, thong_lo }
 import ./footpaths
 import ./main { play }
 
@@ -29,6 +29,22 @@ test "no two piers share a name or a place" with scenarios {
       and e.message == "The line already has a pier with that name."
     expect admin.send(Server.piers.add(PierDetails { name: "Nana", mark: 10 })) fails e
       and e.message == "Asok is already at minute 10."
+  })
+}
+
+test "a pier can't be edited to take another's name or place, but can keep its own" with scenarios {
+  play(() => {
+    (dispatcher, was) = (set_up_lettered_line(), PierDetails { name: "C", mark: 20 })
+    for (details, message) in [
+      (PierDetails { ..was, name: "b" }, "The line already has a pier with that name."),
+      (PierDetails { ..was, mark: 10 }, "B is already at minute 10."),
+    ] {
+      editing = Server.piers.update(pier_c, Edit.of(was, details))
+      expect dispatcher.send(editing) fails e and e.message == message
+    }
+
+    _ = dispatcher.send(Server.piers.update(pier_c, Edit.of(was, PierDetails { ..was, name: "c" })))
+    expect dispatcher.send(Server.piers.whole_line()).name_of(pier_c) == "c"
   })
 }
 

@@ -8,7 +8,7 @@ import ../share/line { BoatNumber }
 import ../share/notice { canceled, closed, delay_to, delayed, on, setting_out }
 import ./boats { BoatDetails }
 import ./fixtures {
-  add_boat, asok, boats_seen, changed, numbers_on_board, pier_seen, posted, remove_boats,
+  add_boat, asok, boats_seen, changed, numbers_on_board, pier_c, pier_seen, posted, remove_boats,
   remove_pier, rider_with, set_up_lettered_line, set_up_line, times, to_school,
 }
 import ./main { play }
@@ -71,6 +71,29 @@ test "a boat isn't removed while a notice names it, and nor are those ticked wit
     dispatcher.send(Server.notices.withdraw(1))
     remove_boats(dispatcher, [3])
     expect boats_left(ann) == [1, 4]
+  })
+}
+
+test "a refusal names the oldest notice in the way, and a changed delay by its new number"
+    with scenarios {
+  play(() => {
+    dispatcher = set_up_lettered_line()
+    posted(dispatcher, canceled(3))
+    posted(dispatcher, delay_to(:numbered([2, 3]), 5, from_pier: pier_c))
+    expect remove_boats(dispatcher, [2, 3]) fails e and e.message == names_boat_3
+    expect remove_boats(dispatcher, [2]) fails e
+      and e.message == "Notice 2 names Boat 2. Withdraw it first."
+
+    changed(dispatcher, 2, 7)
+    expect remove_boats(dispatcher, [2]) fails e
+      and e.message == "Notice 3 names Boat 2. Withdraw it first."
+    expect remove_pier(dispatcher, pier_c) fails e
+      and e.message == "Notice 3 names this pier. Withdraw it first."
+
+    dispatcher.send(Server.notices.withdraw(3))
+    remove_boats(dispatcher, [2])
+    remove_pier(dispatcher, pier_c)
+    expect boats_left(dispatcher) == [1, 3, 4]
   })
 }
 

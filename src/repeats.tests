@@ -2,9 +2,10 @@
 import tasks
 import server/scenarios { wait }
 import ../share/clock { march }
-import ../share/notice { Dates, canceled, closed, delay_to, delayed, on }
+import ../share/notice { Dates, canceled, closed, delay_to, delayed, on, setting_out }
 import ./fixtures {
-  changed, pier_c, posted, rider_with, set_up_lettered_line, set_up_line, times, to_school,
+  changed, numbers_blamed, pier_c, posted, rider_with, set_up_lettered_line, set_up_line, times,
+  to_school,
 }
 import ./main { play }
 import ./notices { NewNotice }
@@ -116,6 +117,17 @@ test "a delay can match one that's withdrawn, for another day or from another pi
     posted(dispatcher, effect, on(day))
     if is_withdrawn { dispatcher.send(Server.notices.withdraw(2)) }
     expect changed(dispatcher, 1, 8) == 3 and times(ann) == trip
+  })
+}
+
+test "a delay can match one that gives the same boat in another way" with scenarios {
+  play(() => {
+    (dispatcher, ann) = (set_up_lettered_line(), rider_with([to_school()]))
+    posted(dispatcher, delayed(3, 5))
+    posted(dispatcher, delay_to(setting_out("07:35", "07:45"), 8))
+    expect times(ann) == "08:03 08:23"
+    changed(dispatcher, 1, 8)
+    expect times(ann) == "08:06 08:26" and numbers_blamed(ann) == [2, 3]
   })
 }
 
