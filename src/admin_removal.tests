@@ -1,31 +1,11 @@
 // What becomes of the waiting invitations when an admin is disabled or demoted.
 import tasks
 import test_tabs { css }
-import server/scenarios { TestClient, anonymous, checkpoint }
-import ./account { mailed_code, signed_in }
+import server/scenarios { TestClient }
+import ./account { signed_in }
 import ./main { play }
-import ./people { id_of, invited }
-import ./reset
+import ./people { accepts, id_of, invited, link_for, listed }
 import ./roles { Role }
-
-// Returns the code in their link.
-fn link_for(staff: TestClient, name: Str, role: Role) -> Text {
-  since = checkpoint()
-  staff.send(Server.people.invite(name, "{name}@example.com", role))
-  mailed_code(name, since)
-}
-
-fn accepts(link: Str) -> Bool {
-  anonymous().post_call(Server.reset.set_password(link, "a-password")).status() == 200
-}
-
-// Each name and role that People lists, with a "?" for those who haven't accepted.
-fn listed(staff: TestClient) -> Text {
-  staff.send(Server.people.list())
-    .map(it => "{it.name} {it.role.name}{if it.is_invited { "?" } else { "" }}")
-    .sorted()
-    .join(", ")
-}
 
 // Returns the first admin, the second one's id, and the links of p, q, r and s.
 fn four_waiting() -> (TestClient, Text, List<Text>) {
