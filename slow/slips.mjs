@@ -77,8 +77,8 @@ const slips = [
     "src/notices.stet", "{ delay.minutes } else", "{ minutes } else"],
   ["a twice changed delay gives a night boat neither figure", "prove never_both_or_neither",
     "src/notices.stet", "saved.replaces?.eve_minutes", "none"],
-  ["a changed delay isn't blamed for a night boat", "prove concerns",
-    "src/planner.stet", "figure_for(sailing, notice, delay) is not none", "is_among(sailing, delay.boats, notice.dates)"],
+  ["a changed delay isn't blamed for a night boat", "prove may_touch",
+    "src/shortcuts.stet", "figure_for(sailing, notice, delay) is not none", "is_among(sailing, delay.boats, notice.dates)"],
 
   // The claims on a notice and its boats rule these out.
   ["a named boat is removed on the day after its notice's last", "prove remove",

@@ -38,7 +38,18 @@ pub fn all_trips(line: Line, notices: [Notice], request: Request) -> List<Trip> 
     result.has(trip) == is_possible(line, notices, request, trip)
   }
 
-  possible_trips(line, notices, request, sailings_for(line, request))
+  boats = sailings_for(line, request)
+  var trips = List<Trip>()
+  for done, sailing in boats {
+    invariant every trip: Trip {
+      trips.has(trip)
+        == (is_possible(line, notices, request, trip) and boats[..done].has(trip.sailing))
+    }
+
+    trips.append(trips_on(line, notices, request, sailing))
+  }
+
+  trips
 }
 
 // The last minute at which a rider can be at their own pier, and still make this trip. They have to
@@ -48,143 +59,6 @@ pub fn last_start(line: Line, notices: [Notice], own_pier: Pier, trip: Trip) -> 
 
   passes = stop_at(line, notices, trip.sailing, own_pier, walk: 0).at
   min(passes, trip.boards.at - trip.boards.walk)
-}
-
-// Whether the best trip would be another without one of the notices. This is asked of each in turn,
-// so it only looks again at the boats that the notice concerns.
-pub fn depends_on(
-  line: Line,
-  notices: [Notice],
-  index: Int,
-  request: Request,
-  best: Trip?,
-) -> Bool {
-  proved require 0 <= index < notices.size and is_best(line, notices, request, best)
-  claim result != is_best(line, without(notices, index), request, best)
-
-  boats = boats_concerned(line, notices, index, request)
-  if boats.is_empty() { return false }
-
-  others = notices[..index] + notices[index + 1..]
-  boats.any(it => rules_out(line, others, request, it, best))
-}
-
-// The boats that a notice concerns. The rest have the same trips without it.
-pub fn boats_concerned(
-  line: Line,
-  notices: [Notice],
-  index: Int,
-  request: Request,
-) -> List<Sailing> {
-  proved require 0 <= index < notices.size
-  claim every sailing in result { rulebook.serves(line, request, sailing) }
-  claim every trip: Trip {
-    if not result.has(trip.sailing) {
-      is_possible(line, notices, request, trip)
-        == is_possible(line, without(notices, index), request, trip)
-    }
-  }
-
-  boats =
-    sailings_for(line, request).filter(it => concerns(line, notices, request, notices[index], it))
-  prove every trip: Trip {
-    if not boats.has(trip.sailing) {
-      is_possible(line, notices, request, trip)
-        == is_possible(line, without(notices, index), request, trip)
-    }
-  } by {
-    if rulebook.serves(line, request, trip.sailing) {
-      untouched_trip_stays(line, notices, index, request, trip)
-    }
-  }
-
-  boats
-}
-
-// Those of the boats that rule the answer out.
-pub fn ruling_out(
-  line: Line,
-  notices: [Notice],
-  request: Request,
-  boats: [Sailing],
-  answer: Trip?,
-) -> List<Sailing> {
-  proved require every boat in boats { rulebook.serves(line, request, boat) }
-  claim every boat in result {
-    boats.has(boat) and is_ruled_out(line, notices, request, boat, answer)
-  }
-
-  boats.filter(it => rules_out(line, notices, request, it, answer))
-}
-
-// Whether this one boat shows that the answer isn't the best: it has a better trip, or the answer
-// is on it and can't be made.
-pub fn rules_out(
-  line: Line,
-  notices: [Notice],
-  request: Request,
-  sailing: Sailing,
-  answer: Trip?,
-) -> Bool {
-  proved require rulebook.serves(line, request, sailing)
-  claim result == is_ruled_out(line, notices, request, sailing, answer)
-
-  trips = trips_on(line, notices, request, sailing)
-  best = answer else return not trips.is_empty()
-  (best.sailing == sailing and not trips.has(best)) or trips.any(it => rank(it) < rank(best))
-}
-
-// If this is false, the notice makes no difference to any trip on that boat. `notices` say how late
-// the boat is.
-pub fn concerns(
-  line: Line,
-  notices: [Notice],
-  request: Request,
-  notice: Notice,
-  sailing: Sailing,
-) -> Bool {
-  claim result or leaves_alone(line, notices, request, notice, sailing)
-
-  match notice.effect {
-    :closure(closure) => shuts(line, notices, notice, sailing, request.from)
-      or shuts(line, notices, notice, sailing, request.to)
-      or (a_walk_away(line, request, closure.pier) is some(pier)
-        and shuts(line, notices, notice, sailing, pier))
-    :cancellation(boats) => sailings.is_among(sailing, boats, notice.dates)
-    :delay(delay) => sailings.figure_for(sailing, notice, delay) is not none
-  }
-}
-
-// Whether the notice closes this pier just when the boat is there.
-fn shuts(line: Line, notices: [Notice], notice: Notice, sailing: Sailing, pier: Pier) -> Bool {
-  notice.effect is :closure(closure)
-    and closure.pier == pier.id
-    and sailings.is_during(
-      stop_at(line, notices, sailing, pier, walk: 0).at,
-      notice.dates,
-      closure.hours,
-    )
-}
-
-// The pier with this id, if a footpath leads there from one of the rider's own.
-fn a_walk_away(line: Line, request: Request, id: PierId) -> read Pier? {
-  has_path = line.footpaths.any(
-    it => it.other_end(request.from.id) == id or it.other_end(request.to.id) == id
-  )
-  if has_path { line.pier(id) } else { none }
-}
-
-fn possible_trips(line: Line, notices: [Notice], request: Request, boats: [Sailing]) -> List<Trip> {
-  proved require every sailing in boats { rulebook.serves(line, request, sailing) }
-  claim every trip in result { is_possible(line, notices, request, trip) }
-  claim every trip: Trip {
-    if is_possible(line, notices, request, trip) and boats.has(trip.sailing) { result.has(trip) }
-  }
-
-  var trips = List<Trip>()
-  for sailing in boats { trips.append(trips_on(line, notices, request, sailing)) }
-
-  trips
 }
 
 fn first_in_rank(trips: [Trip]) -> Trip? {
@@ -197,7 +71,7 @@ fn first_in_rank(trips: [Trip]) -> Trip? {
 // In a tie, the boat that's nearer to its timetable wins. So a rider isn't moved off their usual
 // boat just because an earlier one is late enough to arrive with it. No two trips rank the same,
 // so the winner doesn't depend on the order that they're found in.
-fn rank(trip: Trip) -> [Int; 8] {
+pub fn rank(trip: Trip) -> [Int; 8] {
   Trip { sailing, boards, lands } = trip
   [
     trip.arrives(), boards.walk + lands.walk, lands.at - lands.due,
@@ -206,7 +80,7 @@ fn rank(trip: Trip) -> [Int; 8] {
 }
 
 // A boat that set out the evening before may still be on the water after midnight.
-fn sailings_for(line: Line, request: Request) -> List<Sailing> {
+pub fn sailings_for(line: Line, request: Request) -> List<Sailing> {
   claim every sailing: Sailing {
     result.has(sailing) == rulebook.serves(line, request, sailing)
   }
@@ -217,7 +91,7 @@ fn sailings_for(line: Line, request: Request) -> List<Sailing> {
   sailings.on_day(line, day_before, direction) + same_day
 }
 
-fn trips_on(line: Line, notices: [Notice], request: Request, sailing: Sailing) -> List<Trip> {
+pub fn trips_on(line: Line, notices: [Notice], request: Request, sailing: Sailing) -> List<Trip> {
   proved require rulebook.serves(line, request, sailing)
   claim every trip in result { is_possible(line, notices, request, trip) }
   claim every trip: Trip {
@@ -270,7 +144,7 @@ fn open_stops(line: Line, notices: [Notice], sailing: Sailing, own_pier: Pier) -
   })
 }
 
-fn stop_at(line: Line, notices: [Notice], sailing: Sailing, pier: Pier, walk: Int) -> Stop {
+pub fn stop_at(line: Line, notices: [Notice], sailing: Sailing, pier: Pier, walk: Int) -> Stop {
   due = sailings.due_at(sailing, line, pier)
   Stop { pier: pier.id, due, at: due + sailings.minutes_late(sailing, line, notices, pier), walk }
 }

@@ -68,10 +68,14 @@ proof fn only_blocks(line: Line, after: [Notice], index: Int, request: Request, 
   claim is_possible(line, after, request, trip)
     == (is_possible(line, without(after, index), request, trip) and not blocks(after[index], trip))
 
-  if rulebook.serves(line, request, trip.sailing) { only_closes(line, after, index, trip.sailing) }
+  if rulebook.serves(line, request, trip.sailing) {
+    boat_runs_the_same(line, after, index, trip.sailing)
+  }
 }
 
-proof fn only_closes(line: Line, after: [Notice], index: Int, sailing: Sailing) {
+// A notice that neither cancels nor delays a boat leaves its run as it was, and can only close
+// piers along it.
+pub proof fn boat_runs_the_same(line: Line, after: [Notice], index: Int, sailing: Sailing) {
   require 0 <= index < after.size and not rulebook.cancels(after[index], sailing)
   require every pier: Pier { rulebook.delay_by(line, after[index], sailing, pier) == 0 }
 
@@ -87,96 +91,6 @@ proof fn only_closes(line: Line, after: [Notice], index: Int, sailing: Sailing) 
         == (rulebook.is_open(before, pier, at) and not closes(after[index], pier, at))
     }
   }
-}
-
-// It doesn't cancel or delay this boat, or close a pier that the rider could use when it's there.
-pub spec fn leaves_alone(
-  line: Line,
-  notices: [Notice],
-  request: Request,
-  notice: Notice,
-  sailing: Sailing,
-) -> Bool {
-  opaque
-
-  not rulebook.cancels(notice, sailing)
-    and (every pier: Pier { rulebook.delay_by(line, notice, sailing, pier) == 0 })
-    and leaves_open(line, notices, request.from, notice, sailing)
-    and leaves_open(line, notices, request.to, notice, sailing)
-}
-
-spec fn leaves_open(
-  line: Line,
-  notices: [Notice],
-  own: Pier,
-  notice: Notice,
-  sailing: Sailing,
-) -> Bool {
-  not closes(notice, own.id, comes_at(line, notices, sailing, own)) and every id: PierId {
-    if rulebook.pier_with(line, id) is some(pier)
-        and (any path in line.footpaths { rulebook.joins(path, own.id, id) }) {
-      not closes(notice, id, comes_at(line, notices, sailing, pier))
-    }
-  }
-}
-
-pub spec fn is_ruled_out(
-  line: Line,
-  notices: [Notice],
-  request: Request,
-  sailing: Sailing,
-  answer: Trip?,
-) -> Bool {
-  opaque
-
-  (answer is some(best)
-      and best.sailing == sailing
-      and not is_possible(line, notices, request, best))
-    or any other: Trip {
-      other.sailing == sailing
-        and is_possible(line, notices, request, other)
-        and not (answer is some(best) and is_no_worse(best, other))
-    }
-}
-
-// A boat that rules an answer out still does, after a notice that leaves that boat alone.
-pub proof fn still_ruled_out(
-  line: Line,
-  before: [Notice],
-  after: [Notice],
-  index: Int,
-  request: Request,
-  sailing: Sailing,
-  answer: Trip?,
-) {
-  require 0 <= index < after.size and before == without(after, index)
-  require is_ruled_out(line, before, request, sailing, answer)
-  require leaves_alone(line, before, request, after[index], sailing)
-  claim not is_best(line, after, request, answer)
-
-  prove every trip: Trip {
-    if trip.sailing == sailing {
-      is_possible(line, after, request, trip) == is_possible(line, before, request, trip)
-    }
-  } by {
-    if trip.sailing == sailing { untouched_trip_stays(line, after, index, request, trip) }
-  }
-}
-
-proof fn untouched_trip_stays(
-  line: Line,
-  after: [Notice],
-  index: Int,
-  request: Request,
-  trip: Trip,
-) {
-  require 0 <= index < after.size
-  require leaves_alone(line, after, request, after[index], trip.sailing)
-    or leaves_alone(line, without(after, index), request, after[index], trip.sailing)
-  claim is_possible(line, after, request, trip)
-    == is_possible(line, without(after, index), request, trip)
-
-  only_closes(line, after, index, trip.sailing)
 }
 
 // A notice that ended before yesterday says nothing about any boat that a journey can use, from

@@ -85,7 +85,7 @@ fn advice_in(world: World) -> Advice {
   earlier.advise(line, notices, request, leeway, replay.run(line, notices, request))
 }
 
-// This takes the planner's word for each trip, but none of replay.stet's shortcuts.
+// This takes the planner's word for each trip, but nothing from shortcuts.stet.
 fn plain_blame(world: World) -> List<Notice> {
   if has_same_trip(world, []) { return [] }
 

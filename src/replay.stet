@@ -5,8 +5,9 @@ part replay_claims
 import ../share/line { Line }
 import ../share/notice { Notice }
 import ../share/trip { Trip }
-import ./planner { Request, best_trip, concerns, rules_out }
+import ./planner { Request, best_trip }
 import ./rulebook { explains, is_best, is_decisive, shares_blame, swapped, without }
+import ./shortcuts
 
 // A trip is none if there's no boat to take.
 pub data Replay { usual: Trip?, trip: Trip?, causes: List<Notice> }
@@ -100,7 +101,7 @@ fn decisive(line: Line, notices: [Notice], request: Request, trip: Trip?) -> Lis
       }
     }
 
-    if planner.depends_on(line, notices, index, request, trip) { found.push(notice) }
+    if shortcuts.changes_without(line, notices, index, request, trip) { found.push(notice) }
   }
 
   found
@@ -135,7 +136,7 @@ fn drop_spares(line: Line, notices: [Notice], request: Request, trip: Trip?) -> 
         and every i in 0..index { not is_best(line, without(notices, i), request, trip) }
     }
 
-    if planner.depends_on(line, kept, index, request, trip) {
+    if shortcuts.changes_without(line, kept, index, request, trip) {
       index += 1
     } else {
       _ = kept.remove(index)
@@ -168,52 +169,9 @@ fn stand_ins(
           or any i in 0..index { is_best(line, swapped(needed, i, notice), request, trip) })
     }
 
-    found = stand_ins_for(line, spares, needed, index, request, trip)
+    found = shortcuts.stand_ins_for(line, spares, needed, index, request, trip)
     spares.retain(it => not found.has(it))
   }
 
   notices.filter(it => not spares.has(it))
-}
-
-// There can be hundreds of needed notices and hundreds of spares, which is too many pairs to plan
-// the journey for each. So a spare is first tried on just the boats that the needed notice kept
-// from changing the trip.
-fn stand_ins_for(
-  line: Line,
-  spares: [Notice],
-  needed: [Notice],
-  index: Int,
-  request: Request,
-  trip: Trip?,
-) -> List<Notice> {
-  proved require 0 <= index < needed.size
-  claim every notice in spares {
-    result.has(notice) == is_best(line, swapped(needed, index, notice), request, trip)
-  }
-
-  others = needed[..index] + needed[index + 1..]
-  boats = planner.boats_concerned(line, needed, index, request)
-  in_the_way = planner.ruling_out(line, others, request, boats, trip)
-  var trial: List<Notice> = needed, found = List<Notice>()
-  for spare in spares {
-    // It would have to act on every one of them.
-    if in_the_way.first_where(it => not concerns(line, others, request, spare, it)) is some(boat) {
-      proof planner.still_ruled_out(
-        line,
-        others,
-        swapped(needed, index, spare),
-        index,
-        request,
-        boat,
-        trip,
-      )
-      continue
-    }
-
-    trial[index] = spare
-    if in_the_way.any(it => rules_out(line, trial, request, it, trip)) { continue }
-    if best_trip(line, trial, request) == trip { found.push(spare) }
-  }
-
-  found
 }
