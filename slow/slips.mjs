@@ -61,8 +61,8 @@ const slips = [
     "src/earlier.stet", "max(midnight, leeway.now)", "max(midnight, leeway.now + 1)"],
   ["a start that arrives no sooner is offered", "prove advise",
     "src/earlier.stet", "suggested.arrives() <= soonest", "suggested.arrives() < soonest"],
-  ["a start leaves no time for the walk", "prove last_start",
-    "src/planner.stet", "trip.boards.at - trip.boards.walk", "trip.boards.at"],
+  ["a start leaves no time for the walk", "prove deadline_for",
+    "src/earlier.stet", "trip.boards.at - trip.boards.walk", "trip.boards.at"],
   ["an offer only heeds the blamed notices", "prove look_ahead",
     "src/outlook.stet", "advise(line, notices,", "advise(line, shown.causes,"],
   ["a day with no minutes to spare is late", "prove forecast_one",

@@ -6,7 +6,7 @@ import ../share/notice { Notice }
 import ../share/trip { Trip }
 import ./planner { Request, best_trip }
 import ./replay { Replay }
-import ./rulebook { arrival, is_allowed, is_best, is_on_time, is_possible, is_sooner }
+import ./rulebook { is_allowed, is_best, is_on_time, is_possible, is_sooner }
 
 // The time that a rider has, at each end of their journey.
 pub data Leeway { arrive_by: ClockTime?, can_come_earlier: EarlierMinutes, now: Minute }
@@ -72,8 +72,8 @@ pub fn advise(
 
   // If no trip is on time, the soonest arrival becomes the one to aim for.
   aim = target.map(it => max(it, soonest))
-  start =
-    latest_start(line, notices, request.from, trips, aim) else panic("the soonest trip is missing")
+  start = start_to_offer(line, notices, request.from, trips, aim)
+    else panic("the soonest trip is missing")
   prove earliest <= start < request.ready()
   trip = best_trip(line, notices, starting_at(request, start)) else panic("a start has no trip")
   prove is_on_time(trip, aim)
@@ -86,7 +86,7 @@ pub fn advise(
 }
 
 // The last minute from which one of these trips meets the target.
-fn latest_start(
+fn start_to_offer(
   line: Line,
   notices: [Notice],
   own_pier: Pier,
@@ -95,20 +95,26 @@ fn latest_start(
 ) -> Minute? {
   claim every trip in trips {
     if is_on_time(trip, target) {
-      result is some(start) and planner.latest_for(line, notices, own_pier, trip) <= start
+      result is some(start) and rulebook.deadline_for(line, notices, own_pier, trip) <= start
     }
   }
 
   claim if result is some(start) {
     any trip in trips {
-      is_on_time(trip, target) and planner.latest_for(line, notices, own_pier, trip) == start
+      is_on_time(trip, target) and rulebook.deadline_for(line, notices, own_pier, trip) == start
     }
   }
 
-  trips
-    .filter(it => meets(it, target))
-    .map(it => planner.last_start(line, notices, own_pier, it))
-    .max()
+  trips.filter(it => meets(it, target)).map(it => deadline_for(line, notices, own_pier, it)).max()
+}
+
+// The last minute at which a rider can be at their own pier, and still make this trip. They have to
+// finish any walk in time, and aren't sent after a boat that has passed them.
+fn deadline_for(line: Line, notices: [Notice], own_pier: Pier, trip: Trip) -> Minute {
+  claim result == rulebook.deadline_for(line, notices, own_pier, trip)
+
+  passes = planner.stop_at(line, notices, trip.sailing, own_pier, walk: 0).at
+  min(passes, trip.boards.at - trip.boards.walk)
 }
 
 fn meets(trip: Trip, target: Minute?) -> Bool {

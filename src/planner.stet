@@ -52,15 +52,6 @@ pub fn all_trips(line: Line, notices: [Notice], request: Request) -> List<Trip> 
   trips
 }
 
-// The last minute at which a rider can be at their own pier, and still make this trip. They have to
-// finish any walk in time, and aren't sent after a boat that has passed them.
-pub fn last_start(line: Line, notices: [Notice], own_pier: Pier, trip: Trip) -> Minute {
-  claim result == latest_for(line, notices, own_pier, trip)
-
-  passes = stop_at(line, notices, trip.sailing, own_pier, walk: 0).at
-  min(passes, trip.boards.at - trip.boards.walk)
-}
-
 fn first_in_rank(trips: [Trip]) -> Trip? {
   claim if result is some(best) { trips.has(best) }
   claim every trip in trips { result is some(best) and is_no_worse(best, trip) }

@@ -114,7 +114,7 @@ pub proof fn ended_notice_says_nothing(
   }
 }
 
-// Coming later adds no trip, and only loses those whose last start has passed.
+// Coming later adds no trip, and only loses those whose deadline has passed.
 pub proof fn coming_later(line: Line, notices: [Notice], request: Request) {
   claim every later: Request {
     every trip: Trip {
@@ -123,14 +123,8 @@ pub proof fn coming_later(line: Line, notices: [Notice], request: Request) {
         is_possible(line, notices, later, trip)
           == (is_possible(line, notices, request, trip)
             and rulebook.minute_on(later.day, later.reaches)
-              <= latest_for(line, notices, request.from, trip))
+              <= rulebook.deadline_for(line, notices, request.from, trip))
       }
     }
   }
-}
-
-pub spec fn latest_for(line: Line, notices: [Notice], own_pier: Pier, trip: Trip) -> Minute {
-  opaque
-
-  min(comes_at(line, notices, trip.sailing, own_pier), trip.boards.at - trip.boards.walk)
 }

@@ -401,6 +401,13 @@ pub spec fn is_sooner(trip: Trip, suggested: Trip?) -> Bool {
   if suggested is some(other) { arrival(trip) < arrival(other) }
 }
 
+// The last minute at which a rider can be at their own pier, and still make this trip.
+pub spec fn deadline_for(line: Line, notices: [Notice], own_pier: Pier, trip: Trip) -> Minute {
+  opaque
+
+  min(comes_at(line, notices, trip.sailing, own_pier), trip.boards.at - trip.boards.walk)
+}
+
 pub spec fn minutes_early(request: Request, start: ClockTime) -> Int {
   minute_on(request.day, request.reaches) - minute_on(request.day, start)
 }
