@@ -88,7 +88,7 @@ const slips = [
 
   // These rules are only tested.
   ["a notice by time misses its seventh day", "test src/notice_targets.tests",
-    "src/notices.stet", "offset in 0..7", "offset in 0..6"],
+    "src/sailings.stet", "offset in 0..7", "offset in 0..6"],
   ["a removed admin's invitation to be a dispatcher stays", "test src/admin_removal.tests",
     "src/people.stet", "it.role >= Role.dispatcher", "it.role >= Role.admin"],
   ["a new journey overwrites another", "test src/journeys.tests",
@@ -102,7 +102,7 @@ const slips = [
   ["a repeat with no last day is accepted", "test src/repeats.tests",
     "src/notices.stet", "else it.dates.first", "else dates.first"],
   ["a boat is taken to run in any six days", "test src/notice_targets.tests",
-    "src/notices.stet", ">= 6", ">= 5"],
+    "src/sailings.stet", "last < day { break }", "last.day_number() + 1 < day.day_number() { break }"],
   ["a day's mark is its best journey's", "test src/outlook.tests",
     "src/outlook.stet", "forecasts.max_by", "forecasts.min_by"],
   ["a boat has left in the minute that it comes", "test src/outlook.tests",

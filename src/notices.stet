@@ -3,8 +3,8 @@ import calls
 import time { Date }
 import server/backend { Now, Staff, Tx, User }
 import ../share/clock
-import ../share/line { Boat, Direction, Line }
-import ../share/notice { Boats, Dates, Delay, DelayMinutes, Effect, Notice, Reason, Replaced }
+import ../share/line { BoatNumber }
+import ../share/notice { Dates, Delay, DelayMinutes, Effect, Notice, Reason, Replaced }
 import ./access
 import ./rulebook
 import ./sailings
@@ -66,9 +66,16 @@ export mutation post(_: Staff, edit db: State, edit tx: Tx, new: NewNotice) -> I
     rulebook.names_any_boat(access.whole_line(old db), boats, new.dates)
   }
 
-  check_sensible(db, new, clock.today(tx.now))
-  number = next_number(db)
+  // A notice with several faults is refused for the first.
   NewNotice { effect, dates, reason } = new
+  check_not_backdated(dates, clock.today(tx.now))
+  check_pier_is_on_line(db, effect)
+  check_boats_are_listed_once(effect.boat_numbers())
+  check_each_boat_runs(db, effect.boat_numbers(), dates)
+  check_filter_finds_a_boat(db, effect, dates)
+  check_not_repeated(db, effect, dates)
+
+  number = next_number(db)
   db.notices.insert(number, Notice { number, effect, dates, reason, posted_at: tx.now })
   number
 }
@@ -173,35 +180,59 @@ fn unwithdrawn(db: State, number: Int) -> Notice {
   fail calls.invalid("That notice has already been withdrawn.")
 }
 
-fn check_sensible(db: State, new: NewNotice, today: Date) {
-  if new.dates.first < today {
+// ## Why a new notice is refused
+
+fn check_not_backdated(dates: Dates, today: Date) {
+  if dates.first < today {
     fail calls.invalid("A notice can't begin on a day that has passed.")
   }
+}
 
-  if new.effect.pier() is some(id) { _ = access.pier(db, id) }
+fn check_pier_is_on_line(db: State, effect: Effect) {
+  if effect.pier() is some(id) { _ = access.pier(db, id) }
+}
 
-  // With one way to list them, a repeat of a notice is equal to it.
-  numbers = new.effect.boat_numbers()
+// With one way to list them, a repeat of a notice is equal to it.
+fn check_boats_are_listed_once(numbers: [BoatNumber]) {
   if not numbers.is_sorted() or Set.of(numbers).size < numbers.size {
     fail calls.invalid("List each boat once, in the order of their numbers.")
   }
+}
 
+fn check_each_boat_runs(db: State, numbers: [BoatNumber], dates: Dates) {
   for number in numbers {
-    if not runs_during(access.boat(db, number), new.dates) {
+    boat = access.boat(db, number)
+
+    // With no last day, every boat's turn comes.
+    if dates.last is not none and sailings.first_during(boat, dates) is none {
       fail calls.invalid("Boat {number} doesn't run on any of those days.")
     }
   }
+}
 
-  if new.effect is :cancellation(boats) | :delay(Delay { boats, .. })
-      and boats is :matching(_)
-      and not has_sailing(access.whole_line(db), boats, new.dates) {
+// A filter picks the same boats each day, so one sailing of each is enough to try.
+fn check_filter_finds_a_boat(db: State, effect: Effect, dates: Dates) {
+  claim if succeeds
+      and effect is :cancellation(boats) | :delay(Delay { boats, .. })
+      and boats is :matching(_) {
+    rulebook.names_any_boat(access.whole_line(db), boats, dates)
+  }
+
+  if effect is :cancellation(boats) | :delay(Delay { boats, .. }) and boats is :matching(_) {
+    for boat in access.whole_line(db).boats {
+      sailing = sailings.first_during(boat, dates) else continue
+      if sailings.is_among(sailing, boats, dates) { return }
+    }
+
     fail calls.invalid(
       "No boat sets out that way at those times on those days. Go by when it leaves its first pier."
     )
   }
+}
 
-  if repeated_by(db, new.effect, new.dates) is some(other) {
-    remedy = if new.effect is :delay(_) { "use Change minutes" } else { "withdraw it first" }
+fn check_not_repeated(db: State, effect: Effect, dates: Dates) {
+  if repeated_by(db, effect, dates) is some(other) {
+    remedy = if effect is :delay(_) { "use Change minutes" } else { "withdraw it first" }
     fail calls.invalid("Notice {other} already says that. To change it, {remedy}.")
   }
 }
@@ -219,26 +250,4 @@ fn repeated_by(db: State, effect: Effect, dates: Dates) -> Int? {
     .first_where(
       it => it.effect == effect and it.dates.first <= (dates.last else it.dates.first)
     )?.number
-}
-
-fn runs_during(boat: Boat, dates: Dates) -> Bool {
-  last = dates.last else return true
-  time.days_between(dates.first, last) >= 6
-    or dates.first.through(last).any(day => boat.days.has(clock.weekday(day)))
-}
-
-// The timetable repeats each week, so the first seven days settle it.
-fn has_sailing(line: Line, boats: Boats, dates: Dates) -> Bool {
-  claim if result { rulebook.names_any_boat(line, boats, dates) }
-
-  for offset in 0..7 {
-    day = dates.first.plus_days(offset) else break
-    for direction in Direction.all {
-      if sailings.on_day(line, day, direction).any(it => sailings.is_among(it, boats, dates)) {
-        return true
-      }
-    }
-  }
-
-  false
 }

@@ -1,7 +1,7 @@
 // Where each boat is and when, by the timetable and under the notices.
 import time { Date }
 import ../share/clock { Minute }
-import ../share/line { Direction, Line, Pier, PierId }
+import ../share/line { Boat, Direction, Line, Pier, PierId }
 import ../share/notice { Boats, Dates, Delay, DelayMinutes, Hours, Notice }
 import ../share/trip { Sailing }
 import ./rulebook
@@ -14,7 +14,29 @@ pub fn on_day(line: Line, day: Date, direction: Direction) -> List<Sailing> {
 
   line.boats
     .filter(boat => boat.direction == direction and boat.days.has(clock.weekday(day)))
-    .map(boat => Sailing { boat: boat.number, direction, departs: clock.minute(day, boat.departs) })
+    .map(boat => sailing_of(boat, day))
+}
+
+// The boat's first sailing on one of these days. The timetable repeats each week, so the first
+// seven days settle it.
+pub fn first_during(boat: Boat, dates: Dates) -> Sailing? {
+  claim if result is some(sailing) {
+    any day: Date {
+      rulebook.is_one_of(day, boat.days) and sailing == sailing_of(boat, day)
+    }
+  }
+
+  for offset in 0..7 {
+    day = try dates.first.plus_days(offset)
+    if dates.last is some(last) and last < day { break }
+    if boat.days.has(clock.weekday(day)) { return sailing_of(boat, day) }
+  }
+
+  none
+}
+
+fn sailing_of(boat: Boat, day: Date) -> Sailing {
+  Sailing { boat: boat.number, direction: boat.direction, departs: clock.minute(day, boat.departs) }
 }
 
 // When the timetable has it at this pier.
