@@ -70,11 +70,11 @@ const slips = [
 
   // The claims on changing a delay's minutes rule these out.
   ["a changed delay keeps both figures", "prove change_minutes",
-    "src/notices.stet", "db.notices.put(number, Notice { ..saved, withdrawn_at: tx.now })\n  db.notices.insert", "db.notices.insert"],
+    "src/notices.stet", "db.notices.put(number, Notice { ..saved, withdrawn_at: tx.now })\n  save_new", "save_new"],
   ["a changed delay begins too soon", "prove change_minutes",
     "src/notices.stet", "max(saved.dates.first, today)", "today"],
   ["a changed delay gives a night boat the new figure", "prove never_both_or_neither",
-    "src/notices.stet", "{ delay.minutes } else", "{ minutes } else"],
+    "src/notices.stet", "eve_minutes(saved, delay, new)", "eve_minutes(saved, Delay { ..delay, minutes }, new)"],
   ["a twice changed delay gives a night boat neither figure", "prove never_both_or_neither",
     "src/notices.stet", "saved.replaces?.eve_minutes", "none"],
   ["a changed delay isn't blamed for a night boat", "prove may_touch",
@@ -84,7 +84,7 @@ const slips = [
   ["a named boat is removed on the day after its notice's last", "prove remove",
     "src/boats.stet", "notices_in_play(db, clock.today(tx.now))", "standing_notices(db, clock.today(tx.now).day_number())"],
   ["a change is a repeat on a day that has passed", "prove change_minutes",
-    "src/notices.stet", "successor.effect, successor.dates", "successor.effect, saved.dates"],
+    "src/notices.stet", "check_change_not_repeated(db, new)", "check_change_not_repeated(db, NewNotice { ..new, dates: saved.dates })"],
 
   // These rules are only tested.
   ["a notice by time misses its seventh day", "test src/notice_targets.tests",

@@ -67,7 +67,7 @@ export mutation post(_: Staff, edit db: State, edit tx: Tx, new: NewNotice) -> I
   }
 
   // A notice with several faults is refused for the first.
-  NewNotice { effect, dates, reason } = new
+  NewNotice { effect, dates, .. } = new
   check_not_backdated(dates, clock.today(tx.now))
   check_pier_is_on_line(db, effect)
   check_boats_are_listed_once(effect.boat_numbers())
@@ -75,9 +75,7 @@ export mutation post(_: Staff, edit db: State, edit tx: Tx, new: NewNotice) -> I
   check_filter_finds_a_boat(db, effect, dates)
   check_not_repeated(db, effect, dates)
 
-  number = next_number(db)
-  db.notices.insert(number, Notice { number, effect, dates, reason, posted_at: tx.now })
-  number
+  save_new(edit db, new, tx.now)
 }
 
 // A notice is never reworded, so its number alone says what the dispatcher saw.
@@ -120,11 +118,11 @@ export mutation change_minutes(
   minutes: DelayMinutes,
 ) -> Int {
   spec was = (old db).notices.row(number)
-  spec day = clock.today((old tx).now)
+  spec today = clock.today((old tx).now)
   claim succeeds
-    == (was is some(it) and rulebook.may_change(it, day, minutes) and every other: Int {
+    == (was is some(it) and rulebook.may_change(it, today, minutes) and every other: Int {
       if (old db).notices.row(other) is some(twin) {
-        not rulebook.would_repeat(it, day, minutes, twin)
+        not rulebook.would_repeat(it, today, minutes, twin)
       }
     })
 
@@ -132,43 +130,52 @@ export mutation change_minutes(
   claim if succeeds and was is some(it) {
     db.notices.row(number) == Notice { ..it, withdrawn_at: tx.now }
       and (old db).notices.row(result) is none
-      and db.notices.row(result) is some(new)
-      and new.number == result
-      and rulebook.is_changed_to(it, day, minutes, new)
+      and db.notices.row(result) is some(successor)
+      and successor.number == result
+      and rulebook.is_changed_to(it, today, minutes, successor)
       and db.differs_only_in_notices(old db, number, result)
   }
 
-  (saved, today) = (unwithdrawn(db, number), clock.today(tx.now))
-  :delay(delay) = saved.effect else fail calls.invalid("Only a delay has minutes to change.")
-  if saved.status(today) is :ended { fail calls.invalid("That notice has already ended.") }
-  if minutes == delay.minutes {
-    fail calls.invalid("This delay is already {minutes} min.", field: "minutes")
-  }
+  saved = unwithdrawn(db, number)
+  delay = changeable_delay(saved, minutes, clock.today(tx.now))
+  new = with_minutes(saved, delay, minutes, clock.today(tx.now))
+  check_change_not_repeated(db, new)
 
-  eve_minutes = if saved.dates.first < today { delay.minutes } else { saved.replaces?.eve_minutes }
-  successor = Notice {
-    number: next_number(db),
+  db.notices.put(number, Notice { ..saved, withdrawn_at: tx.now })
+  save_new(edit db, new, tx.now, Replaced { number, eve_minutes: eve_minutes(saved, delay, new) })
+}
+
+// Numbers a notice and saves it, with no checks, and returns its number.
+pub fn save_new(
+  edit db: State,
+  new: NewNotice,
+  now: Moment,
+  replaces: Replaced? = none,
+) -> ignorable Int {
+  number = db.notices.size() + 1  // No notice is ever removed, so this is free.
+  NewNotice { effect, dates, reason } = new
+  db.notices.insert(number, Notice { number, effect, dates, reason, posted_at: now, replaces })
+  number
+}
+
+// ## A delay's new notice
+
+fn with_minutes(saved: Notice, delay: Delay, minutes: DelayMinutes, today: Date) -> NewNotice {
+  NewNotice {
     effect: :delay(Delay { ..delay, minutes }),
     dates: Dates { ..saved.dates, first: max(saved.dates.first, today) },
     reason: saved.reason,
-    posted_at: tx.now,
-    replaces: Replaced { number, eve_minutes },
   }
-
-  if repeated_by(db, successor.effect, successor.dates) is some(other) {
-    fail calls.invalid(
-      "Notice {other} already says that. If both are about one holdup, withdraw one.",
-      field: "minutes",
-    )
-  }
-
-  db.notices.put(number, Notice { ..saved, withdrawn_at: tx.now })
-  db.notices.insert(successor.number, successor)
-  successor.number
 }
 
-// No notice is ever removed, so this is free.
-fn next_number(db: State) -> Int { db.notices.size() + 1 }
+// Boats that set out on the eve of the new notice may still be running, and keep the figure that
+// the old notice gave them. If it began earlier, that's its own. Otherwise the two have the same
+// eve, so it's whatever the old one kept from an earlier change.
+fn eve_minutes(saved: Notice, delay: Delay, new: NewNotice) -> DelayMinutes? {
+  if saved.dates.first < new.dates.first { delay.minutes } else { saved.replaces?.eve_minutes }
+}
+
+// ## Why a withdrawal or a change is refused
 
 fn unwithdrawn(db: State, number: Int) -> Notice {
   saved = db.notices.get(number) else fail calls.not_found("There's no such notice.")
@@ -178,6 +185,25 @@ fn unwithdrawn(db: State, number: Int) -> Notice {
   }
 
   fail calls.invalid("That notice has already been withdrawn.")
+}
+
+fn changeable_delay(saved: Notice, minutes: DelayMinutes, today: Date) -> Delay {
+  :delay(delay) = saved.effect else fail calls.invalid("Only a delay has minutes to change.")
+  if saved.status(today) is :ended { fail calls.invalid("That notice has already ended.") }
+  if minutes == delay.minutes {
+    fail calls.invalid("This delay is already {minutes} min.", field: "minutes")
+  }
+
+  delay
+}
+
+fn check_change_not_repeated(db: State, new: NewNotice) {
+  if repeated_by(db, new.effect, new.dates) is some(other) {
+    fail calls.invalid(
+      "Notice {other} already says that. If both are about one holdup, withdraw one.",
+      field: "minutes",
+    )
+  }
 }
 
 // ## Why a new notice is refused

@@ -73,6 +73,9 @@ fn minutes_lost(sailing: Sailing, line: Line, notice: Notice, pier: Pier) -> Int
 // The minutes that a notice's delay gives for this boat, or none if it's about others.
 pub fn figure_for(sailing: Sailing, notice: Notice, delay: Delay) -> DelayMinutes? {
   if is_among(sailing, delay.boats, notice.dates) { return delay.minutes }
+
+  // A changed delay keeps its old figure for the boats that set out on the eve of its first day.
+  // Of those that it doesn't cover, they're just the ones that it would if they ran a day later.
   eve_minutes = try notice.replaces?.eve_minutes
   next_day = Sailing { ..sailing, departs: sailing.departs + clock.minutes_per_day }
   if is_among(next_day, delay.boats, notice.dates) { eve_minutes } else { none }

@@ -3,8 +3,9 @@ import calls
 import time { Date }
 import server/backend { Staff, Tx }
 import ../share/clock { every_day, work_week }
-import ../share/line { Boat, Direction, Footpath, Mark, Pier, PierId, PierName, WalkMinutes }
-import ../share/notice { BoatFilter, Closure, Dates, Delay, Effect, Hours, Notice, Reason }
+import ../share/line { Boat, Direction, Footpath, Mark, Pier, PierId, WalkMinutes }
+import ../share/notice { BoatFilter, Closure, Dates, Delay, Effect, Hours, Reason }
+import ./notices { NewNotice }
 import ./state { BoatTable, FootpathTable, PierTable, State }
 
 // `walk` is the minutes on foot from the pier before.
@@ -96,7 +97,6 @@ fn hours(from: Int, until: Int) -> Hours {
 }
 
 fn post(edit db: State, now: Moment, effect: Effect, last: Date?, reason: Reason) {
-  number = db.notices.size() + 1
   dates = Dates { first: clock.today(now), last }
-  db.notices.insert(number, Notice { number, effect, dates, reason, posted_at: now })
+  notices.save_new(edit db, NewNotice { effect, dates, reason }, now)
 }
