@@ -1,6 +1,7 @@
 // What the server saves, and the rules that it follows. Rows are held in memory, and each change is
 // synced to a log on disk before the reply is sent.
 part journey_table
+part state_checks
 
 import unicode
 import server/backend { User }
@@ -57,8 +58,8 @@ pub type State {
   // by number
   pub notices: store.Table<Int, Notice, store.InMemory, NoticeIndexes> = store.Table(),
 
-  // By rider and number. These say where someone is each day, so only journey_table.stet can
-  // find them, and only access.own can read them.
+  // By rider and number. These say where someone is each day, so only this module and its parts
+  // can find them, and only access.own can read them.
   journeys: store.Table<(Text, Int), Private<SavedJourney>> = store.Table(),
 
   // These only go up, so nothing that names a removed pier or boat can come to mean another.
@@ -87,100 +88,36 @@ pub State is saved_state.Stored {
   staff_role = Role.dispatcher.rank()  // The lowest rank for an export that takes `Staff`.
 
   // This runs after every change, whichever mutation, job or sign-up made it. If a rule is broken,
-  // nothing is saved. state.tests breaks each one on purpose.
+  // nothing is saved. One that has a `proved require` is also proved of every change.
+  // state_checks.stet has the checks, and state.tests breaks each one on purpose.
   fn rules(before: State, after: State, edit tx: saved_state.Tx) {
-    // A new table won't compile until it's listed here. Give it a rule, or write `name: _`.
-    State { names, piers, footpaths, boats, notices, journeys, last_pier_id, last_boat_number } =
-      after
+    change = Change.of(before, after, tx)
 
-    is_dispatcher = tx.role >= Role.dispatcher.rank()
+    // People
+    tx.guard_rule("only a dispatcher can set someone else's name", change.may_set_names())
+    var kept = tx.keeps_rule("nobody changes another's journeys", change.keeps_to_own_journeys())
+    proved require kept
 
-    only_own_name = names.all_changes(before.names, (member_id, _, _) => member_id == tx.user_id)
-    tx.guard_rule("only a dispatcher can set someone else's name", only_own_name or is_dispatcher)
+    // Piers and boats
+    kept = tx.keeps_rule("only a dispatcher changes the line", change.may_edit_line())
+    proved require kept
+    kept = tx.keeps_rule("a pier's id is never used again", change.has_fresh_pier_ids())
+    proved require kept
+    kept = tx.keeps_rule("a boat's number is never used again", change.has_fresh_boat_numbers())
+    proved require kept
+    kept = tx.keeps_rule("a notice in play never loses a boat that it names", change.spares_boats())
+    proved require kept
 
-    is_same_line = piers.all_changes(before.piers, (_, _, _) => false)
-      and footpaths.all_changes(before.footpaths, (_, _, _) => false)
-      and boats.all_changes(before.boats, (_, _, _) => false)
-    kept_line = tx.keeps_rule("only a dispatcher changes the line", is_same_line or is_dispatcher)
-    proved require kept_line
-
-    has_fresh_piers = before.last_pier_id <= last_pier_id
-      and piers.all_changes(before.piers, (id, old_pier, _) => {
-        old_pier is not none or before.last_pier_id < id <= last_pier_id
-      })
-
-    kept_pier_ids = tx.keeps_rule("a pier's id is never used again", has_fresh_piers)
-    proved require kept_pier_ids
-
-    has_fresh_boats = before.last_boat_number <= last_boat_number
-      and boats.all_changes(before.boats, (number, old_boat, _) => {
-        old_boat is not none or before.last_boat_number < number <= last_boat_number
-      })
-
-    kept_boat_numbers = tx.keeps_rule("a boat's number is never used again", has_fresh_boats)
-    proved require kept_boat_numbers
-
-    has_named_boats = boats.all_changes(before.boats, (_, _, new_boat) => new_boat is not none)
-      or access.notices_in_play(after, clock.today(tx.now)).all(posted => {
-        posted.effect.boat_numbers()
-          .all(number => boats.has(number) or not before.boats.has(number))
-      })
-
-    kept_named_boats =
-      tx.keeps_rule("a notice in play never loses a boat that it names", has_named_boats)
-    proved require kept_named_boats
-
-    is_same_board = notices.all_changes(before.notices, (_, _, _) => false)
-    kept_board =
-      tx.keeps_rule("only a dispatcher posts or withdraws a notice", is_same_board or is_dispatcher)
-    proved require kept_board
-
-    only_withdrawn = notices.all_changes(before.notices, (_, old_notice, new_notice) => {
-      was = old_notice else return true
-      was.withdrawn_at is none and new_notice == Notice { ..was, withdrawn_at: tx.now }
-    })
-
-    kept_wording = tx.keeps_rule("a notice can only be withdrawn, and that's final", only_withdrawn)
-    proved require kept_wording
-
-    is_handed_over = notices.all_changes(before.notices, (_, old_notice, new_notice) => {
-      if old_notice is not none { return true }
-      replaced = new_notice?.replaces else return true
-      before.notices.get(replaced.number) is some(was)
-        and was.withdrawn_at is none
-        and notices.get(replaced.number)?.withdrawn_at is not none
-    })
-
-    kept_handover = tx.keeps_rule("a notice is withdrawn just as it's replaced", is_handed_over)
-    proved require kept_handover
-
-    // An older build may have saved two that are alike, so this only looks at new ones.
-    counts_once = notices.all_changes(before.notices, (number, _, new_notice) => {
-      added = new_notice else return true
-      if added.withdrawn_at is not none or added.effect is not :delay(_) { return true }
-      access.standing_notices(after, added.dates.first.day_number()).all(
-        other => other.number == number
-          or other.effect != added.effect
-          or (added.dates.last is some(last) and last < other.dates.first)
-      )
-    })
-
-    tx.guard_rule("a new delay repeats no standing one", counts_once)
-
-    not_backdated = notices.all_new_values(
-      before.notices,
-      it => it.dates.first,
-      day => day >= clock.today(tx.now),
-    )
-    kept_dates = tx.keeps_rule("nobody posts a notice for a day that has passed", not_backdated)
-    proved require kept_dates
-
-    only_own_journeys = journeys.all_changes(before.journeys, (key, _, new_row) => {
-      key.0 == tx.user_id and (new_row is none or new_row?.owner == tx.user_id)
-    })
-
-    kept_journeys = tx.keeps_rule("nobody changes another's journeys", only_own_journeys)
-    proved require kept_journeys
+    // Notices
+    kept = tx.keeps_rule("only a dispatcher posts or withdraws a notice", change.may_edit_board())
+    proved require kept
+    kept = tx.keeps_rule("a notice can only be withdrawn, and that's final", change.keeps_notices())
+    proved require kept
+    kept = tx.keeps_rule("a notice is withdrawn just as it's replaced", change.withdraws_replaced())
+    proved require kept
+    kept = tx.keeps_rule("nobody posts a notice for a day that has passed", change.backdates_none())
+    proved require kept
+    tx.guard_rule("a new delay repeats no standing one", change.repeats_no_delay())
   }
 
   // This runs after every change too, and on all the rows when a new release first starts.
