@@ -47,6 +47,14 @@ pub data Notice {
 
 pub Notice is Json
 
+// ## Which notices still count
+// A withdrawn notice never counts. For the rest, the app has these words:
+// - Standing on a day: its last day is that day or later, or it has none. So it may be upcoming.
+// - Ended: its last day has passed, so it isn't standing today. Its minutes can't be changed.
+// - In play: it may still affect a rider. That's one that is standing today, or one about boats
+//   that ended yesterday. It can be withdrawn, and keeps its pier and boats from being removed.
+// - Spent: it's no longer in play. Withdrawn notices are spent too.
+
 pub type Status = current | upcoming | ended | withdrawn
 
 pub fn Notice.status(self, today: Date) -> Status {
@@ -62,6 +70,8 @@ pub fn Notice.is_in_play(self, today: Date) -> Bool {
   extra_days = if @effect is :closure(_) { 0 } else { 1 }
   today.day_number() <= last.day_number() + extra_days
 }
+
+// ## What a notice names
 
 // The pier that it names, if there is one.
 pub fn Effect.pier(self) -> PierId? {

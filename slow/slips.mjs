@@ -35,7 +35,7 @@ const slips = [
   ["a withdrawal does nothing to an upcoming notice", "prove withdraw",
     "src/notices.stet", "  if not saved.is_in_play(", "  if saved.dates.first > clock.today(tx.now) { return }\n  if not saved.is_in_play("],
   ["the outlook uses withdrawn notices", "prove mine",
-    "src/outlook.stet", "access.standing_notices(db, clock.today(now).day_number() - 1)", "access.newest_notices(db, 99)"],
+    "src/outlook.stet", "access.standing_since_yesterday(db, clock.today(now))", "access.newest_notices(db, 99)"],
   ["the outlook counts withdrawn notices", "prove is_as_if_never_posted",
     "src/outlook.stet", "  outlook_for(access.whole_line(db), notices, access.own_journeys(db, user), now, wanted)",
     "  shown = outlook_for(access.whole_line(db), notices, access.own_journeys(db, user), now, wanted)\n  Outlook { ..shown, notice_count: db.notices.size() }"],

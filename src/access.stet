@@ -36,7 +36,8 @@ pub fn own_journey(db: State, user: User, number: Int) -> Journey {
 }
 
 // ## The line and its notices
-// Everyone who has signed in may see all of these.
+// Everyone who has signed in may see all of these. share/notice.stet says what it means for a
+// notice to be standing, ended, in play or spent.
 
 pub fn whole_line(db: State) -> Line {
   claim is_permutation(result.piers, db.piers.entries().map(row => row.1))
@@ -60,7 +61,7 @@ pub fn boat(db: State, number: BoatNumber) -> Boat {
   db.boats.get(number) else fail calls.not_found("Boat {number} is no longer in the timetable.")
 }
 
-// The notices that haven't been withdrawn, and don't end before this day, oldest first.
+// The notices that are standing on this day, oldest first.
 pub fn standing_notices(db: State, day_number: Int) -> List<Notice> {
   claim every notice in result { is_standing(notice, day_number) }
   claim every number: Int {
@@ -79,9 +80,15 @@ pub fn standing_notices(db: State, day_number: Int) -> List<Notice> {
   numbers.map(number => db.notices.get(number) else panic("an indexed notice is missing"))
 }
 
-// Those that may still affect a rider, oldest first.
+// Yesterday's notices still apply to any of its boats that run past midnight.
+pub fn standing_since_yesterday(db: State, today: Date) -> List<Notice> {
+  yesterday = today.day_number() - 1
+  standing_notices(db, yesterday)
+}
+
+// They're oldest first.
 pub fn notices_in_play(db: State, today: Date) -> List<Notice> {
-  standing_notices(db, today.day_number() - 1).filter(it => it.is_in_play(today))
+  standing_since_yesterday(db, today).filter(it => it.is_in_play(today))
 }
 
 fn standing_numbers(db: State, day_number: Int) -> List<Int> {

@@ -10,7 +10,7 @@ import ./rulebook
 import ./sailings
 import ./state { State }
 
-// `past` has those that have ended but are still in play, and then the newest of the rest.
+// `past` has those that have ended but are still in play, and then the newest spent ones.
 // `replaced` has the numbers of those in it that gave way to a new figure.
 pub data Board {
   today: Date,
@@ -22,19 +22,19 @@ pub data Board {
 
 pub data NewNotice { effect: Effect, dates: Dates, reason: Reason = "" }
 
-const past_shown = 20
+const spent_shown = 20
 
 export query board(_: User, db: State, now: Now) -> Board {
   today = clock.today(now)
-  standing = access.notices_in_play(db, today)
-  newest = access.newest_notices(db, standing.size + past_shown)
+  in_play = access.notices_in_play(db, today)
+  newest = access.newest_notices(db, in_play.size + spent_shown)
   var spent = newest.filter(it => not it.is_in_play(today))
-  spent.truncate(past_shown)
+  spent.truncate(spent_shown)
   Board {
     today,
-    current: standing.filter(it => it.status(today) is :current).reversed(),
-    upcoming: standing.filter(it => it.status(today) is :upcoming).sorted_by(it => it.dates.first),
-    past: standing.filter(it => it.status(today) is :ended).reversed() + spent,
+    current: in_play.filter(it => it.status(today) is :current).reversed(),
+    upcoming: in_play.filter(it => it.status(today) is :upcoming).sorted_by(it => it.dates.first),
+    past: in_play.filter(it => it.status(today) is :ended).reversed() + spent,
     replaced: spent.map(it => it.number).filter(number => access.is_replaced(db, number)),
   }
 }

@@ -50,7 +50,7 @@ test "a notice is posted once, even if the server crashes or its disk fails" wit
   })
 }
 
-test "the board keeps every standing notice, but only the newest past ones" with scenarios {
+test "the board keeps every notice in play, but only the newest spent ones" with scenarios {
   play(() => {
     dispatcher = set_up_line()
     posted(dispatcher, closed(asok), on(1))

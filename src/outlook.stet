@@ -52,8 +52,7 @@ export query mine(user: User, db: State, now: Now, wanted: Date?) -> Outlook {
       and is_advised(access.whole_line(db), standing, item, result.day, now)
   }
 
-  // Yesterday's notices still apply to any of its boats that run past midnight.
-  notices = access.standing_notices(db, clock.today(now).day_number() - 1)
+  notices = access.standing_since_yesterday(db, clock.today(now))
   outlook_for(access.whole_line(db), notices, access.own_journeys(db, user), now, wanted)
 }
 

@@ -55,7 +55,7 @@ pub spec fn is_standing(notice: Notice, day_number: Int) -> Bool {
     and (if notice.dates.last is some(last) { day_number <= last.day_number() })
 }
 
-// The number of the earliest day whose notices can still matter.
+// The number of yesterday, which is the earliest day whose notices can still be in play.
 pub spec fn earliest_in_play(today: Date) -> Int { today.day_number() - 1 }
 
 pub spec fn falls_in(at: Minute, dates: Dates, hours: Hours?) -> Bool {
@@ -146,7 +146,8 @@ pub spec fn names_boat(notice: Notice, boat: BoatNumber) -> Bool {
     and numbers.has(boat)
 }
 
-// Whether it stands, and says just this on one of these days. With no last day, they never end.
+// Whether it hasn't been withdrawn, and says just this on one of these days. With no last day, they
+// never end.
 pub spec fn already_says(notice: Notice, effect: Effect, first: Date, last: Date?) -> Bool {
   notice.withdrawn_at is none and notice.effect == effect and any day: Date {
     is_from_to(day, first, last) and is_from_to(day, notice.dates.first, notice.dates.last)

@@ -28,10 +28,7 @@ pub fn is_as_if_never_posted(
   // allow(lost-edit): this world is only for comparison.
   unposted.notices.remove(number)
   notices.withdraw(dispatcher, edit db, edit tx, number) catch _ { return proof_only(true) }
-  proof same_standing(db, unposted, clock.today(now).day_number() - 1)
-  shown = outlook.mine(rider, db, now, wanted) catch _ { return proof_only(false) }
-  expected = outlook.mine(rider, unposted, now, wanted) catch _ { return proof_only(false) }
-  proof_only(identical(shown, expected))
+  has_same_outlook(db, unposted, rider, now, wanted)
 }
 
 // Posting a notice and withdrawing it brings back the very outlook that a rider had before.
@@ -54,10 +51,7 @@ pub fn restores_the_outlook(
     return proof_only(true)
   }
 
-  proof same_standing(db, original, clock.today(now).day_number() - 1)
-  shown = outlook.mine(rider, db, now, wanted) catch _ { return proof_only(false) }
-  expected = outlook.mine(rider, original, now, wanted) catch _ { return proof_only(false) }
-  proof_only(identical(shown, expected))
+  has_same_outlook(db, original, rider, now, wanted)
 }
 
 // Changing a delay and then withdrawing it leaves each rider with the outlook that they'd have if
@@ -88,9 +82,24 @@ pub fn one_withdrawal_is_enough(
     return proof_only(true)
   }
 
-  proof same_standing(db, unposted, clock.today(now).day_number() - 1)
-  shown = outlook.mine(rider, db, now, wanted) catch _ { return proof_only(false) }
-  expected = outlook.mine(rider, unposted, now, wanted) catch _ { return proof_only(false) }
+  has_same_outlook(db, unposted, rider, now, wanted)
+}
+
+// Whether the rider is sent the very same from two States that have the same standing notices.
+fn has_same_outlook(
+  one: State,
+  other: State,
+  rider: User,
+  now: Now,
+  wanted: Date?,
+) -> ProofOnly<Bool> fails nothing {
+  spec yesterday = rulebook.earliest_in_play(clock.today(now))
+  proved require one.is_valid() and other.is_valid()
+  proved require keeps_standing(one, other, yesterday) and keeps_standing(other, one, yesterday)
+
+  proof same_standing(one, other, yesterday)
+  shown = outlook.mine(rider, one, now, wanted) catch _ { return proof_only(false) }
+  expected = outlook.mine(rider, other, now, wanted) catch _ { return proof_only(false) }
   proof_only(identical(shown, expected))
 }
 
