@@ -60,6 +60,8 @@ async function post(day, effects) {
 }
 
 const cancelEach = (first, last) => range(first, last).map((boat) => ({ cancellation: { numbered: [boat] } }));
+const delay = (boats, minutes, from_pier) => ({ delay: { boats, minutes, from_pier } });
+const minuteFromEachPier = () => range(2, 30).map((pier) => delay({ matching: {} }, 1, pier));
 
 const boatBefore = { boat: 40, minutesEarlier: 3 };
 
@@ -102,12 +104,11 @@ async function boatsAreCanceledOneByOne(day) {
 }
 
 // Each kind of notice that can pile up beside those that matter, and whether it's for later days.
-const delay = (boats, i, from_pier) => ({ delay: { boats, minutes: 1 + (i % 180), from_pier } });
 const piles = [
   ["other boats' cancellations", false, (i) => ({ cancellation: { numbered: [200 + i] } })],
-  ["other boats' delays", false, (i) => delay({ numbered: [200 + i] }, i, 20)],
+  ["other boats' delays", false, (i) => delay({ numbered: [200 + i] }, 1 + (i % 180), 20)],
   ["other days' cancellations", true, () => ({ cancellation: { matching: {} } })],
-  ["other days' delays", true, (i) => delay({ matching: {} }, i)],
+  ["other days' delays", true, (i) => delay({ matching: {} }, 1 + (i % 180))],
   ["other days' closures on the way", true, () => ({ closure: { pier: 2 } })],
   ["other days' closures of the rider's pier", true, () => ({ closure: { pier: 1 } })],
 ];
@@ -124,13 +125,13 @@ async function noticesPileUp(offset) {
 }
 
 async function manyDelaysAddUp(day) {
-  const blamed = await post(day, range(2, 30).map((pier) => delay({ matching: {} }, 0, pier)));
+  const blamed = await post(day, minuteFromEachPier());
   const offer = { boat: 31, minutesEarlier: 30 };
   await expectJourneys("many delays add up", day, { boat: 41, minutesLater: 29, blamed, offer });
 }
 
 async function delaysAreChangedOften(day) {
-  let numbers = await post(day, range(2, 30).map((pier) => delay({ matching: {} }, 0, pier)));
+  let numbers = await post(day, minuteFromEachPier());
   for (const minutes of [...range(161, 180), 2]) {
     const successors = [];
     for (const number of numbers) successors.push(await call("notices/change_minutes", { number, minutes }));
@@ -144,7 +145,7 @@ async function delaysAreChangedOften(day) {
 }
 
 async function riderIsStranded(order, day, arrange) {
-  const delays = range(2, 30).map((pier) => delay({ matching: {} }, 0, pier));
+  const delays = minuteFromEachPier();
   const effects = arrange(delays, cancelEach(41, 301));
   const numbers = await post(day, effects);
   const journeys = await journeysInGoodTime(`stranded, ${order}`, day);
@@ -178,9 +179,9 @@ const waysToStop = [
 
 // Each of these touches most of the stopped boats. No two are alike, since `i` differs.
 const wideNotices = [
-  ["short delays", (i) => delay({ matching: { hours: hoursOf(1, 301 + i) } }, between(0, 2), between(2, 30))],
-  ["long delays", (i) => delay({ matching: { hours: hoursOf(1, 280 - i) } }, between(60, 179), between(2, 30))],
-  ["delays from the start", (i) => delay({ matching: { hours: hoursOf(41, 301 + i) } }, 0)],
+  ["short delays", (i) => delay({ matching: { hours: hoursOf(1, 301 + i) } }, between(1, 3), between(2, 30))],
+  ["long delays", (i) => delay({ matching: { hours: hoursOf(1, 280 - i) } }, between(61, 180), between(2, 30))],
+  ["delays from the start", (i) => delay({ matching: { hours: hoursOf(41, 301 + i) } }, 1)],
   ["cancellations", (i) => ({ cancellation: { numbered: range(42 + i, 290).filter(() => between(0, 3) > 0) } })],
   ["closures", (i) => ({ closure: { pier: oneOf([1, 1, between(31, 40)]), hours: hoursOf(42 + i, between(200, 290)) } })],
 ];
@@ -189,8 +190,8 @@ const wideNotices = [
 // Those are posted first, which is the slowest order, since the later ones are then the needed ones.
 async function drawnDays(day) {
   for (const [title, wide] of wideNotices) {
-    const stopped = range(41, oneOf([290, 301])).map((boat) => oneOf(waysToStop)(boat));
-    const numbers = await post(day, [...range(1, between(20, 30)).map(wide), ...shuffled(stopped)]);
+    const stoppages = range(41, oneOf([290, 301])).map((boat) => oneOf(waysToStop)(boat));
+    const numbers = await post(day, [...range(1, between(20, 30)).map(wide), ...shuffled(stoppages)]);
     await journeysInGoodTime(`stopped boats and ${title}`, day);
     for (const number of numbers) await call("notices/withdraw", { number });
   }
@@ -198,7 +199,7 @@ async function drawnDays(day) {
 
 const env = { ...process.env, ADMIN_EMAIL: admin.email, ADMIN_PASSWORD: admin.password };
 const server = spawn(process.env.PROGRAM, { env, stdio: "ignore", timeout: 240_000 });
-const stopped = once(server, "exit");
+const serverExit = once(server, "exit");
 try {
   await waitForServer();
   await call("account/sign_in", admin);
@@ -215,5 +216,5 @@ try {
   await riderIsStranded("in any order", dayAt(5), (delays, canceled) => shuffled([...delays, ...canceled]));
 } finally {
   server.kill();
-  await stopped;
+  await serverExit;
 }
