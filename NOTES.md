@@ -4,7 +4,7 @@
 Who may do what:
 - A visitor can only join, sign in or reset a password. Whoever joins is a rider.
 - A rider reads the notices and the timetable, and saves, changes and deletes their own journeys.
-- Only a dispatcher changes the piers, the footpaths or the boats, posts or withdraws a notice, or changes a delay's minutes. Dispatchers can also invite and disable riders.
+- Only a dispatcher changes the piers, the footpaths or the boats, posts or withdraws a notice, or changes a delay's minutes. Dispatchers can also invite and disable riders, and nobody else sets another person's name.
 - An admin is a dispatcher who also gives out roles.
 - Disabling or demoting an admin deletes, in the same step, every unaccepted invitation whose role is then dispatcher or admin, whoever sent it. People warns admins of that. An admin who is already disabled counts too, but not one who has yet to accept their own invitation.
 
@@ -47,13 +47,12 @@ Journeys and trips:
 - A journey can use the previous day's boats that are still running. At midnight a rider's page moves on to the next day's journey, even if they're still waiting.
 - A rider who reaches the pier in the same minute as the boat catches it.
 - A rider whose own pier is closed waits for it to open, or walks to another pier by a footpath that the dispatcher has entered, whichever arrives first. If neither works, they're told that there's no boat.
-- Nobody is sent after a boat that has passed their closed pier, even if they could outwalk it.
 - If two trips arrive together, the one with less walking wins, then the boat that's less late, then the one that sets out first, and then the piers that were entered first.
 - A delay can make a rider early, by letting them catch the boat before their usual one.
 - When notices overlap, the rider is shown a set that explains the whole change with none to spare, any other notice that could stand in for one of those, and any whose withdrawal would change the trip. So two notices that cancel the same boat are both shown, but a delay to a canceled boat isn't, unless it's long enough to have the same result. If a closure and several cancellations would each strand a rider, the cancellations are only shown if they were posted later.
 
 Notices:
-- Two delays to one boat add up.
+- A delay is 1 to 180 whole minutes, and two to one boat add up.
 - Both ends of a notice's hours count, so a pier that's closed "07:00–09:00" is still closed at 09:00.
 - A closure goes by when the boat really reaches the pier. The hours of a cancellation or a delay go by when the boat is timetabled to set out.
 - A notice's hours apply on each of its days, and can't run past midnight. A closure can be withdrawn until its last day is over. A notice about boats can be for one more day, since they may run past midnight.
@@ -62,7 +61,7 @@ Notices:
 - The board lists every notice that can still be withdrawn, and the 20 newest of the rest.
 
 Changing a delay's minutes:
-- A delay under "Today" or "Coming up" can be given any other figure from 1 to 180 whole minutes, even if its boats have since left the timetable. That figure is the whole of the delay.
+- A delay under "Today" or "Coming up" can be given any other figure, even if its boats have since left the timetable. That figure is the whole of the delay.
 - A change withdraws the delay's notice and posts another in its place, in one step. The new one has a new number, the same boats, pier, last day and reason, and begins today, or on the old one's first day if that's still ahead. The board lists the old one as "Replaced".
 - Boats that set out before the day of a change keep the figure that they had, until the delay is withdrawn. The new notice gives that figure too.
 - A dispatcher is refused, and told why, if the delay has been changed, withdrawn or has ended since they opened the form. That holds even if it was changed back. A withdrawal of a replaced notice is refused too.
