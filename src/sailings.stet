@@ -1,6 +1,6 @@
 // Where each boat is and when, by the timetable and under the notices.
 import time { Date }
-import ../share/clock { Minute }
+import ../share/clock { Minute, Weekday }
 import ../share/line { Boat, Direction, Line, Pier, PierId }
 import ../share/notice { Boats, Dates, Delay, DelayMinutes, Hours, Notice }
 import ../share/trip { Sailing }
@@ -26,10 +26,12 @@ pub fn first_during(boat: Boat, dates: Dates) -> Sailing? {
     }
   }
 
+  first_weekday = Int(clock.weekday(dates.first))
   for offset in 0..7 {
+    if not boat.days.has(Weekday.all[(first_weekday + offset) % 7]) { continue }
     day = try dates.first.plus_days(offset)
     if dates.last is some(last) and last < day { break }
-    if boat.days.has(clock.weekday(day)) { return sailing_of(boat, day) }
+    return sailing_of(boat, day)
   }
 
   none
